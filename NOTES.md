@@ -1,0 +1,18 @@
+# Notes
+
+## Open questions
+SPEC.md is a short brief. These are the choices that the owner is most likely to want otherwise.
+
+- **What should a family be told while records contradict each other?** Nothing says which one is wrong, so all the records in a contradiction are set aside until one is withdrawn, and the rest are still used. That holds for every trait, since a sire who is in doubt for a coat color is in doubt for a disease too.
+- **Does a stud's owner have to agree to being named?** Today a breeder may name any dog as a parent. So a wrong record about a puppy can put its parents' tests in doubt, until its author or staff withdraw it.
+- **Are pedigrees and test results public?** Today they are, so that a family needs no account.
+- **Are there traits on the sex chromosomes?** Today there aren't: every dog has two copies of every gene, and takes one from each parent.
+
+## Rules that must always hold
+1. A dog is called clear only when the evidence rules out both carrier and affected. The same goes for the other two verdicts.
+2. Nothing that follows is missed. If a dog could still be clear, a carrier or affected, there's a way to give every dog its genes that makes it so, and fits the evidence.
+3. Each puppy takes exactly one copy from each parent, and an unknown parent could have any.
+4. Withdrawing a test removes every conclusion that rested on it alone, and the records that a verdict cites are enough to reach it.
+5. Records that contradict each other are shown to their breeders, and no verdict rests on them. A dog is never called clear while a record says that it has a copy.
+6. Only a laboratory records a test, and only a dog's breeder records its parents and looks. Only a record's author, or staff, can withdraw it.
+7. A dog has at most one sire and one dam, and is never its own ancestor.
