@@ -1,0 +1,19 @@
+import keys
+import server/scenarios { anonymous }
+import ./scenes { add_account, admin, with_server }
+
+with scenarios
+with Keys, keys.KeyChecks = scenes.secrets()
+
+test "only staff add a trait, and only once" {
+  with_server(() => {
+    body = `{"name":"PRA","is_visible":false}`
+    expect anonymous().post("/traits", body).status() == 401
+    expect add_account("ann", :breeder).post("/traits", body).status() == 403
+    expect add_account("lab", :laboratory).post("/traits", body).status() == 403
+    expect admin().post("/traits", body).body == `{"id":1,"name":"PRA","is_visible":false}`
+    expect admin().post("/traits", body).text_at("code") == "name_taken"
+    expect admin().post("/traits", `{"name":" ","is_visible":false}`).status() == 400
+    expect admin().post("/traits", `{"name":"a\u0000","is_visible":false}`).status() == 400
+  })
+}
