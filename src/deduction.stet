@@ -12,6 +12,8 @@ pub data Link { parent: Size, record: Int }
 pub data Parents { sire: Link? = none, dam: Link? = none }
 pub data Finding { range: Range, record: Int }
 
+pub fn Parents.links(self) -> List<Link> { [@sire, @dam].filter_map(link => link) }
+
 fn Parents.come_before(self, dog: Int) -> Bool {
   (@sire is none or (@sire is some(sire) and sire.parent < dog))
     and (@dam is none or (@dam is some(dam) and dam.parent < dog))
@@ -42,7 +44,7 @@ pub spec fn fits(evidence: Evidence, world: [State]) -> Bool {
 
 // ## Passing deductions down
 
-pub fn range_of(link: Link?, ranges: [Range]) -> Range {
+fn range_of(link: Link?, ranges: [Range]) -> Range {
   if link is some(known) { ranges[known.parent] } else { :anything }
 }
 

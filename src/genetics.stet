@@ -121,6 +121,9 @@ pub fn of_puppy(sire: Range, dam: Range) -> Range {
   }
 }
 
+// What one parent's range says of its puppies, whoever the other parent is.
+pub fn gift_of(parent: Range) -> Range { of_puppy(parent, :anything) }
+
 test of_puppy {
   :clear, :clear               => :clear
   :clear, :affected            => :carrier

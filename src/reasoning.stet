@@ -1,0 +1,155 @@
+// Finds the steps that lead from records to what deduction.stet concludes.
+import ./deduction { Evidence, Link, Supposition }
+import ./genetics { Range, State }
+
+pub type Reason =
+  | recorded(record: Int)
+  | parent(Link)  // That parent has only one kind of copy to give.
+  | parents(sire: Link, dam: Link)
+  | puppy(puppy: Size, link: Link)  // That puppy has only one kind, so both parents had it.
+  | puppy_and_mate(puppy: Size, link: Link, mate: Link)  // The mate couldn't have given the copy.
+  // Every line it could come by ends here.
+  | inbred_descendant(descendant: Size, links: List<Link>)
+
+pub data Step { dog: Size, range: Range, reason: Reason }
+
+// The records that this step adds to the earlier ones.
+pub fn Step.records(self) -> List<Int> {
+  match @reason {
+    :recorded(record) => [record]
+    :parent(link) | :puppy(_, link) => [link.record]
+    :parents(first, second) | :puppy_and_mate(_, first, second) => [first.record, second.record]
+    :inbred_descendant(_, links) => links.map(link => link.record)
+  }
+}
+
+// Steps that are being collected, each after those that it needs. `ranges` is from a pass down.
+type Trail {
+  evidence: Evidence,
+  ranges: [Range],
+  explained: Set<Size> = Set(),
+  steps: List<Step> = [],
+}
+
+fn both_links(evidence: Evidence, dog: Size) -> (Link, Link) {
+  [sire, dam] = evidence.parents[dog].links() else panic("it's pure by descent from two parents")
+  (sire, dam)
+}
+
+fn Trail.is_recorded_pure(self, dog: Size) -> Bool {
+  @evidence.findings[dog].any(finding => finding.range.is_pure())
+}
+
+// Says why a dog is clear, or affected, going back only as far as the nearest records that say so.
+fn Trail.explain_pure(edit self, dog: Size) {
+  var needed = List<Size>(), waiting: List<Size> = [dog]
+  while waiting.pop() is some(next) {
+    if @explained.has(next) { continue }
+    @explained.add(next)
+    needed.push(next)
+    if not @is_recorded_pure(next) {
+      (sire, dam) = both_links(@evidence, next)
+      waiting.extend([sire.parent, dam.parent])
+    }
+  }
+
+  for each in needed.sorted() {
+    range = @ranges[each]
+    for finding in @evidence.findings[each] {
+      if finding.range == range {
+        @steps.push(Step { dog: each, range, reason: :recorded(finding.record) })
+      }
+    }
+
+    if not @is_recorded_pure(each) {
+      (sire, dam) = both_links(@evidence, each)
+      @steps.push(Step { dog: each, range, reason: :parents(sire, dam) })
+    }
+  }
+}
+
+// Says why a dog can't be in a pure state, if its own records or a parent are enough for that.
+fn Trail.rule_out_directly(edit self, dog: Size, state: State) {
+  if @evidence.findings[dog].first_where(finding => not finding.range.allows(state))
+      is some(finding) {
+    @steps.push_unique(Step { dog, range: finding.range, reason: :recorded(finding.record) })
+    return
+  }
+
+  link = @evidence.parents[dog].links()
+      .first_where(link => not genetics.gift_of(@ranges[link.parent]).allows(state))
+    else panic("a finding or a parent rules it out")
+  @explain_pure(link.parent)
+  @steps.push(Step { dog, range: genetics.gift_of(@ranges[link.parent]), reason: :parent(link) })
+}
+
+// Says why a dog can't be in a pure state, if it can't. Supposing that it is leads down to some dog
+// whose records disagree, and the copy that this one has is then traced back up.
+fn Trail.rule_out(edit self, dog: Size, state: State) {
+  supposed = deduction.pass_down(@evidence, Supposition { dog, state })
+  witness = supposed.contradicted.first() else return
+  if witness == dog { return @rule_out_directly(dog, state) }
+
+  pure = genetics.exactly(state)
+  range: Range = if state == :clear { :not_clear } else { :not_affected }
+  var holder = witness
+  if @ranges[witness].is_pure() {
+    link = @evidence.parents[witness].links()
+        .first_where(link => supposed.ranges[link.parent] == pure)
+      else panic("the supposition reached it through a parent")
+    @explain_pure(witness)
+    @steps.push(Step { dog: link.parent, range, reason: :puppy(witness, link) })
+    holder = link.parent
+  } else {
+    @rule_out_directly(witness, state)
+  }
+
+  while holder != dog {
+    (sire, dam) = both_links(@evidence, holder)
+    (link, mate) = if @ranges[dam.parent] == pure { (sire, dam) } else { (dam, sire) }
+    if @ranges[mate.parent] != pure {
+      links = @explain_lines(holder, dog, pure)
+      @steps.push(Step { dog, range, reason: :inbred_descendant(holder, links) })
+      return
+    }
+
+    @explain_pure(mate.parent)
+    @steps.push(Step { dog: link.parent, range, reason: :puppy_and_mate(holder, link, mate) })
+    holder = link.parent
+  }
+}
+
+// Follows every line up from a dog until it ends at this ancestor or at a pure dog, which it
+// explains. Returns the links on the way.
+fn Trail.explain_lines(edit self, dog: Size, ancestor: Size, pure: Range) -> List<Link> {
+  var links = List<Link>(), seen = Set.of([ancestor]), waiting: List<Size> = [dog]
+  while waiting.pop() is some(next) {
+    if seen.has(next) { continue }
+    seen.add(next)
+    if @ranges[next] == pure {
+      @explain_pure(next)
+    } else {
+      (sire, dam) = both_links(@evidence, next)
+      links.extend([sire, dam])
+      waiting.extend([sire.parent, dam.parent])
+    }
+  }
+
+  links
+}
+
+// The steps that rule out each state that the dog can't be in.
+pub fn explain(evidence: Evidence, dog: Size) -> List<Step> {
+  pass = deduction.pass_down(evidence)
+  if not pass.contradicted.is_empty() { panic("contradicted records are set aside first") }
+
+  var trail = Trail { evidence, ranges: pass.ranges }
+  if pass.ranges[dog].is_pure() {
+    trail.explain_pure(dog)
+  } else {
+    trail.rule_out(dog, :clear)
+    trail.rule_out(dog, :affected)
+  }
+
+  take trail.steps
+}

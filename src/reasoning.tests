@@ -1,0 +1,55 @@
+import random
+import ./sketches { Dog, founder, puppy, sketch, sketch_with }
+
+// Each step as its dog, what it concludes and the records that it cites.
+fn outline(dogs: [Dog], dog: Size) -> Text {
+  steps = explain(sketch(dogs).evidence(), dog)
+  steps.map(step => "{step.dog} {step.range.name} {step.records()}").join("; ")
+}
+
+test "a clear dog is traced to the nearest tests" {
+  dogs = [founder([:clear]), founder([:clear]), puppy(0, 1, [:clear]), puppy(2, 1)]
+  expect outline(dogs, 3) == "1 clear [13]; 2 clear [23]; 3 clear [31, 32]"
+}
+
+test "a copy is traced up past each clear mate" {
+  dogs = [founder(), founder([:clear]), puppy(0, 1), founder(), puppy(2, 3, [:affected])]
+  expect outline(dogs, 0) == "4 affected [43]; 2 not_clear [41]; 1 clear [13]; 0 not_clear [21, 22]"
+}
+
+test "an inbred puppy's copy is traced along both of its lines" {
+  dogs = [founder(), founder([:clear]), puppy(0, 1), puppy(0, 1), puppy(2, 3, [:carrier])]
+  expect outline(dogs, 0) == "4 carrier [43]; 1 clear [13]; 0 not_clear [41, 42, 31, 32, 21, 22]"
+}
+
+test "a carrier test is cited once, and nothing is cited if nothing follows" {
+  dogs = [founder([:carrier]), founder([:carrier]), puppy(0, 1)]
+  expect outline(dogs, 0) == "0 carrier [3]"
+  expect outline(dogs, 2) == ""
+}
+
+fn states_left(evidence: Evidence, dog: Size) -> List<State> {
+  deduction.conclude(evidence, dog).could_be
+}
+
+test "each step follows from the records cited so far, and together they reach the conclusion" {
+  var rng = random.new(1), inbred_steps = 0
+  for _ in 0..3_000 {
+    dogs = sketches.random_family(edit rng, 9, wrong_percent: 0)
+    whole = sketch(dogs)
+    for dog in 0..dogs.size {
+      var cited = Set<Int>()
+      for step in explain(whole.evidence(), dog) {
+        cited.extend(step.records())
+        so_far = sketch_with(dogs, record => cited.has(record))
+        expect states_left(so_far.evidence(), step.dog).all(state => step.range.allows(state))
+        if step.reason is :inbred_descendant(..) { inbred_steps += 1 }
+      }
+
+      only_cited = sketch_with(dogs, record => cited.has(record))
+      expect states_left(only_cited.evidence(), dog) == states_left(whole.evidence(), dog)
+    }
+  }
+
+  expect inbred_steps >= 10
+}
