@@ -1,4 +1,6 @@
 // Finds the steps that lead from records to what deduction.stet concludes.
+part contradictions
+
 import ./deduction { Evidence, Link, Supposition }
 import ./genetics { Range, State }
 
@@ -22,6 +24,8 @@ pub fn Step.records(self) -> List<Int> {
     :inbred_descendant(_, links) => links.map(link => link.record)
   }
 }
+
+pub fn records_cited(steps: [Step]) -> Set<Int> { Set.of(steps.flat_map(step => step.records())) }
 
 // Steps that are being collected, each after those that it needs. `ranges` is from a pass down.
 type Trail {

@@ -53,3 +53,62 @@ test "each step follows from the records cited so far, and together they reach t
 
   expect inbred_steps >= 10
 }
+
+// ## Contradictions
+
+fn contradictions(dogs: [Dog]) -> List<List<Int>> {
+  whole = sketch(dogs)
+  pass = deduction.pass_down(whole.evidence())
+  pass.contradicted.map(
+    dog => records_cited(explain_contradictions(whole.evidence(), pass, [dog])).keys().sorted()
+  )
+}
+
+test "a contradiction names only the records that disagree" {
+  expect "{contradictions([founder([:clear, :not_affected, :carrier])])}" == "[[3, 5]]"
+  expect "{contradictions([founder([:clear]), founder([:carrier]), puppy(0, 1, [:affected])])}"
+    == "[[3, 21, 23]]"
+}
+
+test "every test that's contradicted is named, however many agree with it" {
+  expect "{contradictions([founder([:clear, :clear, :affected])])}" == "[[3, 4, 5]]"
+}
+
+test "one mistake doesn't spread to a dog's descendants" {
+  dogs = [founder([:clear, :affected]), founder([:clear]), puppy(0, 1, [:carrier])]
+  expect "{contradictions(dogs)}" == "[[3, 4]]"
+}
+
+test "each contradiction is real, and setting them all aside leaves nothing that's disputed" {
+  var rng = random.new(2), found = 0
+  for _ in 0..5_000 {
+    dogs = sketches.random_family(edit rng, 9, wrong_percent: 25)
+    var disputed = Set<Int>()
+    for records in contradictions(dogs) {
+      alone = sketch_with(dogs, record => records.has(record))
+      expect states_left(alone.evidence(), 0).is_empty()
+      disputed.extend(records)
+      found += 1
+    }
+
+    whole = sketch(dogs)
+    pass = deduction.pass_down(whole.evidence())
+    expect records_cited(explain_contradictions(whole.evidence(), pass, pass.contradicted))
+      == disputed
+
+    rest = sketch_with(dogs, record => not disputed.has(record))
+    for at, dog in dogs {
+      states = states_left(rest.evidence(), at)
+      expect not states.is_empty()
+
+      // Even a record that's been set aside keeps a dog from being called clear.
+      if states == [:clear] {
+        expect dog.found.all(range => range.allows(:clear))
+        puppies = dogs.filter(other => other.sire == at or other.dam == at)
+        expect puppies.all(other => not other.found.has(:affected))
+      }
+    }
+  }
+
+  expect found >= 1_000
+}
