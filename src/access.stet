@@ -1,13 +1,17 @@
-// Who is calling, and which rows they may reach. A statement takes each table from one of these
-// functions, and the library adds the owner's condition, so a handler can't forget it.
+// Who is calling, and which rows they may reach. Anyone may read the registry, but a statement can
+// only write to it through a function here, which takes the caller who's allowed to.
 
+import error
 import json { Json }
 import keys
 import sql { Row }
 import server/auth
-import server/http { Staff }
+import server/db { Tx }
+import server/http { SignedIn, Staff }
+import server/row
 import server/row_ids { Id }
 import server/tables
+import server/verbs
 
 // ## Callers
 // In order of rank, since the library knows a role by its number.
@@ -34,6 +38,20 @@ pub fn sign_in(request: http.SignInRequest, admin_token: keys.Key) -> auth.SignI
     owner = Accounts.whole().find_by_token<TokenOwner>("token_hash", hash) else return :unknown
     :found("{owner.id}", Int(owner.role))
   })
+}
+
+fn account_id(caller: SignedIn<Text>) -> Int {
+  caller.id.to_int() else panic("sign_in gives an account's id")
+}
+
+pub check Breeder { id: Int }
+
+pub Breeder is verbs.Caller<Text> {
+  checks = ["breeder"]
+  fn admit(take by: SignedIn<Text>, _: (), edit _: verbs.NoDatabase) -> Breeder {
+    if by.role != Int(Role.breeder) { fail error.forbidden("Only a breeder can do that.") }
+    Breeder { id: account_id(by) }
+  }
 }
 
 // ## Tables
@@ -65,4 +83,33 @@ pub Traits is row_ids.Table {
 
 pub fn traits_for_staff(staff: Staff<Text>) -> sql.Writable<Traits, sql.Everyone> {
   Traits.whole().for_staff(staff)
+}
+
+pub fn traits() -> sql.Rows<Trait> { Traits.readable() }
+
+pub type Dogs {}
+
+pub type Sex = male | female
+pub Sex is Json
+pub Sex is Row
+
+pub data Dog is Json, Row { id: Id<Dogs>, name: Text, sex: Sex, breeder_id: Int }
+
+Dogs is tables.Shared {
+  name = "dog"
+  fixed = ["breeder_id", "sex"]
+}
+
+pub Dogs is row_ids.Table {
+  Key = Int
+  fn column() -> row_ids.Column { Dogs.whole().ids_in("id") }
+}
+
+pub fn dogs() -> sql.Rows<Dogs> { Dogs.rows().read_only() }
+
+pub fn add_dog(edit tx: Tx, breeder: Breeder, name: Str, sex: Sex) -> Dog {
+  row.required(tx.execute_one<Dog>("""
+    insert into {Dogs.rows()} (breeder_id, name, sex) values ({breeder.id}, {name}, {sex})
+    returning *
+    """))
 }

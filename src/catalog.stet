@@ -1,13 +1,20 @@
 // The traits that the registry follows. Staff add them, and anyone may read them.
 import error
 import json { Json }
-import server/db { Tx }
-import server/http { Created, Staff }
+import server/db { Page, Tx }
+import server/http { Anyone, Created, Staff }
 import server/verbs { Verbs }
 import ./access { Trait }
-import ./inputs { Name }
+import ./inputs { Name, Paging }
 
-pub fn add_routes(edit router: http.Router<Text>) { router.change("POST /traits", add_trait) }
+pub fn add_routes(edit router: http.Router<Text>) {
+  router.read("GET /traits", list_traits)
+  router.change("POST /traits", add_trait)
+}
+
+fn list_traits(_: Anyone, paging: Paging) -> Page<Trait> {
+  db.page<Trait>(access.traits(), "id", paging.page())
+}
 
 data NewTrait is Json { name: Name, is_visible: Bool }
 

@@ -3,7 +3,7 @@ import server/scenarios { anonymous }
 import ./scenes { add_account, admin, with_server }
 
 with scenarios
-with Keys, keys.KeyChecks = scenes.secrets()
+with keys.Keys, keys.KeyChecks = scenes.secrets()
 
 test "only staff add a trait, and only once" {
   with_server(() => {
@@ -15,5 +15,7 @@ test "only staff add a trait, and only once" {
     expect admin().post("/traits", body).text_at("code") == "name_taken"
     expect admin().post("/traits", `{"name":" ","is_visible":false}`).status() == 400
     expect admin().post("/traits", `{"name":"a\u0000","is_visible":false}`).status() == 400
+    expect anonymous().get("/traits").json_at("items")
+      == `[{"id":1,"name":"PRA","is_visible":false}]`
   })
 }

@@ -32,5 +32,17 @@ pub Migrations is db.Schema {
           is_visible boolean not null)
         """,
     ),
+    db.step(
+      "create_dog",
+      """
+        create table dog (
+          id bigserial primary key,
+          breeder_id bigint not null references account,
+          name text not null,
+          sex text not null check (sex in ('male', 'female')));
+        create index dog_by_breeder on dog (breeder_id, id);
+        create index dog_by_name on dog (lower(name), id)
+        """,
+    ),
   ]
 }

@@ -4,7 +4,7 @@ import keys { FakeKeys }
 import server/db { Schema }
 import server/scenarios { Reply, TestClient, as_user }
 import server/test_db
-import ./access { Role }
+import ./access { Role, Sex }
 import ./database
 import ./main
 
@@ -32,4 +32,8 @@ pub fn add_account(name: Str, role: Role) -> TestClient {
   body = json.object().put("name", name).put("role", role).finish()
   id = created_id(admin().post("/accounts", body))
   with_token(name, admin().post("/accounts/{id}/token", "").text_at("token"))
+}
+
+pub fn add_dog(breeder: TestClient, name: Str, sex: Sex) -> Int {
+  created_id(breeder.post("/dogs", json.object().put("name", name).put("sex", sex).finish()))
 }
