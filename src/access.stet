@@ -7,7 +7,7 @@ import keys
 import sql { Row }
 import server/auth
 import server/db { Tx }
-import server/http { SignedIn, Staff }
+import server/http { MaybeStaff, SignedIn, Staff }
 import server/row
 import server/row_ids { Id }
 import server/tables
@@ -44,7 +44,7 @@ fn account_id(caller: SignedIn<Text>) -> Int {
   caller.id.to_int() else panic("sign_in gives an account's id")
 }
 
-pub check Breeder { id: Int }
+pub check Breeder { pub readonly id: Int }
 
 pub Breeder is verbs.Caller<Text> {
   checks = ["breeder"]
@@ -112,4 +112,39 @@ pub fn add_dog(edit tx: Tx, breeder: Breeder, name: Str, sex: Sex) -> Dog {
     insert into {Dogs.rows()} (breeder_id, name, sex) values ({breeder.id}, {name}, {sex})
     returning *
     """))
+}
+
+pub type Records {}
+
+// A record is never changed or deleted. It can only be withdrawn.
+Records is tables.Shared {
+  name = "record"
+  fixed = ["dog_id", "author_id", "kind", "parent_id", "recorded_at"]
+}
+
+pub fn records() -> sql.Rows<Records> { Records.rows().read_only() }
+
+pub fn standing_records() -> sql.Rows<Records> { records().where("withdrawn_at is null") }
+
+// What a breeder may record about a dog, which has to be their own.
+pub fn breeders_records(
+  edit tx: Tx,
+  breeder: Breeder,
+  dog_id: Int,
+) -> sql.Writable<Records, sql.Everyone> {
+  dog = error.found(tx.find<Dog>(dogs(), dog_id))
+  if dog.breeder_id != breeder.id { fail error.forbidden("That's another breeder's dog.") }
+  Records.rows().restrict_to("author_id = {breeder.id} and dog_id = {dog_id}")
+}
+
+// Owning the dog isn't enough, or a breeder could withdraw a result that they didn't like.
+pub fn withdrawal(user: MaybeStaff<Text>, id: Int, author_id: Int) -> sql.Statement {
+  if user.staff is none and author_id != account_id(user.caller) {
+    fail error.forbidden("Only its author can withdraw a record.")
+  }
+
+  """
+    update {Records.rows()} set withdrawn_at = now()
+    where id = {id} and author_id = {author_id} and withdrawn_at is null
+    """
 }

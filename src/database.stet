@@ -44,5 +44,23 @@ pub Migrations is db.Schema {
         create index dog_by_name on dog (lower(name), id)
         """,
     ),
+    db.step(
+      "create_record",
+      """
+        create table record (
+          id bigserial primary key,
+          dog_id bigint not null references dog,
+          author_id bigint not null references account,
+          kind text not null,
+          parent_id bigint references dog,
+          recorded_at timestamptz not null default now(),
+          withdrawn_at timestamptz,
+          constraint names_parent check ((kind in ('sire', 'dam')) = (parent_id is not null)));
+        create unique index one_sire_and_dam on record (dog_id, kind)
+          where parent_id is not null and withdrawn_at is null;
+        create index record_by_dog on record (dog_id, id);
+        create index record_by_parent on record (parent_id) where parent_id is not null
+        """,
+    ),
   ]
 }

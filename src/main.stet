@@ -13,12 +13,14 @@ import ./access { Role }
 import ./accounts
 import ./catalog
 import ./database
+import ./records
 import ./dogs
 
 fn add_routes(edit router: http.Router<Text>) {
   accounts.add_routes(edit router)
   catalog.add_routes(edit router)
   dogs.add_routes(edit router)
+  records.add_routes(edit router)
   router.health("/healthz", () => true)
 }
 

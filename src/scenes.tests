@@ -37,3 +37,10 @@ pub fn add_account(name: Str, role: Role) -> TestClient {
 pub fn add_dog(breeder: TestClient, name: Str, sex: Sex) -> Int {
   created_id(breeder.post("/dogs", json.object().put("name", name).put("sex", sex).finish()))
 }
+
+pub fn name_parent(breeder: TestClient, dog: Int, role: Str, parent: Int) -> Reply {
+  breeder.post(
+    "/dogs/{dog}/parents",
+    json.object().put("role", role).put("parent_id", parent).finish(),
+  )
+}

@@ -1,0 +1,91 @@
+// Records are all that the service reasons from. Each says one thing about one dog, and stands
+// until it's withdrawn. One that contradicts another is still accepted, since it may be the true
+// one.
+import error
+import json { Json }
+import sql { Row }
+import server/db { Page, Tx }
+import server/http { Anyone, Created, MaybeStaff }
+import server/row
+import server/verbs { Verbs }
+import ./access { Breeder, Dog, Sex }
+import ./inputs { Paging }
+
+pub fn add_routes(edit router: http.Router<Text>) {
+  router.query("GET /dogs/:id/records", list_records)
+  router.query("GET /records/:id", show_record)
+  router.change("POST /dogs/:id/parents", add_parent)
+  router.change("DELETE /records/:id", withdraw)
+}
+
+pub type Kind = sire | dam
+pub Kind is Json
+pub Kind is Row
+
+pub data Record is Json, Row {
+  id: Int,
+  dog_id: Int,
+  author_id: Int,
+  kind: Kind,
+  parent_id: Int?,
+  recorded_at: Moment,
+  withdrawn_at: Moment?,
+}
+
+fn list_records(_: Anyone, edit tx: Tx, id: Int, paging: Paging) -> Page<Record> {
+  _ = error.found(tx.find<Dog>(access.dogs(), id))
+  tx.page<Record>(access.records().where("dog_id = {id}"), "id", paging.page())
+}
+
+fn show_record(_: Anyone, edit tx: Tx, id: Int) -> Record {
+  error.found(tx.find<Record>(access.records(), id))
+}
+
+// No conclusion is ever stored, so there's none to take back.
+fn withdraw(user: MaybeStaff<Text>, edit tx: Tx, id: Int) {
+  record = error.found(tx.find<Record>(access.records(), id))
+  tx.execute(access.withdrawal(user, id, record.author_id))
+}
+
+// ## Parents
+
+table ParentRole | kind: Kind | sex: Sex {
+  sire           | :sire      | :male
+  dam            | :dam       | :female
+}
+
+data NewParent is Json { role: ParentRole, parent_id: Int }
+
+fn add_parent(breeder: Breeder, edit tx: Tx, id: Int, new: NewParent) -> Created<Record> {
+  rows = access.breeders_records(edit tx, breeder, id)
+  parent = tx.find<Dog>(access.dogs(), new.parent_id)
+    else fail error.new(422, "No dog has that parent_id.", code: "unknown_parent")
+  if parent.sex != new.role.sex {
+    fail error.new(422, "A sire is male, and a dam is female.", code: "wrong_sex")
+  }
+
+  // Transactions are serializable, so two links can't each pass this and together close a loop.
+  if is_self_or_ancestor(edit tx, id, new.parent_id) {
+    fail error.conflict("The dog would be its own ancestor.", code: "own_ancestor")
+  }
+
+  added = tx.execute_one<Record>("""
+    insert into {rows} (dog_id, author_id, kind, parent_id)
+    values ({id}, {breeder.id}, {new.role.kind}, {new.parent_id})
+    on conflict do nothing returning *
+    """)
+  Created(
+    added else fail error.conflict("Withdraw the parent on record first.", code: "already_recorded")
+  )
+}
+
+fn is_self_or_ancestor(edit tx: Tx, candidate: Int, dog_id: Int) -> Bool {
+  row.required(tx.one<Bool>("""
+    with recursive line (id) as (
+      select {dog_id}::bigint
+      union
+      select record.parent_id from line join {access.standing_records()} on record.dog_id = line.id
+      where record.parent_id is not null)
+    select exists (select 1 from line where id = {candidate})
+    """))
+}
