@@ -54,6 +54,16 @@ pub Breeder is verbs.Caller<Text> {
   }
 }
 
+pub check Laboratory { pub readonly id: Int }
+
+pub Laboratory is verbs.Caller<Text> {
+  checks = ["laboratory"]
+  fn admit(take by: SignedIn<Text>, _: (), edit _: verbs.NoDatabase) -> Laboratory {
+    if by.role != Int(Role.laboratory) { fail error.forbidden("Only a laboratory can do that.") }
+    Laboratory { id: account_id(by) }
+  }
+}
+
 // ## Tables
 pub type Accounts {}
 
@@ -119,7 +129,7 @@ pub type Records {}
 // A record is never changed or deleted. It can only be withdrawn.
 Records is tables.Shared {
   name = "record"
-  fixed = ["dog_id", "author_id", "kind", "parent_id", "recorded_at"]
+  fixed = ["dog_id", "author_id", "kind", "parent_id", "trait_id", "result", "shows", "recorded_at"]
 }
 
 pub fn records() -> sql.Rows<Records> { Records.rows().read_only() }
@@ -127,14 +137,19 @@ pub fn records() -> sql.Rows<Records> { Records.rows().read_only() }
 pub fn standing_records() -> sql.Rows<Records> { records().where("withdrawn_at is null") }
 
 // What a breeder may record about a dog, which has to be their own.
-pub fn breeders_records(
+pub fn records_for_breeder(
   edit tx: Tx,
   breeder: Breeder,
   dog_id: Int,
 ) -> sql.Writable<Records, sql.Everyone> {
   dog = error.found(tx.find<Dog>(dogs(), dog_id))
   if dog.breeder_id != breeder.id { fail error.forbidden("That's another breeder's dog.") }
-  Records.rows().restrict_to("author_id = {breeder.id} and dog_id = {dog_id}")
+  Records.rows().restrict_to("author_id = {breeder.id} and dog_id = {dog_id} and kind <> 'test'")
+}
+
+// A laboratory may test anyone's dog.
+pub fn records_for_laboratory(laboratory: Laboratory) -> sql.Writable<Records, sql.Everyone> {
+  Records.rows().restrict_to("author_id = {laboratory.id} and kind = 'test'")
 }
 
 // Owning the dog isn't enough, or a breeder could withdraw a result that they didn't like.

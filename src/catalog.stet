@@ -26,3 +26,16 @@ fn add_trait(staff: Staff<Text>, edit tx: Tx, new: NewTrait) -> Created<Trait> {
     """)
   Created(added else fail error.conflict("A trait has that name already.", code: "name_taken"))
 }
+
+// The trait that a request's body names.
+pub fn named_trait(edit tx: Tx, id: Int) -> Trait {
+  tx.find<Trait>(access.traits(), id)
+    else fail error.new(422, "No trait has that id.", code: "unknown_trait")
+}
+
+// A dog that looks well may still be affected by a trait that comes late, or that can't be seen.
+pub fn check_visible(edit tx: Tx, id: Int) {
+  if not named_trait(edit tx, id).is_visible {
+    fail error.new(422, "That trait can't be judged by sight.", code: "not_visible")
+  }
+}

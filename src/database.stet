@@ -62,5 +62,18 @@ pub Migrations is db.Schema {
         create index record_by_parent on record (parent_id) where parent_id is not null
         """,
     ),
+    db.step(
+      "record_tests_and_observations",
+      """
+        alter table record
+          add trait_id bigint references trait,
+          add result text check (result in ('clear', 'carrier', 'affected')),
+          add shows boolean,
+          add constraint names_trait
+            check ((kind in ('test', 'observation')) = (trait_id is not null)),
+          add constraint has_result check ((kind = 'test') = (result is not null)),
+          add constraint has_sighting check ((kind = 'observation') = (shows is not null))
+        """,
+    ),
   ]
 }

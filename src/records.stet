@@ -8,26 +8,34 @@ import server/db { Page, Tx }
 import server/http { Anyone, Created, MaybeStaff }
 import server/row
 import server/verbs { Verbs }
-import ./access { Breeder, Dog, Sex }
+import ./access { Breeder, Dog, Laboratory, Sex }
+import ./catalog
+import ./genetics { State }
 import ./inputs { Paging }
 
 pub fn add_routes(edit router: http.Router<Text>) {
   router.query("GET /dogs/:id/records", list_records)
   router.query("GET /records/:id", show_record)
   router.change("POST /dogs/:id/parents", add_parent)
+  router.change("POST /dogs/:id/tests", add_test)
+  router.change("POST /dogs/:id/observations", add_observation)
   router.change("DELETE /records/:id", withdraw)
 }
 
-pub type Kind = sire | dam
+pub type Kind = sire | dam | test | observation
 pub Kind is Json
 pub Kind is Row
 
+// Each kind has only its own fields, as the table's constraints ensure.
 pub data Record is Json, Row {
   id: Int,
   dog_id: Int,
   author_id: Int,
   kind: Kind,
   parent_id: Int?,
+  trait_id: Int?,
+  result: State?,
+  shows: Bool?,
   recorded_at: Moment,
   withdrawn_at: Moment?,
 }
@@ -47,6 +55,30 @@ fn withdraw(user: MaybeStaff<Text>, edit tx: Tx, id: Int) {
   tx.execute(access.withdrawal(user, id, record.author_id))
 }
 
+// ## Tests and looks
+
+data NewTest is Json { trait_id: Int, result: State }
+
+fn add_test(laboratory: Laboratory, edit tx: Tx, id: Int, new: NewTest) -> Created<Record> {
+  _ = error.found(tx.find<Dog>(access.dogs(), id))
+  _ = catalog.named_trait(edit tx, new.trait_id)
+  Created(row.required(tx.execute_one<Record>("""
+    insert into {access.records_for_laboratory(laboratory)} (dog_id, author_id, kind, trait_id, result)
+    values ({id}, {laboratory.id}, 'test', {new.trait_id}, {new.result}) returning *
+    """)))
+}
+
+data NewObservation is Json { trait_id: Int, shows: Bool }
+
+fn add_observation(breeder: Breeder, edit tx: Tx, id: Int, new: NewObservation) -> Created<Record> {
+  rows = access.records_for_breeder(edit tx, breeder, id)
+  catalog.check_visible(edit tx, new.trait_id)
+  Created(row.required(tx.execute_one<Record>("""
+    insert into {rows} (dog_id, author_id, kind, trait_id, shows)
+    values ({id}, {breeder.id}, 'observation', {new.trait_id}, {new.shows}) returning *
+    """)))
+}
+
 // ## Parents
 
 table ParentRole | kind: Kind | sex: Sex {
@@ -57,7 +89,7 @@ table ParentRole | kind: Kind | sex: Sex {
 data NewParent is Json { role: ParentRole, parent_id: Int }
 
 fn add_parent(breeder: Breeder, edit tx: Tx, id: Int, new: NewParent) -> Created<Record> {
-  rows = access.breeders_records(edit tx, breeder, id)
+  rows = access.records_for_breeder(edit tx, breeder, id)
   parent = tx.find<Dog>(access.dogs(), new.parent_id)
     else fail error.new(422, "No dog has that parent_id.", code: "unknown_parent")
   if parent.sex != new.role.sex {

@@ -1,7 +1,10 @@
 import keys
 import tasks
 import server/scenarios { anonymous }
-import ./scenes { add_account, add_dog, admin, created_id, name_parent, with_server }
+import ./scenes {
+  add_account, add_dog, add_trait, admin, created_id, name_parent, observe, report_test,
+  with_server,
+}
 
 with scenarios
 with keys.Keys, keys.KeyChecks = scenes.secrets()
@@ -75,5 +78,46 @@ test "when two sires are named at once, only one is recorded" {
     })
 
     expect statuses.sorted() == [201, 409]
+  })
+}
+
+test "only a laboratory records a test, and the dog's breeder can't withdraw it" {
+  with_server(() => {
+    (ann, lab) = (add_account("ann", :breeder), add_account("lab", :laboratory))
+    (rex, pra) = (add_dog(ann, "Rex", :male), add_trait("PRA", is_visible: false))
+    for other in [ann, admin()] { expect report_test(other, rex, pra, :clear).status() == 403 }
+    expect report_test(lab, 99, pra, :clear).status() == 404
+    expect report_test(lab, rex, 99, :clear).text_at("code") == "unknown_trait"
+
+    id = created_id(report_test(lab, rex, pra, :carrier))
+    expect anonymous().get("/records/{id}").text_at("result") == "carrier"
+    for other in [ann, add_account("rival", :laboratory)] {
+      expect other.delete("/records/{id}").status() == 403
+    }
+
+    expect lab.delete("/records/{id}").status() == 204
+  })
+}
+
+test "only a dog's breeder records how it looks, and only for a visible trait" {
+  with_server(() => {
+    ann = add_account("ann", :breeder)
+    rex = add_dog(ann, "Rex", :male)
+    (pra, long) = (add_trait("PRA", is_visible: false), add_trait("long coat", is_visible: true))
+    expect observe(add_account("bo", :breeder), rex, long, shows: true).status() == 403
+    expect observe(ann, rex, pra, shows: false).text_at("code") == "not_visible"
+    expect observe(ann, rex, long, shows: false).json_at("shows") == "false"
+  })
+}
+
+// A second copy would outlast the withdrawal of the first.
+test "a retry doesn't record a test twice, even if a reply is lost" {
+  with_server(() => {
+    rex = add_dog(add_account("ann", :breeder), "Rex", :male)
+    pra = add_trait("PRA", is_visible: false)
+    lab = add_account("lab", :laboratory).with_header("idempotency-key", "sample 1")
+    _ = simulate(only: [:lost_reply], () => report_test(lab, rex, pra, :clear))
+    expect report_test(lab, rex, pra, :clear).status() == 201
+    expect anonymous().get("/dogs/{rex}/records").int_at("items.size") == 1
   })
 }

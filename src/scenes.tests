@@ -6,6 +6,7 @@ import server/scenarios { Reply, TestClient, as_user }
 import server/test_db
 import ./access { Role, Sex }
 import ./database
+import ./genetics { State }
 import ./main
 
 const admin_token: Str = "the admin's token for tests"
@@ -43,4 +44,19 @@ pub fn name_parent(breeder: TestClient, dog: Int, role: Str, parent: Int) -> Rep
     "/dogs/{dog}/parents",
     json.object().put("role", role).put("parent_id", parent).finish(),
   )
+}
+
+pub fn add_trait(name: Str, is_visible: Bool) -> Int {
+  body = json.object().put("name", name).put("is_visible", is_visible).finish()
+  created_id(admin().post("/traits", body))
+}
+
+pub fn report_test(laboratory: TestClient, dog: Int, trait_id: Int, result: State) -> Reply {
+  body = json.object().put("trait_id", trait_id).put("result", result).finish()
+  laboratory.post("/dogs/{dog}/tests", body)
+}
+
+pub fn observe(breeder: TestClient, dog: Int, trait_id: Int, shows: Bool) -> Reply {
+  body = json.object().put("trait_id", trait_id).put("shows", shows).finish()
+  breeder.post("/dogs/{dog}/observations", body)
 }
