@@ -78,7 +78,7 @@ pub fn accounts_for_staff(staff: Staff<Text>) -> sql.Writable<Accounts, sql.Ever
 
 pub type Traits {}
 
-// A trait is visible if every dog with two copies shows it, so that a breeder can tell by looking.
+// A trait is visible if every dog with two copies shows it, whatever its age and its other genes.
 pub data Trait is Json, Row { id: Id<Traits>, name: Text, is_visible: Bool }
 
 Traits is tables.Unowned {
@@ -96,6 +96,28 @@ pub fn traits_for_staff(staff: Staff<Text>) -> sql.Writable<Traits, sql.Everyone
 }
 
 pub fn traits() -> sql.Rows<Trait> { Traits.readable() }
+
+pub type Colors {}
+
+// A dog of this color has two copies of each trait in `shows`, and fewer of each in `lacks`. A
+// trait that the color hides is in neither, as brown is for a yellow Labrador.
+pub data Color is Json, Row { id: Id<Colors>, name: Text, shows: List<Int>, lacks: List<Int> }
+
+Colors is tables.Unowned {
+  name = "color"
+  Public = Color
+}
+
+pub Colors is row_ids.Table {
+  Key = Int
+  fn column() -> row_ids.Column { Colors.whole().ids_in("id") }
+}
+
+pub fn colors_for_staff(staff: Staff<Text>) -> sql.Writable<Colors, sql.Everyone> {
+  Colors.whole().for_staff(staff)
+}
+
+pub fn colors() -> sql.Rows<Color> { Colors.readable() }
 
 pub type Dogs {}
 
@@ -129,7 +151,10 @@ pub type Records {}
 // A record is never changed or deleted. It can only be withdrawn.
 Records is tables.Shared {
   name = "record"
-  fixed = ["dog_id", "author_id", "kind", "parent_id", "trait_id", "result", "shows", "recorded_at"]
+  fixed = [
+    "dog_id", "author_id", "kind", "parent_id", "trait_id", "result", "shows", "color_id",
+    "recorded_at",
+  ]
 }
 
 pub fn records() -> sql.Rows<Records> { Records.rows().read_only() }

@@ -1,15 +1,17 @@
-// The traits that the registry follows. Staff add them, and anyone may read them.
+// The traits and coat colors that the registry follows. Staff add them, and anyone may read them.
 import error
 import json { Json }
 import server/db { Page, Tx }
 import server/http { Anyone, Created, Staff }
 import server/verbs { Verbs }
-import ./access { Trait }
+import ./access { Color, Trait }
 import ./inputs { Name, Paging }
 
 pub fn add_routes(edit router: http.Router<Text>) {
   router.read("GET /traits", list_traits)
   router.change("POST /traits", add_trait)
+  router.read("GET /colors", list_colors)
+  router.change("POST /colors", add_color)
 }
 
 fn list_traits(_: Anyone, paging: Paging) -> Page<Trait> {
@@ -38,4 +40,33 @@ pub fn check_visible(edit tx: Tx, id: Int) {
   if not named_trait(edit tx, id).is_visible {
     fail error.new(422, "That trait can't be judged by sight.", code: "not_visible")
   }
+}
+
+// ## Coat colors
+
+fn list_colors(_: Anyone, paging: Paging) -> Page<Color> {
+  db.page<Color>(access.colors(), "id", paging.page())
+}
+
+data NewColor is Json { name: Name, shows: List<Int> = [], lacks: List<Int> = [] }
+
+fn add_color(staff: Staff<Text>, edit tx: Tx, new: NewColor) -> Created<Color> {
+  trait_ids = new.shows + new.lacks
+  if Set.of(trait_ids).size != trait_ids.size {
+    fail error.new(422, "A color names each trait only once.", code: "repeated_trait")
+  }
+
+  for id in trait_ids { _ = named_trait(edit tx, id) }
+  added = tx.execute_one<Color>("""
+    insert into {access.colors_for_staff(staff)} (name, shows, lacks)
+    values ({new.name}, {new.shows}::bigint[], {new.lacks}::bigint[])
+    on conflict (name) do nothing returning *
+    """)
+  Created(added else fail error.conflict("A color has that name already.", code: "name_taken"))
+}
+
+// The color that a request's body names.
+pub fn named_color(edit tx: Tx, id: Int) -> Color {
+  tx.find<Color>(access.colors(), id)
+    else fail error.new(422, "No color has that id.", code: "unknown_color")
 }

@@ -75,5 +75,20 @@ pub Migrations is db.Schema {
           add constraint has_sighting check ((kind = 'observation') = (shows is not null))
         """,
     ),
+    db.step(
+      "record_coats",
+      """
+        create table color (
+          id bigserial primary key,
+          name text not null unique,
+          shows bigint[] not null,
+          lacks bigint[] not null,
+          constraint shows_or_lacks check (not shows && lacks));
+        alter table record
+          add color_id bigint references color,
+          add constraint names_color check ((kind = 'coat') = (color_id is not null));
+        create unique index one_coat on record (dog_id) where kind = 'coat' and withdrawn_at is null
+        """,
+    ),
   ]
 }

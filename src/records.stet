@@ -19,10 +19,11 @@ pub fn add_routes(edit router: http.Router<Text>) {
   router.change("POST /dogs/:id/parents", add_parent)
   router.change("POST /dogs/:id/tests", add_test)
   router.change("POST /dogs/:id/observations", add_observation)
+  router.change("POST /dogs/:id/coat", add_coat)
   router.change("DELETE /records/:id", withdraw)
 }
 
-pub type Kind = sire | dam | test | observation
+pub type Kind = sire | dam | test | observation | coat
 pub Kind is Json
 pub Kind is Row
 
@@ -36,6 +37,7 @@ pub data Record is Json, Row {
   trait_id: Int?,
   result: State?,
   shows: Bool?,
+  color_id: Int?,
   recorded_at: Moment,
   withdrawn_at: Moment?,
 }
@@ -77,6 +79,21 @@ fn add_observation(breeder: Breeder, edit tx: Tx, id: Int, new: NewObservation) 
     insert into {rows} (dog_id, author_id, kind, trait_id, shows)
     values ({id}, {breeder.id}, 'observation', {new.trait_id}, {new.shows}) returning *
     """)))
+}
+
+data NewCoat is Json { color_id: Int }
+
+fn add_coat(breeder: Breeder, edit tx: Tx, id: Int, new: NewCoat) -> Created<Record> {
+  rows = access.records_for_breeder(edit tx, breeder, id)
+  _ = catalog.named_color(edit tx, new.color_id)
+  added = tx.execute_one<Record>("""
+    insert into {rows} (dog_id, author_id, kind, color_id)
+    values ({id}, {breeder.id}, 'coat', {new.color_id})
+    on conflict do nothing returning *
+    """)
+  Created(
+    added else fail error.conflict("Withdraw the coat on record first.", code: "already_recorded")
+  )
 }
 
 // ## Parents

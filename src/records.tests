@@ -2,8 +2,8 @@ import keys
 import tasks
 import server/scenarios { anonymous }
 import ./scenes {
-  add_account, add_dog, add_trait, admin, created_id, name_parent, observe, report_test,
-  with_server,
+  add_account, add_dog, add_trait, admin, created_id, name_parent, observe, record_coat,
+  report_test, with_server,
 }
 
 with scenarios
@@ -107,6 +107,19 @@ test "only a dog's breeder records how it looks, and only for a visible trait" {
     expect observe(add_account("bo", :breeder), rex, long, shows: true).status() == 403
     expect observe(ann, rex, pra, shows: false).text_at("code") == "not_visible"
     expect observe(ann, rex, long, shows: false).json_at("shows") == "false"
+  })
+}
+
+test "a dog has one coat at a time, which its breeder records" {
+  with_server(() => {
+    ann = add_account("ann", :breeder)
+    (rex, black) = (add_dog(ann, "Rex", :male), created_id(scenes.add_color("black", [], [])))
+    expect record_coat(add_account("bo", :breeder), rex, black).status() == 403
+    expect record_coat(ann, rex, 99).text_at("code") == "unknown_color"
+    id = created_id(record_coat(ann, rex, black))
+    expect record_coat(ann, rex, black).text_at("code") == "already_recorded"
+    expect ann.delete("/records/{id}").status() == 204
+    expect record_coat(ann, rex, black).status() == 201
   })
 }
 

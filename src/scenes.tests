@@ -60,3 +60,14 @@ pub fn observe(breeder: TestClient, dog: Int, trait_id: Int, shows: Bool) -> Rep
   body = json.object().put("trait_id", trait_id).put("shows", shows).finish()
   breeder.post("/dogs/{dog}/observations", body)
 }
+
+pub fn add_color(name: Str, shows: [Int], lacks: [Int]) -> Reply {
+  admin().post(
+    "/colors",
+    json.object().put("name", name).put("shows", shows).put("lacks", lacks).finish(),
+  )
+}
+
+pub fn record_coat(breeder: TestClient, dog: Int, color_id: Int) -> Reply {
+  breeder.post("/dogs/{dog}/coat", json.object().put("color_id", color_id).finish())
+}
