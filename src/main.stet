@@ -13,6 +13,7 @@ import ./access { Role }
 import ./accounts
 import ./catalog
 import ./database
+import ./reports
 import ./records
 import ./dogs
 
@@ -21,6 +22,7 @@ fn add_routes(edit router: http.Router<Text>) {
   catalog.add_routes(edit router)
   dogs.add_routes(edit router)
   records.add_routes(edit router)
+  reports.add_routes(edit router)
   router.health("/healthz", () => true)
 }
 

@@ -71,3 +71,21 @@ pub fn add_color(name: Str, shows: [Int], lacks: [Int]) -> Reply {
 pub fn record_coat(breeder: TestClient, dog: Int, color_id: Int) -> Reply {
   breeder.post("/dogs/{dog}/coat", json.object().put("color_id", color_id).finish())
 }
+
+// A breeder's two dogs and their puppy, a laboratory, and a trait that can't be seen.
+pub data Litter { ann: TestClient, lab: TestClient, pra: Int, rex: Int, bea: Int, pip: Int }
+
+pub fn add_litter() -> Litter {
+  ann = add_account("Ann", :breeder)
+  pip = add_dog(ann, "Pip", :male)  // Parents needn't be registered first.
+  (rex, bea) = (add_dog(ann, "Rex", :male), add_dog(ann, "Bea", :female))
+  _ = created_id(name_parent(ann, pip, "sire", rex))
+  _ = created_id(name_parent(ann, pip, "dam", bea))
+  lab = add_account("Genelab", :laboratory)
+  Litter { ann, lab, pra: add_trait("PRA", is_visible: false), rex, bea, pip }
+}
+
+// Returns the record's id.
+pub fn Litter.tested(self, dog: Int, result: State) -> Int {
+  created_id(report_test(@lab, dog, @pra, result))
+}
