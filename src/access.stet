@@ -76,6 +76,11 @@ pub fn accounts_for_staff(staff: Staff<Text>) -> sql.Writable<Accounts, sql.Ever
   Accounts.whole().for_staff(staff)
 }
 
+// Whoever makes a record is named in the reasoning that cites it. Staff make none.
+pub data Author is Row { id: Int, name: Text }
+
+pub fn authors() -> sql.Rows<Author> { Accounts.whole().any_owner_read<Author>("role <> 'staff'") }
+
 pub type Traits {}
 
 // A trait is visible if every dog with two copies shows it, whatever its age and its other genes.

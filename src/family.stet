@@ -2,13 +2,23 @@
 // is all the dogs that are joined by parents and puppies, so no record outside it bears on them.
 import graph
 import server/db { Tx }
-import ./access { Color, Dog, Trait }
+import ./access { Author, Color, Dog, Trait }
 import ./deduction { Evidence, Finding, Link, Parents }
 import ./genetics { Range }
 import ./reasoning
 import ./records { Record }
 
-pub data Rows { dogs: List<Dog>, records: List<Record>, traits: List<Trait>, colors: List<Color> }
+pub data Rows {
+  dogs: List<Dog>,
+  records: List<Record>,
+  traits: List<Trait>,
+  colors: List<Color>,
+  authors: List<Author>,
+}
+
+pub fn Rows.color(self, id: Int) -> read Color {
+  @colors.first_where(color => color.id.value == id) else panic("a foreign key keeps each color")
+}
 
 // The families of these dogs, with the records that haven't been withdrawn.
 pub fn read(edit tx: Tx, dog_ids: [Int]) -> Rows {
@@ -24,11 +34,14 @@ pub fn read(edit tx: Tx, dog_ids: [Int]) -> Rows {
     select id from family where id is not null
     """)
 
+  found = tx.all<Record>("select * from {standing} where dog_id = any({ids}) order by id")
+  author_ids = Set.of(found.map(record => record.author_id)).keys()
   Rows {
     dogs: tx.all<Dog>("select * from {access.dogs()} where id = any({ids}) order by id"),
-    records: tx.all<Record>("select * from {standing} where dog_id = any({ids}) order by id"),
+    records: found,
     traits: tx.all<Trait>("select * from {access.traits()} order by id"),
     colors: tx.all<Color>("select * from {access.colors()}"),
+    authors: tx.all<Author>("select * from {access.authors()} where id = any({author_ids})"),
   }
 }
 
@@ -41,12 +54,12 @@ pub type Family {
 }
 
 // What a record says of each trait, by the trait's id.
-fn ranges_in(record: Record, colors: [Color]) -> List<(Int, Range)> {
+fn ranges_in(rows: Rows, record: Record) -> List<(Int, Range)> {
   match (record.trait_id, record.result, record.shows, record.color_id) {
     (some(trait_id), some(result), _, _) => [(trait_id, genetics.exactly(result))]
     (some(trait_id), _, some(shows), _) => [(trait_id, genetics.by_sight(shows))]
     (_, _, _, some(color_id)) => {
-      color = colors.first_where(each => each.id.value == color_id) else panic("a foreign key")
+      color = rows.color(color_id)
       color.shows.map(id => (id, genetics.by_sight(true)))
         + color.lacks.map(id => (id, genetics.by_sight(false)))
     }
@@ -80,7 +93,7 @@ pub fn Family.new(rows: Rows) -> Family {
       if record.kind == :sire { parents[dog].sire = link } else { parents[dog].dam = link }
     }
 
-    for (trait_id, range) in ranges_in(record, rows.colors) {
+    for (trait_id, range) in ranges_in(rows, record) {
       findings.get_or_insert(trait_id, []).push((dog, Finding { range, record: record.id }))
     }
   }
@@ -94,6 +107,11 @@ pub fn Family.dog(self, position: Size) -> read Dog { @rows.dogs[@order[position
 
 pub fn Family.record(self, id: Int) -> read Record {
   @rows.records[@rows.records.partition_point(record => record.id < id)]
+}
+
+pub fn Family.author_of(self, record: Record) -> Str {
+  @rows.authors.first_where(author => author.id == record.author_id)?.name
+    else panic("it was read with the record")
 }
 
 fn link_without(set_aside: Set<Int>, link: Link?) -> Link? {

@@ -9,12 +9,22 @@ import ./deduction { Evidence, Verdict }
 import ./family { Family }
 import ./genetics { State }
 import ./records { Record }
+import ./reasoning
+import ./wording { Sentence }
 
 pub fn add_routes(edit router: http.Router<Text>) {
   router.read("GET /dogs/:id/traits", show_report)
 }
 
-data TraitReport { trait_id: Int, name: Text, verdict: Verdict, could_be: List<State> }
+data TraitReport {
+  trait_id: Int,
+  name: Text,
+  verdict: Verdict,
+  could_be: List<State>,
+  summary: Text,
+  reasoning: List<Sentence>,
+}
+
 data Report is Json { dog: Dog, traits: List<TraitReport>, set_aside: List<Record> }
 
 fn show_report(_: Anyone, request: http.Request, id: Int) -> Report {
@@ -32,12 +42,15 @@ fn report_on(relatives: Family, dog_id: Int) -> Report {
   parents = relatives.parents_without(disputed)
   traits = relatives.rows.traits.map(each => {
     findings = relatives.findings_without(disputed, each.id.value)
-    conclusion = deduction.conclude(Evidence { parents, findings }, dog)
+    evidence = Evidence { parents, findings }
+    conclusion = deduction.conclude(evidence, dog)
     TraitReport {
       trait_id: each.id.value,
       name: each.name,
       verdict: conclusion.verdict,
       could_be: conclusion.could_be,
+      summary: wording.summary(relatives, evidence, dog, conclusion),
+      reasoning: wording.sentences(relatives, reasoning.explain(evidence, dog)),
     }
   })
 

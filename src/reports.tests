@@ -1,6 +1,9 @@
 import keys
 import server/scenarios { Reply, anonymous }
-import ./scenes { add_color, add_litter, add_trait, created_id, record_coat, with_server }
+import ./scenes {
+  add_color, add_dog, add_litter, add_trait, created_id, name_parent, observe, record_coat,
+  with_server,
+}
 
 with scenarios
 with keys.Keys, keys.KeyChecks = scenes.secrets()
@@ -76,5 +79,72 @@ test "a puppy whose coat puts its parents in doubt isn't clear of anything by th
 
     expect dogs.ann.delete("/records/{coat}").status() == 204
     expect verdict(dogs.pip) == "clear" and report(dogs.pip).int_at("set_aside.size") == 0
+  })
+}
+
+// ## Wording
+
+fn told(dog: Int, nth_trait: Int = 0) -> List<Text> {
+  (reply, path) = (report(dog), "traits.{nth_trait}")
+  steps = List.filled_by(
+    reply.int_at("{path}.reasoning.size"),
+    i => reply.text_at("{path}.reasoning.{i}.text"),
+  )
+  steps + [reply.text_at("{path}.summary")]
+}
+
+test "a family is told why a puppy is clear, or what's missing" {
+  with_server(() => {
+    dogs = add_litter()
+    _ = dogs.tested(dogs.rex, :clear)
+    expect told(dogs.pip) == [
+      "Rex is clear, since a test by Genelab says so.",
+      "Pip isn't affected, since his sire Rex is clear, and can only pass on a normal copy.",
+      "Pip could be clear or a carrier. The dam, Bea, isn't known to be clear.",
+    ]
+    expect told(dogs.bea)[0].contains("no undisputed sire on record")
+
+    _ = dogs.tested(dogs.bea, :clear)
+    expect told(dogs.pip)[2..] == [
+      "Pip is clear, since his sire Rex and his dam Bea are both clear.",
+      "Pip is clear: the evidence rules out both other states.",
+    ]
+    expect report(dogs.pip).json_at("traits.0.reasoning.2.record_ids") == "[1,2]"
+  })
+}
+
+test "a family is told what follows from a puppy's looks" {
+  with_server(() => {
+    (dogs, colors) = (add_litter(), add_labrador_colors())
+    _ = record_coat(dogs.ann, dogs.pip, colors.yellow)
+    _ = observe(dogs.ann, dogs.bea, 3, shows: false)
+    expect told(dogs.bea, 2) == [
+      "Pip is affected, since Ann recorded his coat as yellow.",
+      "Bea isn't clear, since her puppy Pip is affected, and so took a copy of the trait from each parent.",
+      "Bea isn't affected, since Ann saw that Bea doesn't show the trait.",
+      "Bea is a carrier: the evidence rules out both other states.",
+    ]
+  })
+}
+
+test "a family is told what follows from a mate, and from inbreeding" {
+  with_server(() => {
+    dogs = add_litter()
+    (sis, tot) = (add_dog(dogs.ann, "Sis", :female), add_dog(dogs.ann, "Tot", :male))
+    for (dog, sire, dam) in [(sis, dogs.rex, dogs.bea), (tot, dogs.pip, sis)] {
+      _ = created_id(name_parent(dogs.ann, dog, "sire", sire))
+      _ = created_id(name_parent(dogs.ann, dog, "dam", dam))
+    }
+
+    _ = dogs.tested(dogs.bea, :clear)
+    _ = dogs.tested(tot, :carrier)
+    expect told(dogs.rex)[2..] == [
+      "Rex isn't clear, since his descendant Tot has a copy of the trait, and every line that it could have come by leads back to Rex.",
+      "Rex could be a carrier or affected.",
+    ]
+
+    _ = dogs.tested(sis, :carrier)
+    expect told(dogs.rex)[2]
+      == "Rex isn't clear, since his puppy Sis has a copy of the trait, which can't have come from Bea, who is clear."
   })
 }

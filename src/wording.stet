@@ -1,0 +1,106 @@
+// Puts the reasoning into sentences that a family can follow.
+import json { Json }
+import ./access { Dog }
+import ./deduction { Conclusion, Evidence, Link }
+import ./family { Family }
+import ./genetics { Range }
+import ./reasoning { Step }
+import ./records { Record }
+
+pub data Sentence is Json { dog_id: Int, text: Text, record_ids: List<Int> }
+
+table is_what(range: Range) -> Str {
+  :anything     => "could be in any state"
+  :not_affected => "isn't affected"
+  :not_clear    => "isn't clear"
+  :clear        => "is clear"
+  :carrier      => "is a carrier"
+  :affected     => "is affected"
+}
+
+fn their(dog: Dog) -> Str {
+  if dog.sex == :male { "his" } else { "her" }
+}
+
+fn role_of(parent: Dog) -> Str {
+  if parent.sex == :male { "sire" } else { "dam" }
+}
+
+fn source(relatives: Family, record: Record) -> Text {
+  author = relatives.author_of(record)
+  dog = relatives.dog(relatives.position_of(record.dog_id))
+  if record.color_id is some(id) {
+    return "{author} recorded {their(dog)} coat as {relatives.rows.color(id).name}"
+  }
+
+  match record.shows {
+    some(true) => "{author} saw that {dog.name} shows the trait"
+    some(false) => "{author} saw that {dog.name} doesn't show the trait"
+    none => "a test by {author} says so"
+  }
+}
+
+fn because(relatives: Family, step: Step) -> Text {
+  own = their(relatives.dog(step.dog))
+
+  // A step from a relative finds one kind of copy. Only dogs in one state have just that kind, and
+  // only those in the opposite state lack it.
+  (copy_found, with_only_that, without_it) = if step.range == :not_clear {
+    ("a copy of the trait", "affected", "clear")
+  } else {
+    ("a normal copy", "clear", "affected")
+  }
+
+  match step.reason {
+    :recorded(id) => source(relatives, relatives.record(id))
+    :parent(link) => {
+      parent = relatives.dog(link.parent)
+      "{own} {role_of(parent)} {parent.name} is {with_only_that}, and can only pass on {copy_found}"
+    }
+    :parents(sire, dam) => {
+      (sire_name, dam_name) = (relatives.dog(sire.parent).name, relatives.dog(dam.parent).name)
+      "{own} sire {sire_name} and {own} dam {dam_name} are both {step.range.name}"
+    }
+    :puppy(puppy, _) => "{own} puppy {relatives.dog(puppy).name} is {with_only_that}, and so took {copy_found} from each parent"
+    :puppy_and_mate(puppy, _, mate) => "{own} puppy {relatives.dog(puppy).name} has {copy_found}, "
+      + "which can't have come from {relatives.dog(mate.parent).name}, who is {without_it}"
+    :inbred_descendant(descendant, _) =>
+      "{own} descendant {relatives.dog(descendant).name} has {copy_found}, "
+        + "and every line that it could have come by leads back to {relatives.dog(step.dog).name}"
+  }
+}
+
+pub fn sentences(relatives: Family, steps: [Step]) -> List<Sentence> {
+  steps.map(step => {
+    dog = relatives.dog(step.dog)
+    Sentence {
+      dog_id: dog.id.value,
+      text: "{dog.name} {is_what(step.range)}, since {because(relatives, step)}.",
+      record_ids: step.records(),
+    }
+  })
+}
+
+// Says what keeps a dog from being clear by its ancestry, on one side. `link` is none if that
+// parent is unknown or in dispute.
+fn gap(relatives: Family, role: Str, link: Link?, ranges: [Range]) -> Text {
+  known = link
+    else return " There's no undisputed {role} on record, and an unknown parent could have any copy."
+  if ranges[known.parent] == :clear { return "" }
+  " The {role}, {relatives.dog(known.parent).name}, isn't known to be clear."
+}
+
+pub fn summary(relatives: Family, evidence: Evidence, dog: Size, conclusion: Conclusion) -> Text {
+  name = relatives.dog(dog).name
+  states =
+    conclusion.could_be.map(state => if state == :carrier { "a carrier" } else { state.name })
+  if conclusion.verdict != :undetermined {
+    return "{name} is {states[0]}: the evidence rules out both other states."
+  }
+
+  open = "{name} could be {states.join(" or ")}."
+  if not conclusion.could_be.has(:clear) { return open }
+
+  (parents, ranges) = (evidence.parents[dog], deduction.pass_down(evidence).ranges)
+  open + gap(relatives, "sire", parents.sire, ranges) + gap(relatives, "dam", parents.dam, ranges)
+}
