@@ -90,5 +90,11 @@ pub Migrations is db.Schema {
         create unique index one_coat on record (dog_id) where kind = 'coat' and withdrawn_at is null
         """,
     ),
+    db.step(
+      "index_records_by_author",
+      """
+        create index record_by_author on record (author_id)
+        """,
+    ),
   ]
 }

@@ -1,5 +1,6 @@
 // Reads a family from the database, and arranges its records as evidence about each trait. A family
 // is all the dogs that are joined by parents and puppies, so no record outside it bears on them.
+import error
 import graph
 import server/db { Tx }
 import ./access { Author, Color, Dog, Trait }
@@ -43,6 +44,13 @@ pub fn read(edit tx: Tx, dog_ids: [Int]) -> Rows {
     colors: tx.all<Color>("select * from {access.colors()}"),
     authors: tx.all<Author>("select * from {access.authors()} where id = any({author_ids})"),
   }
+}
+
+pub fn of_dog(id: Int) -> Rows {
+  db.snapshot(tx => {
+    _ = error.found(tx.find<Dog>(access.dogs(), id))
+    read(edit tx, [id])
+  })
 }
 
 pub type Family {

@@ -13,6 +13,7 @@ import ./access { Role }
 import ./accounts
 import ./catalog
 import ./database
+import ./disputes
 import ./reports
 import ./records
 import ./dogs
@@ -23,6 +24,7 @@ fn add_routes(edit router: http.Router<Text>) {
   dogs.add_routes(edit router)
   records.add_routes(edit router)
   reports.add_routes(edit router)
+  disputes.add_routes(edit router)
   router.health("/healthz", () => true)
 }
 

@@ -1,7 +1,5 @@
 // What a family is told about a dog. It's worked out afresh from the standing records each time.
-import error
 import json { Json }
-import server/db
 import server/http { Anyone }
 import server/verbs { Verbs }
 import ./access { Dog }
@@ -28,11 +26,7 @@ data TraitReport {
 data Report is Json { dog: Dog, traits: List<TraitReport>, set_aside: List<Record> }
 
 fn show_report(_: Anyone, request: http.Request, id: Int) -> Report {
-  rows = db.snapshot(tx => {
-    _ = error.found(tx.find<Dog>(access.dogs(), id))
-    family.read(edit tx, [id])
-  })
-
+  rows = family.of_dog(id)
   request.compute(() => report_on(Family(rows), id))
 }
 

@@ -1,0 +1,120 @@
+// Lists the records that contradict each other, for the people who can put them right.
+import error
+import json { Json }
+import server/db { Page }
+import server/http { Anyone, SignedIn }
+import server/verbs { Verbs }
+import ./access
+import ./deduction { Evidence }
+import ./family { Family }
+import ./reasoning
+import ./records { Record }
+import ./wording { Sentence }
+
+pub fn add_routes(edit router: http.Router<Text>) {
+  router.read("GET /contradictions", list_for_caller)
+  router.read("GET /dogs/:id/contradictions", list_for_dog)
+}
+
+// These records can't all be true. The reasoning reaches conclusions about `dog_id` that disagree.
+data Contradiction is Json {
+  trait_id: Int,
+  dog_id: Int,
+  summary: Text,
+  records: List<Record>,
+  reasoning: List<Sentence>,
+}
+
+type Party = account(Int) | dog(Int)
+
+fn Party.is_concerned_by(self, relatives: Family, record: Record) -> Bool {
+  named = [record.dog_id, record.parent_id else record.dog_id]
+  match self {
+    :dog(id) => named.has(id)
+    :account(id) => record.author_id == id
+      or named.any(dog_id => relatives.dog(relatives.position_of(dog_id)).breeder_id == id)
+  }
+}
+
+fn list_for_caller(
+  caller: SignedIn<Text>,
+  request: http.Request,
+  wanted: Wanted,
+) -> Page<Contradiction> {
+  (id, after) = (access.account_id(caller), wanted.place())
+  rows = db.snapshot(tx => {
+    dog_ids = tx.all<Int>("""
+      select id from {access.dogs()} where breeder_id = {id}
+      union select dog_id from {access.standing_records()} where author_id = {id}
+      """)
+    family.read(edit tx, dog_ids)
+  })
+
+  request.compute(() => page_of(Family(rows), :account(id), after, wanted.limit))
+}
+
+fn list_for_dog(_: Anyone, request: http.Request, id: Int, wanted: Wanted) -> Page<Contradiction> {
+  after = wanted.place()
+  rows = family.of_dog(id)
+  request.compute(() => page_of(Family(rows), :dog(id), after, wanted.limit))
+}
+
+// ## Pages
+// Contradictions are in order of their trait's id and then their dog's, and `after` holds those
+// two.
+
+type PageSize = Int where 1 <= it <= 100
+data Wanted is http.Query { after: Text? = none, limit: PageSize = 100 }
+
+fn Wanted.place(self) -> (Int, Int) {
+  after = @after else return (0, 0)
+  (trait_id, dog_id) = after.cut('.')
+  if trait_id.to_int() is some(first) and dog_id?.to_int() is some(second) {
+    return (first, second)
+  }
+
+  fail error.bad_request("`after` has to be an earlier page's `next`.")
+}
+
+// One contradiction can cite a long line of ancestors, so a page also ends once it has this many.
+const records_in_a_full_page = 5_000
+
+fn page_of(
+  relatives: Family,
+  party: Party,
+  after: (Int, Int),
+  limit: PageSize,
+) -> Page<Contradiction> {
+  var items = List<Contradiction>()
+  for each in relatives.rows.traits {
+    trait_id = each.id.value
+    findings = relatives.findings_without(Set(), trait_id)
+    evidence = Evidence { parents: relatives.parents, findings }
+    pass = deduction.pass_down(evidence)
+    for position in pass.contradicted.sorted_by(position => relatives.dog(position).id.value) {
+      dog = relatives.dog(position)
+      if (trait_id, dog.id.value) <= after { continue }
+
+      steps = reasoning.explain_contradictions(evidence, pass, [position])
+      cited = reasoning.records_cited(steps).keys().sorted().map(id => relatives.record(id))
+      if not cited.any(record => party.is_concerned_by(relatives, record)) { continue }
+
+      is_full =
+        items.size == limit or items.sum(item => item.records.size) >= records_in_a_full_page
+      if is_full and items.last() is some(last) {
+        next = "{last.trait_id}.{last.dog_id}"
+        return Page { items, next }
+      }
+
+      items.push(Contradiction {
+        trait_id,
+        dog_id: dog.id.value,
+        summary: "These records can't all be true, since they disagree about {each.name} in {dog.name}.",
+        records: cited,
+        reasoning: wording.sentences(relatives, steps),
+      })
+    }
+  }
+
+  Page { items, next: none }
+}

@@ -1,0 +1,55 @@
+import keys
+import server/scenarios { anonymous }
+import ./scenes { add_account, add_dog, add_litter, created_id, name_parent, with_server }
+
+with scenarios
+with keys.Keys, keys.KeyChecks = scenes.secrets()
+
+test "everyone whose dog or record is in a contradiction sees it, until it's put right" {
+  with_server(() => {
+    dogs = add_litter()
+    (bo, cy) = (add_account("Bo", :breeder), add_account("Cy", :breeder))
+    (tot, kit) = (add_dog(bo, "Tot", :male), add_dog(cy, "Kit", :male))
+    link = created_id(name_parent(bo, tot, "sire", dogs.rex))
+    _ = created_id(name_parent(cy, kit, "sire", dogs.rex))
+    (clear, affected) = (dogs.tested(dogs.rex, :clear), dogs.tested(tot, :affected))
+
+    for party in [dogs.ann, bo, dogs.lab] {
+      listed = party.get("/contradictions")
+      expect listed.int_at("items.size") == 1 and listed.int_at("items.0.dog_id") == tot
+      expect listed.int_at("items.0.records.size") == 3
+      for i, id in [link, clear, affected] { expect listed.int_at("items.0.records.{i}.id") == id }
+      expect listed.text_at("items.0.reasoning.1.text")
+        .starts_with("Tot isn't affected, since his sire")
+      expect listed.text_at("items.0.reasoning.2.text").starts_with("Tot is affected, since a test")
+    }
+
+    expect cy.get("/contradictions").int_at("items.size") == 0
+    expect anonymous().get("/contradictions").status() == 401
+    expect anonymous().get("/dogs/{dogs.rex}/contradictions").int_at("items.size") == 1
+    expect anonymous().get("/dogs/{kit}/contradictions").int_at("items.size") == 0
+    expect anonymous().get("/dogs/99/contradictions").status() == 404
+    expect anonymous().get("/dogs/{dogs.rex}/traits").text_at("traits.0.verdict") == "undetermined"
+
+    expect bo.delete("/records/{link}").status() == 204
+    expect dogs.ann.get("/contradictions").int_at("items.size") == 0
+    expect anonymous().get("/dogs/{dogs.rex}/traits").text_at("traits.0.verdict") == "clear"
+  })
+}
+
+test "contradictions come a page at a time" {
+  with_server(() => {
+    dogs = add_litter()
+    for dog in [dogs.rex, dogs.bea, dogs.pip] {
+      _ = dogs.tested(dog, :clear)
+      _ = dogs.tested(dog, :carrier)
+    }
+
+    first = dogs.ann.get("/contradictions?limit=2")
+    expect [first.int_at("items.0.dog_id"), first.int_at("items.1.dog_id")] == [dogs.pip, dogs.rex]
+    second = dogs.ann.get("/contradictions?limit=1&after={first.text_at("next")}")
+    expect second.int_at("items.0.dog_id") == dogs.bea and not second.contains(`"next":"`)
+    expect dogs.ann.get("/contradictions?after=nonsense").status() == 400
+    expect add_account("Di", :breeder).get("/contradictions").int_at("items.size") == 0
+  })
+}
