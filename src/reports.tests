@@ -1,7 +1,7 @@
 import keys
 import server/scenarios { Reply, anonymous }
 import ./scenes {
-  add_color, add_dog, add_litter, add_trait, created_id, name_parent, observe, record_coat,
+  add_dog, add_labrador_colors, add_litter, created_id, name_parent, observe, record_coat,
   with_server,
 }
 
@@ -38,18 +38,6 @@ test "withdrawing a test removes what rested on it alone, and nothing else" {
     expect verdict(dogs.pip) == "undetermined" and verdict(dogs.rex) == "undetermined"
     expect verdict(dogs.bea) == "clear"
   })
-}
-
-data Labradors { black: Int, chocolate: Int, yellow: Int }
-
-// Adds the traits brown and yellow, in that order.
-fn add_labrador_colors() -> Labradors {
-  (brown, yellow) = (add_trait("brown", is_visible: false), add_trait("yellow", is_visible: true))
-  Labradors {
-    black: created_id(add_color("black", shows: [], lacks: [brown, yellow])),
-    chocolate: created_id(add_color("chocolate", shows: [brown], lacks: [yellow])),
-    yellow: created_id(add_color("yellow", shows: [yellow], lacks: [])),
-  }
 }
 
 test "a chocolate puppy makes its black sire a carrier, but its yellow dam may be brown underneath" {

@@ -89,3 +89,15 @@ pub fn add_litter() -> Litter {
 pub fn Litter.tested(self, dog: Int, result: State) -> Int {
   created_id(report_test(@lab, dog, @pra, result))
 }
+
+pub data Labradors { black: Int, chocolate: Int, yellow: Int }
+
+// Adds the traits brown and yellow, in that order.
+pub fn add_labrador_colors() -> Labradors {
+  (brown, yellow) = (add_trait("brown", is_visible: false), add_trait("yellow", is_visible: true))
+  Labradors {
+    black: created_id(add_color("black", shows: [], lacks: [brown, yellow])),
+    chocolate: created_id(add_color("chocolate", shows: [brown], lacks: [yellow])),
+    yellow: created_id(add_color("yellow", shows: [yellow], lacks: [])),
+  }
+}
