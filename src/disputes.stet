@@ -42,21 +42,19 @@ fn list_for_caller(
   wanted: Wanted,
 ) -> Page<Contradiction> {
   (id, after) = (access.account_id(caller), wanted.place())
-  rows = db.snapshot(tx => {
-    dog_ids = tx.all<Int>("""
+  family.study(
+    request,
+    tx => tx.all<Int>("""
       select id from {access.dogs()} where breeder_id = {id}
       union select dog_id from {access.standing_records()} where author_id = {id}
-      """)
-    family.read(edit tx, dog_ids)
-  })
-
-  request.compute(() => page_of(Family(rows), :account(id), after, wanted.limit))
+      """),
+    relatives => page_of(relatives, :account(id), after, wanted.limit),
+  )
 }
 
 fn list_for_dog(_: Anyone, request: http.Request, id: Int, wanted: Wanted) -> Page<Contradiction> {
   after = wanted.place()
-  rows = family.of_dog(id)
-  request.compute(() => page_of(Family(rows), :dog(id), after, wanted.limit))
+  family.study_dog(request, id, relatives => page_of(relatives, :dog(id), after, wanted.limit))
 }
 
 // ## Pages

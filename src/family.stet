@@ -2,7 +2,10 @@
 // is all the dogs that are joined by parents and puppies, so no record outside it bears on them.
 import error
 import graph
+import semaphore
+import tasks
 import server/db { Tx }
+import server/http
 import ./access { Author, Color, Dog, Trait }
 import ./deduction { Evidence, Finding, Link, Parents }
 import ./genetics { Range }
@@ -22,7 +25,7 @@ pub fn Rows.color(self, id: Int) -> read Color {
 }
 
 // The families of these dogs, with the records that haven't been withdrawn.
-pub fn read(edit tx: Tx, dog_ids: [Int]) -> Rows {
+fn read(edit tx: Tx, dog_ids: [Int]) -> Rows {
   standing = access.standing_records()
   ids = tx.all<Int>("""
     with recursive family (id) as (
@@ -46,11 +49,31 @@ pub fn read(edit tx: Tx, dog_ids: [Int]) -> Rows {
   }
 }
 
-pub fn of_dog(id: Int) -> Rows {
-  db.snapshot(tx => {
-    _ = error.found(tx.find<Dog>(access.dogs(), id))
-    read(edit tx, [id])
-  })
+// A family can be a whole breed. So only a few are worked on at once, which bounds the memory that
+// they take, and leaves the database's other connections for the rest of the routes.
+pub locked port Turns = semaphore.Semaphore
+
+pub const max_at_once = 4
+
+// For the routes that call `study`.
+pub const route_options = http.Options { cpu: 5s, memory: 512 << 20, slow: :finish }
+
+// Reads the families of the dogs that `choose` returns, as they are at one moment, for `work`.
+pub fn study<R: Copy + Owned>(
+  request: http.Request,
+  choose: fn(edit Tx) -> List<Int> fails error.Error,
+  work: pure fn(Family) -> R,
+) -> R {
+  semaphore.with_permit(Turns, 20s, () => {
+    rows = db.snapshot(tx => read(edit tx, choose(edit tx)))
+    request.compute(() => work(Family(rows)))
+  }) catch tasks.CancelReason(_) {
+    fail error.with_retry_after(error.unavailable("Too many reports are waiting."), 10s)
+  }
+}
+
+pub fn study_dog<R: Copy + Owned>(request: http.Request, id: Int, work: pure fn(Family) -> R) -> R {
+  study(request, tx => [error.found(tx.find<Dog>(access.dogs(), id)).id.value], work)
 }
 
 pub type Family {

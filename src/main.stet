@@ -4,6 +4,7 @@
 
 import cores
 import keys
+import semaphore
 import settings
 import system
 import server/config
@@ -14,17 +15,21 @@ import ./accounts
 import ./catalog
 import ./database
 import ./disputes
-import ./reports
-import ./records
 import ./dogs
+import ./family
+import ./records
+import ./reports
 
 fn add_routes(edit router: http.Router<Text>) {
   accounts.add_routes(edit router)
   catalog.add_routes(edit router)
   dogs.add_routes(edit router)
   records.add_routes(edit router)
-  reports.add_routes(edit router)
-  disputes.add_routes(edit router)
+  router.with(family.route_options, group => {
+    reports.add_routes(edit group)
+    disputes.add_routes(edit group)
+  })
+
   router.health("/healthz", () => true)
 }
 
@@ -50,16 +55,18 @@ pub fn main() {
 
   // Up to four cores serve requests. They share what's created above, and the database's
   // connections. Each has its own copy of anything that's created inside this call.
-  cores.each(config.core_count(port), _ => {
-    with Db = opened {
-      http.serve(
-        host,
-        port,
-        http_config,
-        request => access.sign_in(request, admin_token),
-        http.json_errors,
-        add_routes,
-      )
-    }
-  })
+  with family.Turns = semaphore.Semaphore.new(family.max_at_once) {
+    cores.each(config.core_count(port), _ => {
+      with Db = opened {
+        http.serve(
+          host,
+          port,
+          http_config,
+          request => access.sign_in(request, admin_token),
+          http.json_errors,
+          add_routes,
+        )
+      }
+    })
+  }
 }

@@ -26,8 +26,7 @@ data TraitReport {
 data Report is Json { dog: Dog, traits: List<TraitReport>, set_aside: List<Record> }
 
 fn show_report(_: Anyone, request: http.Request, id: Int) -> Report {
-  rows = family.of_dog(id)
-  request.compute(() => report_on(Family(rows), id))
+  family.study_dog(request, id, relatives => report_on(relatives, id))
 }
 
 fn report_on(relatives: Family, dog_id: Int) -> Report {
