@@ -71,3 +71,21 @@ pub fn explain_contradictions(
 
   take trail.steps
 }
+
+// Which of these dogs is the first whose contradiction cites a wanted record. They share a trail,
+// so the ancestors that they have in common are only looked at once.
+pub fn find_contradiction_citing(
+  evidence: Evidence,
+  pass: deduction.Pass,
+  dogs: [Size],
+  is_wanted: fn(Int) -> Bool,
+) -> Size? {
+  var trail = Trail { evidence, ranges: pass.ranges }
+  for at, dog in dogs {
+    trail.explain_contradiction(dog)
+    if trail.steps.any(step => step.records().any(id => is_wanted(id))) { return at }
+    trail.steps.clear()
+  }
+
+  none
+}

@@ -4,10 +4,10 @@ import json { Json }
 import server/db { Page }
 import server/http { Anyone, SignedIn }
 import server/verbs { Verbs }
-import ./access
+import ./access { Dog, Trait }
 import ./deduction { Evidence }
 import ./family { Family }
-import ./reasoning
+import ./reasoning { Step }
 import ./records { Record }
 import ./wording { Sentence }
 
@@ -23,6 +23,16 @@ data Contradiction is Json {
   summary: Text,
   records: List<Record>,
   reasoning: List<Sentence>,
+}
+
+fn describe(relatives: Family, about: Trait, dog: Dog, steps: [Step]) -> Contradiction {
+  Contradiction {
+    trait_id: about.id.value,
+    dog_id: dog.id.value,
+    summary: "These records can't all be true. They disagree about {about.name} in {dog.name}.",
+    records: reasoning.records_cited(steps).keys().sorted().map(id => relatives.record(id)),
+    reasoning: wording.sentences(relatives, steps),
+  }
 }
 
 type Party = account(Int) | dog(Int)
@@ -89,14 +99,15 @@ fn page_of(
     findings = relatives.findings_without(Set(), trait_id)
     evidence = Evidence { parents: relatives.parents, findings }
     pass = deduction.pass_down(evidence)
-    for position in pass.contradicted.sorted_by(position => relatives.dog(position).id.value) {
-      dog = relatives.dog(position)
-      if (trait_id, dog.id.value) <= after { continue }
-
-      steps = reasoning.explain_contradictions(evidence, pass, [position])
-      cited = reasoning.records_cited(steps).keys().sorted().map(id => relatives.record(id))
-      if not cited.any(record => party.is_concerned_by(relatives, record)) { continue }
-
+    var left = pass.contradicted.filter(dog => (trait_id, relatives.dog(dog).id.value) > after)
+    left.sort_by(dog => relatives.dog(dog).id.value)
+    loop {
+      at = reasoning.find_contradiction_citing(
+        evidence,
+        pass,
+        left,
+        id => party.is_concerned_by(relatives, relatives.record(id)),
+      ) else break
       is_full =
         items.size == limit or items.sum(item => item.records.size) >= records_in_a_full_page
       if is_full and items.last() is some(last) {
@@ -104,13 +115,9 @@ fn page_of(
         return Page { items, next }
       }
 
-      items.push(Contradiction {
-        trait_id,
-        dog_id: dog.id.value,
-        summary: "These records can't all be true, since they disagree about {each.name} in {dog.name}.",
-        records: cited,
-        reasoning: wording.sentences(relatives, steps),
-      })
+      steps = reasoning.explain_contradictions(evidence, pass, [left[at]])
+      items.push(describe(relatives, each, relatives.dog(left[at]), steps))
+      left.remove_range(0, at + 1)
     }
   }
 

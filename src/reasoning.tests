@@ -96,6 +96,15 @@ test "each contradiction is real, and setting them all aside leaves nothing that
     expect records_cited(explain_contradictions(whole.evidence(), pass, pass.contradicted))
       == disputed
 
+    for wanted in disputed {
+      expect find_contradiction_citing(
+        whole.evidence(),
+        pass,
+        pass.contradicted,
+        id => id == wanted,
+      ) == contradictions(dogs).find_where(records => records.has(wanted))
+    }
+
     rest = sketch_with(dogs, record => not disputed.has(record))
     for at, dog in dogs {
       states = states_left(rest.evidence(), at)

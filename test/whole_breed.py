@@ -54,10 +54,15 @@ def wait_until_up():
     sys.exit("the server didn't start")
 
 
+def run_sql(statements):
+    subprocess.run(["psql", "-q", "-o", os.devnull, "-v", "ON_ERROR_STOP=1", os.environ["DATABASE_URL"]],
+                   input=statements, text=True, check=True)
+
+
 def add_breed():
     """Odd dogs are male. Only the founders are tested for trait 1, so the rest are clear by descent."""
     mate = f"(n - 1) / {GENERATION} * {GENERATION} - {GENERATION} + floor(random() * {GENERATION // 2}) * 2"
-    statements = f"""
+    run_sql(f"""
         select setseed(0.5);
         insert into trait (name, is_visible) select 'trait ' || n, false from generate_series(1, {TRAITS}) n;
         insert into dog (breeder_id, name, sex)
@@ -69,9 +74,7 @@ def add_breed():
         insert into record (dog_id, author_id, kind, parent_id)
           select n, 2, kind, {mate} + side
           from generate_series({GENERATION + 1}, {DOGS}) n, (values ('sire', 1), ('dam', 2)) role (kind, side);
-        analyze"""
-    subprocess.run(["psql", "-q", "-o", os.devnull, "-v", "ON_ERROR_STOP=1", os.environ["DATABASE_URL"]],
-                   input=statements, text=True, check=True)
+        analyze""")
 
 
 def verdict(dog):
@@ -105,6 +108,21 @@ def check_a_crowd(breeder):
     assert all(reply["traits"][0]["verdict"] == "clear" for status, reply in replies if status == 200)
 
 
+def check_many_contradictions(breeder):
+    """The whole last generation contradicts its ancestry, and each cites thousands of records."""
+    first = DOGS - GENERATION + 1
+    run_sql(f"""
+        insert into record (dog_id, author_id, kind, trait_id, result)
+          select n, 3, 'test', 1, 'carrier' from generate_series({first}, {DOGS}) n""")
+    assert verdict(DOGS) == "undetermined"
+    assert [item["dog_id"] for item in ok("GET", f"/dogs/{DOGS}/contradictions")["items"]] == [DOGS]
+
+    page = ok("GET", "/contradictions", token=breeder)
+    assert page["items"][0]["dog_id"] == first
+    following = ok("GET", f"/contradictions?after={page['next']}", token=breeder)
+    assert following["items"][0]["dog_id"] == first + len(page["items"])
+
+
 server = subprocess.Popen([os.environ["PROGRAM"]], env={**os.environ, "ADMIN_TOKEN": ADMIN})
 try:
     wait_until_up()
@@ -112,6 +130,7 @@ try:
     add_breed()
     check_answers(breeder, lab)
     check_a_crowd(breeder)
+    check_many_contradictions(breeder)
 finally:
     server.terminate()
     server.wait()
