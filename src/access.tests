@@ -11,13 +11,16 @@ fn set_up_kennel(name: Str) -> Customer {
   (breeder, lab) = (add_account(name, :breeder), add_account("{name} lab", :laboratory))
   rival = add_account("{name} rival", :breeder)
   long = scenes.add_trait("{name} long coat", is_visible: true)
-  color = created_id(scenes.add_color("{name} black", shows: [], lacks: [long]))
+  color = created_id(scenes.add_color("{name} white", shows: [], lacks: []))
   (rex, pip) =
     (scenes.add_dog(breeder, "{name} Rex", :male), scenes.add_dog(breeder, "{name} Pip", :male))
   _ = created_id(scenes.name_parent(breeder, pip, "sire", rex))
   _ = created_id(scenes.record_coat(breeder, pip, color))
   _ = created_id(scenes.observe(breeder, pip, long, shows: false))
   _ = created_id(scenes.report_test(lab, pip, long, :affected))
+  for path in ["/contradictions", "/dogs/{pip}/contradictions"] {
+    _ = breeder.get("{path}?after=0.0")
+  }
 
   Customer {
     people: [breeder, lab, rival],
