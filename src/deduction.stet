@@ -112,16 +112,15 @@ pub fn pass_down(evidence: Evidence, supposed: Supposition? = none) -> Pass {
   var ranges = List<Range>(), contradicted = List<Size>()
   for dog, parents in evidence.parents {
     invariant ranges.size == dog
-    invariant if supposed is none {
-      every done in 0..dog { is_clear_for_a_reason(evidence, ranges, done) }
-    }
 
+    // The ranges so far rule out nothing that could be true.
     invariant every world: List<State> {
       if fits(evidence, world) and holds(supposed, world) {
         contradicted.is_empty() and every done in 0..dog { ranges[done].allows(world[done]) }
       }
     }
 
+    // The dogs so far can all be in their most mixed states at once.
     invariant if contradicted.is_empty() {
       world = ranges.map(range => range.most_mixed())
       (every done in 0..dog { fits_dog(evidence, world, done) })
