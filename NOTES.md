@@ -16,3 +16,14 @@ SPEC.md is a short brief. These are the choices that the owner is most likely to
 5. Records that contradict each other are shown to their breeders, and no verdict rests on them. A dog is never called clear while a record says that it has a copy.
 6. Only a laboratory records a test, and only a dog's breeder records its parents and looks. Only a record's author, or staff, can withdraw it.
 7. A dog has at most one sire and one dam, and is never its own ancestor.
+
+## Other rules
+- A record that contradicts another is accepted, since it may be the true one.
+- A contradiction is listed at the dog whose own records disagree with each other or with its parents. It names the records that disagree, back to the nearest ancestors with a record of their own. For a parent, it names both its own records and its descent, so that neither can still call it clear.
+- Setting a record aside can leave a relative undetermined, and withdrawing a wrong one can bring a verdict back.
+- A laboratory may test anyone's dog, and a dog may have any number of tests and observations. A newer one doesn't replace an older one.
+- To change a dog's sire, dam or coat, withdraw the one on record first. A sire has to be male, and a dam female.
+- Withdrawing is final, and doing it again changes nothing. The record stays on view, with the time that it was withdrawn.
+- Dogs, traits and colors can't be changed or deleted. Names have 1 to 100 characters. A trait's or a color's has to be unique, but a dog's needn't be.
+- The reasoning gives the name of each breeder or laboratory whose test, coat or observation it cites.
+- A page of contradictions may end before its `limit`, once it cites 5,000 records.

@@ -1,3 +1,79 @@
 # Puppy Carrier Deductions
 
-An HTTP service on Postgres that says which hidden traits a puppy could carry.
+An HTTP service on Postgres that says which hidden traits a puppy could carry. Breeders record parents and coat colors, and laboratories add test results. The service reasons down from parents and up from puppies and mates, and calls each dog `clear`, `carrier`, `affected` or `undetermined`, with its reasons. It also lists the records that contradict each other. No conclusion is stored, so a withdrawn record stops counting at once.
+
+## Running it
+It needs Postgres 14 or later, and creates its own tables. Set DATABASE_URL to an empty database, and then:
+
+    stet build
+    export ADMIN_TOKEN=$(openssl rand -hex 16)
+    tmp/main &
+
+It listens on 127.0.0.1:8080, unless you set HOST or PORT. In production, set HOSTS to its public names.
+
+Staff, who hold ADMIN_TOKEN, add a breeder, a laboratory and a trait. The breeder registers a litter, and the laboratory tests its sire:
+
+    post() { curl -s "127.0.0.1:8080$2" -H "Authorization: Bearer $1" --json "$3"; echo; }
+    token() { post "$ADMIN_TOKEN" "/accounts/$1/token" '' | cut -d'"' -f4; }
+
+    post "$ADMIN_TOKEN" /accounts '{"name": "Ann", "role": "breeder"}'
+    post "$ADMIN_TOKEN" /accounts '{"name": "Genelab", "role": "laboratory"}'
+    post "$ADMIN_TOKEN" /traits '{"name": "PRA", "is_visible": false}'
+    ANN=$(token 2) LAB=$(token 3)
+
+    post "$ANN" /dogs '{"name": "Rex", "sex": "male"}'
+    post "$ANN" /dogs '{"name": "Bea", "sex": "female"}'
+    post "$ANN" /dogs '{"name": "Pip", "sex": "male"}'
+    post "$ANN" /dogs/3/parents '{"role": "sire", "parent_id": 1}'
+    post "$ANN" /dogs/3/parents '{"role": "dam", "parent_id": 2}'
+    post "$LAB" /dogs/1/tests '{"trait_id": 1, "result": "clear"}'
+
+    curl -s 127.0.0.1:8080/dogs/3/traits
+
+A family needs no account for that last request. Its reply has this for PRA:
+
+    {"trait_id": 1, "name": "PRA", "verdict": "undetermined", "could_be": ["clear", "carrier"],
+     "summary": "Pip could be clear or a carrier. The dam, Bea, isn't known to be clear.",
+     "reasoning": [
+       {"dog_id": 1, "text": "Rex is clear, since a test by Genelab says so.", "record_ids": [3]},
+       {"dog_id": 3, "text": "Pip isn't affected, since his sire Rex is clear, and can only pass on a normal copy.", "record_ids": [1]}]}
+
+## Routes
+| Route | Who | Body, or what it gives |
+|-|-|-|
+| `GET /dogs/:id/traits` | anyone | A verdict for each trait. `set_aside` has the disputed records that name the dog, or are about its ancestors |
+| `GET /dogs/:id/contradictions` | anyone | The contradictions in which a record names this dog |
+| `GET /contradictions` | any account | Those that involve the caller's dogs or records |
+| `GET /dogs`, `/dogs/:id` | anyone | The list takes `?name=` and `?breeder_id=` |
+| `GET /dogs/:id/records`, `/records/:id` | anyone | Records, including withdrawn ones |
+| `GET /traits`, `/colors`, `/healthz` | anyone | |
+| `POST /dogs` | a breeder | `name`, and `sex` (`male` or `female`) |
+| `POST /dogs/:id/parents` | its breeder | `role` (`sire` or `dam`) and `parent_id` |
+| `POST /dogs/:id/coat` | its breeder | `color_id` |
+| `POST /dogs/:id/observations` | its breeder | `trait_id` of a visible trait, and `shows` (true or false) |
+| `POST /dogs/:id/tests` | a laboratory | `trait_id`, and `result` (`clear`, `carrier` or `affected`) |
+| `DELETE /records/:id` | its author, or staff | Withdraws the record |
+| `POST /traits` | staff | `name`, and `is_visible`, which is true only if every dog with two copies shows it |
+| `POST /colors` | staff | `name`, and the ids of the traits that it `shows` and `lacks` |
+| `POST /accounts` | staff | `name`, and `role` (`breeder`, `laboratory` or `staff`) |
+| `POST /accounts/:id/token` | staff | A new token, which ends the last one |
+
+A color leaves out any trait that it hides. For Labradors, black lacks brown and yellow, chocolate shows brown and lacks yellow, and yellow shows yellow and says nothing of brown.
+
+A list has `items`, and a `next` to pass as `?after=` if there are more. It takes a `?limit=` of up to 100. A write that's sent again with the same `Idempotency-Key` header is done only once.
+
+## What's proved, and what's tested
+These are proved for every pedigree, however large or inbred, about the evidence on one trait that's given to src/deduction.stet. There, each puppy takes exactly one copy from each parent, and an unknown parent could have any.
+- A state is listed as possible exactly when some way of giving every dog its genes fits the evidence and puts the dog in that state. So nothing is ruled out wrongly, and nothing that follows is missed.
+- A dog is called clear, carrier or affected exactly when that state is possible and the other two aren't.
+- A contradiction is found exactly when nothing fits the evidence.
+- A dog with an unknown parent is never called clear without a clear result of its own.
+- A dog is never called clear if that evidence gives it an affected puppy.
+
+The rest is only tested:
+- Turning the stored records into that evidence, and the verdicts into replies. The running server is compared with a model that tries every assignment of genes, through random records and withdrawals.
+- That the records which a verdict cites are enough to reach it, and the wording of the reasons.
+- Which records a contradiction names, and that a dog isn't called clear against a record that was set aside. That the remaining records agree is also checked on every report.
+- Who may write and withdraw what, and that no dog becomes its own ancestor, even when requests race. The database itself refuses a second sire, dam or coat.
+
+Each report reads all of the dog's relatives. With 50 traits, that took half a second for a family of 50,000 dogs (test/whole_breed.py), and under four seconds for 300,000. A server works on four at once, and one that waits 20 seconds for its turn gets 503.
