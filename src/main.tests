@@ -2,7 +2,7 @@ import json
 import random
 import server/scenarios { Reply, TestClient, anonymous, kill, start }
 import ./genetics { State }
-import ./model { Coat, Entry, Fact, Gene, dog_count }
+import ./model { Coat, Dispute, Entry, Fact, Gene, dog_count }
 import ./scenes { add_account, admin, with_server }
 
 with scenarios
@@ -29,35 +29,68 @@ fn random_fact(edit rng: random.Rng) -> Fact {
   }
 }
 
-fn send(ann: TestClient, lab: TestClient, dog: Int, fact: Fact) -> Reply {
+data People { breeders: List<TestClient>, lab: TestClient }
+
+// Which of the two breeders has this dog.
+fn kennel_of(dog: Int) -> Int { dog / 3 }
+
+fn People.author_of(self, dog: Int, fact: Fact) -> TestClient {
+  if fact is :tested(..) { @lab } else { @breeders[kennel_of(dog)] }
+}
+
+fn send(author: TestClient, dog: Int, fact: Fact) -> Reply {
   match fact {
     :parent(parent) =>
-      scenes.name_parent(ann, dog + 1, if parent % 2 == 0 { "sire" } else { "dam" }, parent + 1)
-    :tested(gene, copies) => scenes.report_test(lab, dog + 1, Int(gene) + 1, State.all[copies])
-    :looks_yellow(shows) => scenes.observe(ann, dog + 1, Int(Gene.yellow) + 1, shows)
-    :coat(coat) => scenes.record_coat(ann, dog + 1, Int(coat) + 1)
+      scenes.name_parent(author, dog + 1, if parent % 2 == 0 { "sire" } else { "dam" }, parent + 1)
+    :tested(gene, copies) => scenes.report_test(author, dog + 1, Int(gene) + 1, State.all[copies])
+    :looks_yellow(shows) => scenes.observe(author, dog + 1, Int(Gene.yellow) + 1, shows)
+    :coat(coat) => scenes.record_coat(author, dog + 1, Int(coat) + 1)
   }
 }
 
-// Each listed contradiction has to be a real one. Returns the entries that are in none.
-fn undisputed(ann: TestClient, entries: [Entry]) -> List<Entry> {
-  var disputed = Set<Int>()
-  listed = json.parse(ann.get("/contradictions").body)
-  for item in listed.at("items").items() {
-    var ids = Set<Int>()
-    for record in item.at("records").items() { ids.add(record.at("id").int()) }
-    gene = Gene.all[item.at("trait_id").int() - 1]
-    expect model.worlds(entries.filter(entry => ids.has(entry.id)), gene).is_empty()
-    disputed.add_all(ids)
-  }
-
-  entries.filter(entry => not disputed.has(entry.id))
+fn ids_in(records: json.Node) -> List<Int> {
+  var ids = List<Int>()
+  for record in records.items() { ids.push(record.at("id").int()) }
+  ids
 }
 
-fn expect_reports_to_match(standing: [Entry], trusted: [Entry]) {
+// The reply lists just the model's contradictions that have a wanted entry, with just their
+// entries.
+fn expect_to_list(reply: Reply, disputes: [Dispute], is_wanted: fn(Entry) -> Bool) {
+  page = json.parse(reply.body)
+  var listed = List<(Int, Int, List<Int>)>()
+  for item in page.at("items").items() {
+    listed.push((item.at("trait_id").int(), item.at("dog_id").int(), ids_in(item.at("records"))))
+  }
+
+  wanted = disputes.filter(dispute => dispute.named.any(entry => is_wanted(entry)))
+  expect listed
+    == wanted.map(each => (Int(each.gene) + 1, each.dog + 1, each.named.map(entry => entry.id)))
+}
+
+fn expect_contradictions_to_match(people: People, standing: [Entry]) {
+  disputes = model.disputes(standing)
+  for dispute in disputes { expect model.worlds(dispute.named, dispute.gene).is_empty() }
+
+  expect_to_list(people.lab.get("/contradictions"), disputes, entry => entry.fact is :tested(..))
+  for nth, breeder in people.breeders {
+    dogs = List.filled_by(dog_count, dog => dog).filter(dog => kennel_of(dog) == nth)
+    listed = breeder.get("/contradictions")
+    expect_to_list(listed, disputes, entry => dogs.any(dog => entry.names(dog)))
+  }
+
+  for dog in 0..dog_count {
+    listed = anonymous().get("/dogs/{dog + 1}/contradictions")
+    expect_to_list(listed, disputes, entry => entry.names(dog))
+  }
+}
+
+fn expect_reports_to_match(standing: [Entry]) {
+  trusted = model.undisputed(standing)
   worlds = Gene.all.map(gene => model.worlds(trusted, gene))
   for dog in 0..dog_count {
     report = json.parse(anonymous().get("/dogs/{dog + 1}/traits").body)
+    expect ids_in(report.at("set_aside")) == model.set_aside_near(standing, dog)
     for gene in Gene.all {
       told = report.at("traits").item(Int(gene))
       states = model.states_of(dog, worlds[Int(gene)])
@@ -83,21 +116,26 @@ fn expect_reports_to_match(standing: [Entry], trusted: [Entry]) {
 test "verdicts, reasoning and contradictions agree with the model" (seed: u64) {
   set_time_limit(5m)
   with_server(() => {
-    (ann, lab) = (add_account("Ann", :breeder), add_account("Genelab", :laboratory))
+    breeders: List<TestClient> = [add_account("Ann", :breeder), add_account("Bo", :breeder)]
+    people = People { breeders, lab: add_account("Genelab", :laboratory) }
     _ = scenes.add_labrador_colors()
     for dog in 0..dog_count {
-      _ = scenes.add_dog(ann, "Dog {dog}", if dog % 2 == 0 { :male } else { :female })
+      _ = scenes.add_dog(
+        breeders[kennel_of(dog)],
+        "Dog {dog}",
+        if dog % 2 == 0 { :male } else { :female },
+      )
     }
 
     var rng = random.new(seed), standing = List<Entry>()
     for turn in 1..=30 {
       if standing.size > 4 and rng.below(4) == 0 {
         withdrawn = standing.remove(rng.below(standing.size))
-        author = if withdrawn.fact is :tested(..) { lab } else { ann }
+        author = people.author_of(withdrawn.dog, withdrawn.fact)
         expect author.delete("/records/{withdrawn.id}").status() == 204
       } else {
         (dog, fact) = (rng.below(dog_count), random_fact(edit rng))
-        reply = send(ann, lab, dog, fact)
+        reply = send(people.author_of(dog, fact), dog, fact)
         expect reply.status() == if model.accepts(standing, dog, fact) { 201 } else { 409 }
         if reply.status() == 201 { standing.push(Entry { id: reply.int_at("id"), dog, fact }) }
       }
@@ -107,7 +145,10 @@ test "verdicts, reasoning and contradictions agree with the model" (seed: u64) {
         start([])
       }
 
-      if turn % 5 == 0 { expect_reports_to_match(standing, undisputed(ann, standing)) }
+      if turn % 5 == 0 {
+        expect_contradictions_to_match(people, standing)
+        expect_reports_to_match(standing)
+      }
     }
   })
 }

@@ -1,5 +1,5 @@
-// A slow, plain model of SPEC.md, which tries every way to give five dogs their genes. It calls
-// none of the service's code.
+// A slow, plain model of SPEC.md and NOTES.md, which tries every way to give five dogs their genes.
+// It calls none of the service's code.
 
 pub const dog_count = 5  // Even dogs are male.
 
@@ -71,4 +71,89 @@ pub fn accepts(entries: [Entry], dog: Int, fact: Fact) -> Bool {
     :coat(_) => not own.any(entry => entry.fact is :coat(_))
     else => true
   }
+}
+
+// ## Contradictions, by the rule in NOTES.md
+
+pub fn Entry.names(self, dog: Int) -> Bool { @dog == dog or @fact == :parent(dog) }
+
+fn parent_in(link: Entry) -> Int {
+  :parent(parent) = link.fact else panic("it's a link")
+  parent
+}
+
+fn links_of(entries: [Entry], dog: Int) -> List<Entry> {
+  entries.filter(entry => entry.dog == dog and entry.fact is :parent(_))
+}
+
+// The numbers of copies that some of one dog's entries leave it. A link stands for all that's known
+// of that parent by its own entries and its descent.
+fn left_by(own: [Entry], entries: [Entry], gene: Gene) -> List<Int> {
+  gifts = [0, 1].map(sex => {
+    link = own.first_where(entry => entry.fact is :parent(parent) and parent % 2 == sex)
+    copies = if link is some(known) { pure_copies(entries, gene, parent_in(known)) } else { none }
+    [0, 1].filter(gift => copies is none or copies == gift * 2)
+  })
+
+  [0, 1, 2].filter(
+    copies => gifts[0].any(first => gifts[1].has(copies - first))
+      and own.all(entry => is_true(entry.fact, gene, copies))
+  )
+}
+
+// 0 or 2, if the dog's own entries and its descent agree that it has just that many copies.
+fn pure_copies(entries: [Entry], gene: Gene, dog: Int) -> Int? {
+  [copies] = left_by(entries.filter(entry => entry.dog == dog), entries, gene) else return none
+  if copies == 1 { none } else { copies }
+}
+
+// What makes a dog pure: its own entries, or else its descent. `with_descent` asks for both.
+fn support(entries: [Entry], gene: Gene, dog: Int, with_descent: Bool) -> List<Entry> {
+  var found =
+    entries.filter(entry => entry.dog == dog and left_by([entry], entries, gene).size == 1)
+  links = links_of(entries, dog)
+  if (found.is_empty() or with_descent) and left_by(links, entries, gene) is [0] | [2] {
+    for link in links {
+      found += [link] + support(entries, gene, parent_in(link), false)
+    }
+  }
+
+  found
+}
+
+// A dog's entries in each smallest set that leaves it no state. None needs more than three.
+fn disagreeing(entries: [Entry], gene: Gene, dog: Int) -> List<Entry> {
+  own = entries.filter(entry => entry.dog == dog)
+  own.filter(first => own.any(second => own.any(third => {
+    left_by([first, second, third], entries, gene).is_empty()
+      and not left_by([second, third], entries, gene).is_empty()
+  })))
+}
+
+pub data Dispute { gene: Gene, dog: Int, named: List<Entry> }
+
+pub fn disputes(entries: [Entry]) -> List<Dispute> {
+  var found = List<Dispute>()
+  for gene in Gene.all {
+    for dog in 0..dog_count {
+      var named = disagreeing(entries, gene, dog)
+      for link in links_of(named, dog) { named += support(entries, gene, parent_in(link), true) }
+      if named.is_empty() { continue }
+      found.push(Dispute { gene, dog, named: entries.filter(entry => named.has(entry)) })
+    }
+  }
+
+  found
+}
+
+pub fn undisputed(entries: [Entry]) -> List<Entry> {
+  named = disputes(entries).flat_map(dispute => dispute.named)
+  entries.filter(entry => not named.has(entry))
+}
+
+// The ids that a dog's report lists as set aside.
+pub fn set_aside_near(entries: [Entry], dog: Int) -> List<Int> {
+  trusted = undisputed(entries)
+  near = entries.filter(entry => entry.names(dog) or descends_from(entries, dog, entry.dog))
+  near.filter(entry => not trusted.has(entry)).map(entry => entry.id)
 }

@@ -14,6 +14,11 @@ fn verdict(dog: Int, nth_trait: Int = 0) -> Text {
   report(dog).text_at("traits.{nth_trait}.verdict")
 }
 
+fn set_aside(dog: Int) -> List<Int> {
+  reply = report(dog)
+  List.filled_by(reply.int_at("set_aside.size"), i => reply.int_at("set_aside.{i}.id"))
+}
+
 test "a puppy is clear by its ancestry only once both parents are" {
   with_server(() => {
     dogs = add_litter()
@@ -55,18 +60,18 @@ test "a chocolate puppy makes its black sire a carrier, but its yellow dam may b
 test "a puppy whose coat puts its parents in doubt isn't clear of anything by them" {
   with_server(() => {
     (dogs, colors) = (add_litter(), add_labrador_colors())
-    for parent in [dogs.rex, dogs.bea] {
-      _ = dogs.tested(parent, :clear)
-      _ = record_coat(dogs.ann, parent, colors.yellow)
-    }
-
+    for parent in [dogs.rex, dogs.bea] { _ = dogs.tested(parent, :clear) }
+    rex_coat = created_id(record_coat(dogs.ann, dogs.rex, colors.yellow))
+    bea_coat = created_id(record_coat(dogs.ann, dogs.bea, colors.yellow))
     coat = created_id(record_coat(dogs.ann, dogs.pip, colors.black))
     expect verdict(dogs.pip) == "undetermined" and verdict(dogs.rex) == "clear"
-    expect report(dogs.pip).int_at("set_aside.size") == 5
-    expect report(dogs.rex).int_at("set_aside.size") == 2
+
+    (sire_link, dam_link) = (1, 2)
+    expect set_aside(dogs.pip) == [sire_link, dam_link, rex_coat, bea_coat, coat]
+    expect set_aside(dogs.rex) == [sire_link, rex_coat]
 
     expect dogs.ann.delete("/records/{coat}").status() == 204
-    expect verdict(dogs.pip) == "clear" and report(dogs.pip).int_at("set_aside.size") == 0
+    expect verdict(dogs.pip) == "clear" and set_aside(dogs.pip).is_empty()
   })
 }
 
