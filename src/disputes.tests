@@ -1,5 +1,8 @@
 import keys
+import random
 import server/scenarios { anonymous }
+import ./kennels
+import ./model
 import ./scenes { add_account, add_dog, add_litter, created_id, name_parent, with_server }
 
 with scenarios
@@ -52,4 +55,23 @@ test "contradictions come a page at a time" {
     expect dogs.ann.get("/contradictions?after=nonsense").status() == 400
     expect add_account("Di", :breeder).get("/contradictions").int_at("items.size") == 0
   })
+}
+
+// The server's own comparison with the model is too slow to reach many of the rarer shapes.
+test "each contradiction names just the records that the model does" {
+  set_time_limit(2m)
+  var rng = random.new(4), long_ones = 0
+  for _ in 0..1_500 {
+    entries = kennels.random_entries(edit rng)
+    (relatives, disputes) = (Family(kennels.rows_of(entries)), model.disputes(entries))
+    listed = page_of(relatives, :account(kennels.author_id), (0, 0), 100).items
+    expect listed.map(item => (item.trait_id, item.dog_id, item.records.map(record => record.id)))
+      == disputes.map(each => (Int(each.gene) + 1, each.dog + 1, each.named.map(entry => entry.id)))
+
+    disputed = relatives.disputed_records()
+    expect entries.filter(entry => not disputed.has(entry.id)) == model.undisputed(entries)
+    long_ones += disputes.count(dispute => dispute.named.size >= 7)
+  }
+
+  expect long_ones >= 50
 }

@@ -2,7 +2,8 @@ import json
 import random
 import server/scenarios { Reply, TestClient, anonymous, kill, start }
 import ./genetics { State }
-import ./model { Coat, Dispute, Entry, Fact, Gene, dog_count }
+import ./kennels
+import ./model { Dispute, Entry, Fact, Gene, dog_count }
 import ./scenes { add_account, admin, with_server }
 
 with scenarios
@@ -19,15 +20,6 @@ test "only staff hand out tokens, and a new token ends the last one" {
 
 // ## The server against the model
 // The database is new, so the model's dogs, genes and coats have ids that count up from 1.
-
-fn random_fact(edit rng: random.Rng) -> Fact {
-  match rng.below(10) {
-    0..=4 => :parent(rng.below(dog_count))
-    5..=7 => :tested(Gene.all[rng.below(2)], max(rng.below(5) - 2, 0))  // mostly clear
-    8 => :looks_yellow(rng.below(3) == 0)
-    else => :coat(Coat.all[rng.below(3)])
-  }
-}
 
 data People { breeders: List<TestClient>, lab: TestClient }
 
@@ -134,7 +126,7 @@ test "verdicts, reasoning and contradictions agree with the model" (seed: u64) {
         author = people.author_of(withdrawn.dog, withdrawn.fact)
         expect author.delete("/records/{withdrawn.id}").status() == 204
       } else {
-        (dog, fact) = (rng.below(dog_count), random_fact(edit rng))
+        (dog, fact) = (rng.below(dog_count), kennels.random_fact(edit rng))
         reply = send(people.author_of(dog, fact), dog, fact)
         expect reply.status() == if model.accepts(standing, dog, fact) { 201 } else { 409 }
         if reply.status() == 201 { standing.push(Entry { id: reply.int_at("id"), dog, fact }) }

@@ -121,3 +121,30 @@ test "each contradiction is real, and setting them all aside leaves nothing that
 
   expect found >= 1_000
 }
+
+// For each subset of these records, by the bits of its position, whether it can't all be true.
+fn disagreeing_subsets(dogs: [Dog], records: [Int]) -> List<Bool> {
+  List.filled_by(1 << records.size, bits => {
+    subset = sketch_with(dogs, id => records.find(id) is some(at) and ((bits >> at) & 1) == 1)
+    not deduction.pass_down(subset.evidence()).contradicted.is_empty()
+  })
+}
+
+// This asks only the proved pass, and knows nothing of how the records were chosen.
+test "no record that a contradiction names is innocent" {
+  var rng = random.new(3), long_ones = 0
+  for _ in 0..5_000 {
+    dogs = sketches.random_family(edit rng, 9, wrong_percent: 25)
+    for records in contradictions(dogs) {
+      disagrees = disagreeing_subsets(dogs, records)
+      for at in 0..records.size {
+        // Some of the others agree with each other, and don't once this one is added.
+        expect any bits in 0..disagrees.size { not disagrees[bits] and disagrees[bits | (1 << at)] }
+      }
+
+      if records.size >= 7 { long_ones += 1 }
+    }
+  }
+
+  expect long_ones >= 20
+}
