@@ -23,6 +23,7 @@ SPEC.md is a short brief. These are the choices that the owner is most likely to
 - Setting a record aside can leave a relative undetermined, and withdrawing a wrong one can bring a verdict back.
 - A laboratory may test anyone's dog, and a dog may have any number of tests and observations. A newer one doesn't replace an older one.
 - To change a dog's sire, dam or coat, withdraw the one on record first. A sire has to be male, and a dam female.
+- Another program, such as an import, can only record a parent in a serializable transaction. An import is quickest with the oldest dogs' parents first.
 - Withdrawing is final, and doing it again changes nothing. The record stays on view, with the time that it was withdrawn.
 - Dogs, traits and colors can't be changed or deleted. Names have 1 to 100 characters. A trait's or a color's has to be unique, but a dog's needn't be.
 - The reasoning gives the name of each breeder or laboratory whose test, coat or observation it cites.

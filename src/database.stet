@@ -96,5 +96,38 @@ pub Migrations is db.Schema {
         create index record_by_author on record (author_id)
         """,
     ),
+    // A loop would fail every report in its family. Only serializable transactions can't each pass
+    // this check and together close one. It looks down from the dog, so it costs little for a new
+    // puppy, where db_rules would have all writers of records take turns. `enable_seqscan` and
+    // `offset 0` keep it on record_by_parent even in a first import, when there are no statistics.
+    db.step(
+      "refuse_own_ancestor",
+      """
+        create function refuse_own_ancestor() returns trigger language plpgsql
+          set enable_seqscan = off as $$
+        begin
+          if current_setting('transaction_isolation') <> 'serializable' then
+            raise invalid_transaction_state
+              using message = 'a parent can only be recorded in a serializable transaction';
+          end if;
+          if exists (
+            with recursive line (id) as (
+              select new.dog_id
+              union
+              select link.dog_id from line, lateral (
+                select dog_id, withdrawn_at from record where parent_id = line.id offset 0) link
+              where link.withdrawn_at is null)
+            select 1 from line where id = new.parent_id)
+          then
+            raise check_violation
+              using message = 'a dog can''t be its own ancestor', constraint = 'no_own_ancestor';
+          end if;
+          return new;
+        end $$;
+        create trigger no_own_ancestor before insert or update on record for each row
+          when (new.parent_id is not null and new.withdrawn_at is null)
+          execute function refuse_own_ancestor()
+        """,
+    ),
   ]
 }

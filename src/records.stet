@@ -113,7 +113,7 @@ fn add_parent(breeder: Breeder, edit tx: Tx, id: Int, new: NewParent) -> Created
     fail error.new(422, "A sire is male, and a dam is female.", code: "wrong_sex")
   }
 
-  // Transactions are serializable, so two links can't each pass this and together close a loop.
+  // The database would refuse a loop too, but this tells the breeder why.
   if is_self_or_ancestor(edit tx, id, new.parent_id) {
     fail error.conflict("The dog would be its own ancestor.", code: "own_ancestor")
   }

@@ -63,6 +63,7 @@ def add_breed():
     """Odd dogs are male. Only the founders are tested for trait 1, so the rest are clear by descent."""
     mate = f"(n - 1) / {GENERATION} * {GENERATION} - {GENERATION} + floor(random() * {GENERATION // 2}) * 2"
     run_sql(f"""
+        set default_transaction_isolation = serializable;
         select setseed(0.5);
         insert into trait (name, is_visible) select 'trait ' || n, false from generate_series(1, {TRAITS}) n;
         insert into dog (breeder_id, name, sex)
@@ -73,7 +74,8 @@ def add_breed():
           select n, 3, 'test', 2 + n % {TRAITS - 1}, 'carrier' from generate_series(1, {DOGS}) n;
         insert into record (dog_id, author_id, kind, parent_id)
           select n, 2, kind, {mate} + side
-          from generate_series({GENERATION + 1}, {DOGS}) n, (values ('sire', 1), ('dam', 2)) role (kind, side);
+          from generate_series({GENERATION + 1}, {DOGS}) n, (values ('sire', 1), ('dam', 2)) role (kind, side)
+          order by n;
         analyze""")
 
 

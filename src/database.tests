@@ -1,0 +1,79 @@
+// These go around the handlers, as a later route or another program could.
+import keys
+import sql
+import tasks
+import server/db { Db }
+import server/scenarios
+import server/test_db
+import ./scenes { add_account, add_dog, with_server }
+
+with scenarios
+with keys.Keys, keys.KeyChecks = scenes.secrets()
+
+fn with_three_males(scene: fn()) {
+  with_server(() => {
+    ann = add_account("Ann", :breeder)
+    for name in ["Rex", "Max", "Pip"] { _ = add_dog(ann, name, :male) }
+    scene()
+  })
+}
+
+fn outcome(statement: sql.Statement, is_serializable: Bool = true) -> Text {
+  with db.Pool = db.new_pool(), Db = test_db.of_scene() {
+    {
+      if is_serializable {
+        db.serializable(tx => tx.execute(statement))
+      } else {
+        db.read_committed(tx => tx.execute(statement))
+      }
+    } catch e {
+      return "{e}"
+    }
+  }
+
+  "saved"
+}
+
+fn link(dog: Int, sire: Int) -> sql.Statement {
+  "insert into record (dog_id, author_id, kind, parent_id) values ({dog}, 2, 'sire', {sire})"
+}
+
+// What the library says of a failed check. These rows would pass all the others.
+const loop_refusal: Str = "a value is invalid"
+
+test "the database refuses a link that closes a loop, however it's written" {
+  with_three_males(() => {
+    expect outcome(link(1, 1)) == loop_refusal
+    expect outcome("""
+      insert into record (dog_id, author_id, kind, parent_id)
+      values (1, 2, 'sire', 2), (2, 2, 'sire', 1)
+      """)
+      == loop_refusal
+
+    expect outcome(link(2, 1)) == "saved" and outcome(link(3, 2)) == "saved"
+    expect outcome(link(1, 3)) == loop_refusal
+    expect outcome("update record set parent_id = 3 where dog_id = 2") == loop_refusal
+
+    // A withdrawn link is no part of a loop, so it can't be brought back into one.
+    expect outcome("update record set withdrawn_at = now() where dog_id = 2") == "saved"
+    expect outcome(link(1, 3)) == "saved"
+    expect outcome("update record set withdrawn_at = null") == loop_refusal
+  })
+}
+
+test "the database refuses one of three links that would close a loop at once" {
+  with_three_males(() => {
+    outcomes = simulate(only: [], () => {
+      tasks.map_index(3, i => outcome(link(i + 1, (i + 1) % 3 + 1)))
+    })
+
+    expect outcomes.sorted() == [loop_refusal, "saved", "saved"]
+  })
+}
+
+test "the database refuses a link from a transaction that could miss a race" {
+  with_three_males(() => {
+    expect outcome(link(2, 1), is_serializable: false) == "it failed"
+    expect outcome(link(2, 1)) == "saved"
+  })
+}
