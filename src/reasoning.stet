@@ -2,6 +2,7 @@
 part contradictions
 
 import ./deduction { Evidence, Link, Supposition }
+import ./doubt { is_in_doubt, settles }
 import ./genetics { Range, State }
 
 pub type Reason =
@@ -15,8 +16,26 @@ pub type Reason =
 
 pub data Step { dog: Size, range: Range, reason: Reason }
 
+spec fn Step.cites_only(self, ids: Set<Int>) -> Bool {
+  match @reason {
+    :recorded(record) => ids.has(record)
+    :parent(link) | :puppy(_, link) => ids.has(link.record)
+    :parents(first, second) | :puppy_and_mate(_, first, second) =>
+      ids.has(first.record) and ids.has(second.record)
+    :inbred_descendant(_, links) => every link in links { ids.has(link.record) }
+  }
+}
+
+pub spec fn cite_only(steps: [Step], ids: Set<Int>) -> Bool {
+  every step in steps { step.cites_only(ids) }
+}
+
 // The records that this step adds to the earlier ones.
 pub fn Step.records(self) -> List<Int> {
+  claim every ids: Set<Int> {
+    if every id in result { ids.has(id) } { @cites_only(ids) }
+  }
+
   match @reason {
     :recorded(record) => [record]
     :parent(link) | :puppy(_, link) => [link.record]
@@ -25,7 +44,12 @@ pub fn Step.records(self) -> List<Int> {
   }
 }
 
-pub fn records_cited(steps: [Step]) -> Set<Int> { Set.of(steps.flat_map(step => step.records())) }
+pub fn records_cited(steps: [Step]) -> Set<Int> {
+  claim cite_only(steps, result)
+  claim if steps.is_empty() { result.is_empty() }
+
+  Set.of(steps.flat_map(step => step.records()))
+}
 
 // Steps that are being collected, each after those that it needs. `ranges` is from a pass down.
 type Trail {
@@ -36,39 +60,99 @@ type Trail {
 }
 
 fn both_links(evidence: Evidence, dog: Size) -> (Link, Link) {
+  claim evidence.parents[dog].sire == result.0
+
   [sire, dam] = evidence.parents[dog].links() else panic("it's pure by descent from two parents")
   (sire, dam)
 }
 
-fn Trail.is_recorded_pure(self, dog: Size) -> Bool {
-  @evidence.findings[dog].any(finding => finding.range.is_pure())
+fn is_recorded_pure(evidence: Evidence, dog: Size) -> Bool {
+  evidence.findings[dog].any(finding => finding.range.is_pure())
+}
+
+// The dog's findings that give its range are among these records, or if it has no pure one, its
+// descent is.
+spec fn is_explained(evidence: Evidence, ranges: [Range], ids: Set<Int>, dog: Int) -> Bool {
+  parents = evidence.parents.get(dog) else return false
+  findings = evidence.findings.get(dog) else return false
+  (every finding in findings { ranges.get(dog) != finding.range or ids.has(finding.record) })
+    and ((any finding in findings { finding.range.is_pure() })
+      or (parents.sire is some(sire) and ids.has(sire.record)))
+}
+
+spec fn Trail.has_explained(self) -> Bool {
+  every ids: Set<Int> {
+    if cite_only(@steps, ids) {
+      every dog in @explained { is_explained(@evidence, @ranges, ids, dog) }
+    }
+  }
+}
+
+spec fn Trail.continues(self, earlier: Trail) -> Bool {
+  @evidence == earlier.evidence
+    and @ranges == earlier.ranges
+    and (every ids: Set<Int> {
+      if cite_only(@steps, ids) { cite_only(earlier.steps, ids) }
+    })
+    and if earlier.has_explained() { @has_explained() }
 }
 
 // Says why a dog is clear, or affected, going back only as far as the nearest records that say so.
 fn Trail.explain_pure(edit self, dog: Size) {
+  claim @continues(old self) and @explained.has(dog)
+
   var needed = List<Size>(), waiting: List<Size> = [dog]
   while waiting.pop() is some(next) {
+    invariant @explained.has(dog) or waiting.has(dog)
+    invariant every each in @explained { (old @explained).has(each) or needed.has(each) }
+
     if @explained.has(next) { continue }
     @explained.add(next)
     needed.push(next)
-    if not @is_recorded_pure(next) {
+    if not is_recorded_pure(@evidence, next) {
       (sire, dam) = both_links(@evidence, next)
       waiting.extend([sire.parent, dam.parent])
     }
   }
 
-  for each in needed.sorted() {
-    range = @ranges[each]
-    for finding in @evidence.findings[each] {
-      if finding.range == range {
-        @steps.push(Step { dog: each, range, reason: :recorded(finding.record) })
+  needed.sort()
+  for at, each in needed {
+    invariant every ids: Set<Int> {
+      if cite_only(@steps, ids) {
+        cite_only(old @steps, ids)
+          and every done in needed[..at] { is_explained(@evidence, @ranges, ids, done) }
       }
     }
 
-    if not @is_recorded_pure(each) {
-      (sire, dam) = both_links(@evidence, each)
-      @steps.push(Step { dog: each, range, reason: :parents(sire, dam) })
+    add_own_steps(edit @steps, @evidence, @ranges, each)
+  }
+}
+
+fn add_own_steps(edit steps: List<Step>, evidence: Evidence, ranges: [Range], dog: Size) {
+  claim every ids: Set<Int> {
+    if cite_only(steps, ids) {
+      cite_only(old steps, ids) and is_explained(evidence, ranges, ids, dog)
     }
+  }
+
+  range = ranges[dog]
+  for at, finding in evidence.findings[dog] {
+    invariant every ids: Set<Int> {
+      if cite_only(steps, ids) {
+        cite_only(old steps, ids) and every done in evidence.findings[dog][..at] {
+          done.range != range or ids.has(done.record)
+        }
+      }
+    }
+
+    if finding.range == range {
+      steps.push(Step { dog, range, reason: :recorded(finding.record) })
+    }
+  }
+
+  if not is_recorded_pure(evidence, dog) {
+    (sire, dam) = both_links(evidence, dog)
+    steps.push(Step { dog, range, reason: :parents(sire, dam) })
   }
 }
 
