@@ -6,7 +6,7 @@ import ./access { Author, Color, Colors, Dog, Dogs, Trait, Traits }
 import ./family { Rows }
 import ./genetics { State }
 import ./model { Coat, Entry, Fact, Gene, dog_count }
-import ./records { Record }
+import ./records { Kind, Record }
 
 pub fn random_fact(edit rng: random.Rng) -> Fact {
   match rng.below(10) {
@@ -30,29 +30,26 @@ pub fn random_entries(edit rng: random.Rng) -> List<Entry> {
 pub const author_id = 2
 
 fn record_of(entry: Entry) -> Record {
-  bare = Record {
+  fact = entry.fact
+  (kind, trait_id): (Kind, Int?) = match fact {
+    :parent(parent) => (if parent % 2 == 0 { :sire } else { :dam }, none)
+    :tested(gene, _) => (:test, Int(gene) + 1)
+    :looks_yellow(_) => (:observation, Int(Gene.yellow) + 1)
+    :coat(_) => (:coat, none)
+  }
+
+  Record {
     id: entry.id,
     dog_id: entry.dog + 1,
     author_id,
-    kind: :test,
-    parent_id: none,
-    trait_id: none,
-    result: none,
-    shows: none,
-    color_id: none,
+    kind,
+    parent_id: if fact is :parent(parent) { parent + 1 } else { none },
+    trait_id,
+    result: if fact is :tested(_, copies) { State.all[copies] } else { none },
+    shows: if fact is :looks_yellow(shows) { shows } else { none },
+    color_id: if fact is :coat(coat) { Int(coat) + 1 } else { none },
     recorded_at: Moment.epoch(),
     withdrawn_at: none,
-  }
-
-  match entry.fact {
-    :parent(parent) => Record {
-      ..bare,
-      kind: if parent % 2 == 0 { :sire } else { :dam },
-      parent_id: parent + 1,
-    }
-    :tested(gene, copies) => Record { ..bare, trait_id: Int(gene) + 1, result: State.all[copies] }
-    :looks_yellow(shows) => Record { ..bare, kind: :observation, trait_id: 2, shows }
-    :coat(coat) => Record { ..bare, kind: :coat, color_id: Int(coat) + 1 }
   }
 }
 

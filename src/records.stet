@@ -41,6 +41,11 @@ pub data Record is Json, Row {
   recorded_at: Moment,
   withdrawn_at: Moment?,
 }
+  where (kind is :sire | :dam) == (parent_id is not none)
+    and (kind is :test | :observation) == (trait_id is not none)
+    and (kind == :test) == (result is not none)
+    and (kind == :observation) == (shows is not none)
+    and (kind == :coat) == (color_id is not none)
 
 fn list_records(_: Anyone, edit tx: Tx, id: Int, paging: Paging) -> Page<Record> {
   _ = error.found(tx.find<Dog>(access.dogs(), id))

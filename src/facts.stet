@@ -1,0 +1,75 @@
+// What the stored records mean, in the specification's words. Only claims use these, so they judge
+// the code that builds the evidence without sharing any of it.
+import ./access { Color }
+import ./genetics { State, can_inherit }
+import ./records { Record }
+
+// One way for things to be: each dog's true state for one trait, by the dog's id.
+pub spec data Genes { states: SpecMap<Int, State> }
+
+pub spec fn Genes.of(self, dog_id: Int) -> State { @states.get(dog_id) else :carrier }
+
+pub spec fn coat_in(colors: [Color], record: Record) -> Color? {
+  colors.first_where(color => record.color_id == color.id.value)
+}
+
+// Whether the record could be true of a dog in this state. A trait shows only with two copies.
+pub spec fn allows(colors: [Color], record: Record, trait_id: Int, state: State) -> Bool {
+  shows = state == :affected
+  match record.kind {
+    :test => record.trait_id != trait_id or record.result == state
+    :observation => record.trait_id != trait_id or record.shows == shows
+    :coat => {
+      color = coat_in(colors, record) else return true
+      not (if shows { color.lacks } else { color.shows }).has(trait_id)
+    }
+    :sire | :dam => true
+  }
+}
+
+// The state of the parent that this record names.
+pub spec fn parent_in(record: Record, genes: Genes) -> State? { genes.of(try record.parent_id) }
+
+// The record is true of these genes. If it names a parent, the puppy has one copy from that parent,
+// and the other from any mate that `records` names.
+pub spec fn is_true(
+  colors: [Color],
+  records: [Record],
+  trait_id: Int,
+  genes: Genes,
+  record: Record,
+) -> Bool {
+  state = genes.of(record.dog_id)
+  allows(colors, record, trait_id, state)
+    and can_inherit(state, parent_in(record, genes), none)
+    and every dam in records {
+      if record.kind == :sire and dam.kind == :dam and dam.dog_id == record.dog_id {
+        can_inherit(state, parent_in(record, genes), parent_in(dam, genes))
+      }
+    }
+}
+
+pub spec fn fit(colors: [Color], records: [Record], trait_id: Int, genes: Genes) -> Bool {
+  every record in records { is_true(colors, records, trait_id, genes, record) }
+}
+
+// These records could all be true, as far as this trait goes.
+pub spec fn agree(colors: [Color], records: [Record], trait_id: Int) -> Bool {
+  any genes: Genes { fit(colors, records, trait_id, genes) }
+}
+
+pub spec fn is_possible(
+  colors: [Color],
+  records: [Record],
+  trait_id: Int,
+  dog_id: Int,
+  state: State,
+) -> Bool {
+  any genes: Genes {
+    fit(colors, records, trait_id, genes) and genes.of(dog_id) == state
+  }
+}
+
+pub spec fn without(records: [Record], set_aside: Set<Int>) -> [Record] {
+  records.filter(record => not set_aside.has(record.id))
+}
