@@ -7,7 +7,9 @@ import tasks
 import server/db { Tx }
 import server/http
 import ./access { Author, Color, Dog, Trait }
+import ./arrangement { Positions, are_findings_of, are_links_of, is_found }
 import ./deduction { Evidence, Finding, Link, Parents }
+import ./facts
 import ./genetics { Range }
 import ./reasoning
 import ./records { Record }
@@ -76,16 +78,49 @@ pub fn study_dog<R: Copy + Owned>(request: http.Request, id: Int, work: pure fn(
   study(request, tx => [error.found(tx.find<Dog>(access.dogs(), id)).id.value], work)
 }
 
+type FindingsByTrait = Map<Int, List<(Size, Finding)>>
+
 pub type Family {
   pub readonly rows: Rows,
   order: List<Size>,  // For each position in the pedigree, which of the rows' dogs is there.
-  positions: Map<Int, Size>,  // by dog id
+  pub readonly positions: Positions,
   pub readonly parents: List<Parents>,
-  findings: Map<Int, List<(Size, Finding)>>,  // by trait id
+  findings: FindingsByTrait,
+}
+  claim @order.size == @parents.size and are_positions_in(@rows.dogs, @order, @positions)
+
+  // The pedigree and the findings say all that the records do, and nothing else.
+  claim are_links_of(@rows.records, @positions, @parents)
+  claim are_findings_in(@rows.colors, @rows.records, @positions, @findings)
+
+spec fn are_positions_in(dogs: [Dog], order: [Size], positions: Positions) -> Bool {
+  every id, position in positions {
+    order.get(position) is some(row) and dogs.get(row) is some(dog) and dog.id.value == id
+  }
+}
+
+spec fn are_findings_in(
+  colors: [Color],
+  records: [Record],
+  positions: Positions,
+  findings: FindingsByTrait,
+) -> Bool {
+  every trait_id: Int, dog: Size, finding: Finding {
+    is_listed(findings, trait_id, dog, finding)
+      == is_found(colors, records, positions, trait_id, dog, finding)
+  }
+}
+
+spec fn is_listed(findings: FindingsByTrait, trait_id: Int, dog: Size, finding: Finding) -> Bool {
+  findings.get(trait_id) is some(found) and found.has((dog, finding))
 }
 
 // What a record says of each trait, by the trait's id.
 fn ranges_in(rows: Rows, record: Record) -> List<(Int, Range)> {
+  claim every trait_id: Int, range: Range {
+    result.has((trait_id, range)) == arrangement.says(rows.colors, record, trait_id, range)
+  }
+
   match (record.trait_id, record.result, record.shows, record.color_id) {
     (some(trait_id), some(result), _, _) => [(trait_id, genetics.exactly(result))]
     (some(trait_id), _, some(shows), _) => [(trait_id, genetics.by_sight(shows))]
@@ -111,24 +146,72 @@ fn row_of(rows: Rows, dog_id: Int) -> Int {
   rows.dogs.partition_point(dog => dog.id.value < dog_id)
 }
 
-pub fn Family.new(rows: Rows) -> Family {
-  order = parents_first(rows)
-  var positions = Map<Int, Size>()
-  for position, row in order { positions[rows.dogs[row].id.value] = position }
+fn parents_in(records: [Record], positions: Positions, size: Size) -> List<Parents> {
+  claim result.size == size and are_links_of(records, positions, result)
 
-  var parents = List.filled(order.size, Parents {}), findings = Map<Int, List<(Size, Finding)>>()
-  for record in rows.records {
-    dog = positions[record.dog_id]
-    if record.parent_id is some(parent_id) {
-      link = Link { parent: positions[parent_id], record: record.id }
-      if record.kind == :sire { parents[dog].sire = link } else { parents[dog].dam = link }
+  var parents = List.filled(size, Parents {})
+  for at, record in records {
+    invariant parents.size == size
+    invariant every done in records[..at] { arrangement.has_link_for(done, positions, parents) }
+    invariant every dog, own in parents {
+      arrangement.is_on_record(records, positions, dog, :sire, own.sire)
+        and arrangement.is_on_record(records, positions, dog, :dam, own.dam)
     }
 
-    for (trait_id, range) in ranges_in(rows, record) {
-      findings.get_or_insert(trait_id, []).push((dog, Finding { range, record: record.id }))
-    }
+    edit own = parents[positions[record.dog_id]]
+    parent_id = record.parent_id else continue
+    edit link = if record.kind == :sire { own.sire } else { own.dam }
+    if link is not none { panic("the database refuses a second sire or dam") }
+    link = Link { parent: positions[parent_id], record: record.id }
   }
 
+  parents
+}
+
+fn add_findings(edit findings: FindingsByTrait, dog: Size, record: Int, ranges: [(Int, Range)]) {
+  claim every id: Int, other: Size, finding: Finding {
+    is_listed(findings, id, other, finding)
+      == (is_listed(old findings, id, other, finding)
+        or (other == dog and finding.record == record and ranges.has((id, finding.range))))
+  }
+
+  for at, (trait_id, range) in ranges {
+    invariant every id: Int, other: Size, finding: Finding {
+      is_listed(findings, id, other, finding)
+        == (is_listed(old findings, id, other, finding)
+          or (other == dog and finding.record == record and ranges[..at].has((id, finding.range))))
+    }
+
+    findings.get_or_insert(trait_id, []).push((dog, Finding { range, record }))
+  }
+}
+
+fn findings_in(rows: Rows, positions: Positions) -> FindingsByTrait {
+  claim are_findings_in(rows.colors, rows.records, positions, result)
+
+  var findings = FindingsByTrait()
+  for at, record in rows.records {
+    invariant are_findings_in(rows.colors, rows.records[..at], positions, findings)
+
+    add_findings(edit findings, positions[record.dog_id], record.id, ranges_in(rows, record))
+  }
+
+  findings
+}
+
+pub fn Family.new(rows: Rows) -> Family {
+  claim result.rows == rows
+
+  order = parents_first(rows)
+  var positions = Positions()
+  for position, row in order {
+    invariant are_positions_in(rows.dogs, order, positions)
+
+    positions[rows.dogs[row].id.value] = position
+  }
+
+  parents = parents_in(rows.records, positions, order.size)
+  findings = findings_in(rows, positions)
   Family { rows, order, positions, parents, findings }
 }
 
@@ -150,6 +233,9 @@ fn link_without(set_aside: Set<Int>, link: Link?) -> Link? {
 }
 
 pub fn Family.parents_without(self, set_aside: Set<Int>) -> List<Parents> {
+  claim result.size == @parents.size and arrangement.are_distinct(@positions, result.size)
+  claim are_links_of(facts.without(@rows.records, set_aside), @positions, result)
+
   @parents.map(parents => Parents {
     sire: link_without(set_aside, parents.sire),
     dam: link_without(set_aside, parents.dam),
@@ -158,8 +244,19 @@ pub fn Family.parents_without(self, set_aside: Set<Int>) -> List<Parents> {
 
 // For each dog, what's been found about this trait.
 pub fn Family.findings_without(self, set_aside: Set<Int>, trait_id: Int) -> List<List<Finding>> {
+  spec kept = facts.without(@rows.records, set_aside)
+  claim result.size == @parents.size
+  claim are_findings_of(@rows.colors, kept, @positions, trait_id, result)
+
   var by_dog = List.filled(@parents.size, List<Finding>())
-  for (dog, finding) in @findings.get(trait_id) else [] {
+  found = @findings.get(trait_id) else []
+  for at, (dog, finding) in found {
+    invariant by_dog.size == @parents.size
+    invariant every other: Size, done: Finding {
+      (by_dog.get(other) is some(own) and own.has(done))
+        == (found[..at].has((other, done)) and not set_aside.has(done.record))
+    }
+
     if not set_aside.has(finding.record) { by_dog[dog].push(finding) }
   }
 

@@ -2,8 +2,10 @@
 import json { Json }
 import server/http { Anyone }
 import server/verbs { Verbs }
-import ./access { Dog }
-import ./deduction { Evidence, Verdict }
+import ./access { Color, Dog, Trait }
+import ./arrangement { Arranged }
+import ./deduction { Evidence, Parents, Verdict }
+import ./facts
 import ./family { Family }
 import ./genetics { State }
 import ./records { Record }
@@ -29,25 +31,85 @@ fn show_report(_: Anyone, request: http.Request, id: Int) -> Report {
   family.study_dog(request, id, relatives => report_on(relatives, id))
 }
 
+// It lists just the states that these records leave open, and gives a verdict if only one is left.
+spec fn TraitReport.follows_from(self, colors: [Color], records: [Record], dog_id: Int) -> Bool {
+  (every state: State {
+    @could_be.has(state) == facts.is_possible(colors, records, @trait_id, dog_id, state)
+  })
+    and (@verdict == :clear) == @leaves_only(:clear)
+    and (@verdict == :carrier) == @leaves_only(:carrier)
+    and (@verdict == :affected) == @leaves_only(:affected)
+}
+
+spec fn TraitReport.leaves_only(self, state: State) -> Bool {
+  every other: State { @could_be.has(other) == (other == state) }
+}
+
 fn report_on(relatives: Family, dog_id: Int) -> Report {
+  spec rows = relatives.rows
+  claim result.dog.id.value == dog_id
+  claim result.traits.size == rows.traits.size and every i, told in result.traits {
+    told.trait_id == rows.traits[i].id.value and told.name == rows.traits[i].name
+  }
+
+  // Each verdict is exactly what follows from the records that aren't in dispute.
+  claim every told in result.traits {
+    told.follows_from(
+      rows.colors,
+      facts.without(rows.records, relatives.disputed_records()),
+      dog_id,
+    )
+  }
+
   dog = relatives.position_of(dog_id)
   disputed = relatives.disputed_records()
   parents = relatives.parents_without(disputed)
-  traits = relatives.rows.traits.map(each => {
-    findings = relatives.findings_without(disputed, each.id.value)
-    evidence = Evidence { parents, findings }
-    conclusion = deduction.conclude(evidence, dog)
-    TraitReport {
-      trait_id: each.id.value,
-      name: each.name,
-      verdict: conclusion.verdict,
-      could_be: conclusion.could_be,
-      summary: wording.summary(relatives, evidence, dog, conclusion),
-      reasoning: wording.sentences(relatives, reasoning.explain(evidence, dog)),
-    }
-  })
-
+  traits =
+    relatives.rows.traits.map(each => report_on_trait(relatives, disputed, parents, dog_id, each))
   Report { dog: relatives.dog(dog), traits, set_aside: disputed_near(relatives, dog, disputed) }
+}
+
+fn report_on_trait(
+  relatives: Family,
+  disputed: Set<Int>,
+  parents: [Parents],
+  dog_id: Int,
+  about: Trait,
+) -> TraitReport {
+  spec colors = relatives.rows.colors
+  spec trusted = facts.without(relatives.rows.records, disputed)
+  proved require arrangement.are_distinct(relatives.positions, parents.size)
+  proved require arrangement.are_links_of(trusted, relatives.positions, parents)
+  claim result.trait_id == about.id.value and result.name == about.name
+  claim result.follows_from(colors, trusted, dog_id)
+
+  (dog, trait_id) = (relatives.position_of(dog_id), about.id.value)
+  findings = relatives.findings_without(disputed, trait_id)
+  evidence = Evidence { parents, findings }
+  conclusion = deduction.conclude(evidence, dog)
+  spec arranged = Arranged {
+    colors,
+    records: trusted,
+    positions: relatives.positions,
+    trait_id,
+    evidence,
+  }
+
+  prove every state: State {
+    deduction.is_possible(evidence, dog, state)
+      == facts.is_possible(colors, trusted, trait_id, dog_id, state)
+  } by {
+    arrangement.same_states_are_possible(arranged, dog_id, dog, state)
+  }
+
+  TraitReport {
+    trait_id,
+    name: about.name,
+    verdict: conclusion.verdict,
+    could_be: conclusion.could_be,
+    summary: wording.summary(relatives, evidence, dog, conclusion),
+    reasoning: wording.sentences(relatives, reasoning.explain(evidence, dog)),
+  }
 }
 
 // The disputed records that name this dog, or are about one of its ancestors.
