@@ -1,7 +1,7 @@
 // When some evidence says just what some records do, and why the same genes then fit both. None of
 // this runs.
 import ./access { Color }
-import ./deduction { Evidence, Finding, Link, Parents }
+import ./deduction { Evidence, Finding, Link, Parents, Pass }
 import ./doubt
 import ./facts { Genes }
 import ./genetics { Range, State }
@@ -335,5 +335,104 @@ pub proof fn same_states_are_possible(arranged: Arranged, dog_id: Int, dog: Size
     world_fits_records(arranged, Set(), world, genes)
     prove facts.without(records, Set()) == records
     prove facts.fit(colors, records, trait_id, genes) and genes.of(dog_id) == state
+  }
+}
+
+// ## Setting records aside
+
+proof fn world_heeds_record(arranged: Arranged, world: [State], genes: Genes, record: Record) {
+  require arranged.is_faithful(), are_same(arranged.positions, world, genes)
+  require every dog in 0..arranged.evidence.parents.size {
+    doubt.heeds_findings(arranged.evidence, world, dog)
+  }
+
+  require arranged.records.has(record)
+
+  claim facts.heeds(arranged.colors, arranged.records, arranged.trait_id, genes, record)
+
+  Arranged { colors, records, positions, trait_id, evidence } = arranged
+  prove has_link_for(record, positions, evidence.parents)
+  if positions.get(record.dog_id) is some(dog) {
+    prove doubt.heeds_findings(evidence, world, dog)
+    prove every range: Range {
+      if says(colors, record, trait_id, range) {
+        evidence.findings[dog].has(Finding { range, record: record.id })
+      }
+    } by {
+      has_finding(arranged, record, range)
+    }
+
+    says_what_it_allows(colors, record, trait_id, :clear)
+    prove if facts.says_affected(colors, record, trait_id) {
+      says(colors, record, trait_id, :affected)
+    }
+
+    prove if facts.has_clear_parent(records, genes, record.dog_id, :sire) {
+      doubt.is_clear_in(world, evidence.parents[dog].sire)
+    }
+
+    prove if facts.has_clear_parent(records, genes, record.dog_id, :dam) {
+      doubt.is_clear_in(world, evidence.parents[dog].dam)
+    }
+  }
+}
+
+pub proof fn settling_each_dog_is_enough(arranged: Arranged, pass: Pass, set_aside: Set<Int>) {
+  require arranged.is_faithful(), deduction.is_pass_of(arranged.evidence, pass)
+  require every dog in pass.contradicted {
+    doubt.settles(arranged.evidence, pass.ranges, set_aside, dog)
+  }
+
+  claim facts.is_settled(arranged.colors, arranged.records, set_aside, arranged.trait_id)
+
+  Arranged { colors, records, positions, trait_id, evidence } = arranged
+  world = doubt.wary_world(evidence, pass.ranges, set_aside)
+  genes = genes_of(positions, world)
+  doubt.wary_world_fits(evidence, pass, set_aside)
+  world_fits_records(arranged, set_aside, world, genes)
+  prove every record in records { facts.heeds(colors, records, trait_id, genes, record) } by {
+    world_heeds_record(arranged, world, genes, record)
+  }
+
+  prove facts.settle(colors, records, set_aside, trait_id, genes)
+}
+
+// Where nothing has been found, every dog could be a carrier.
+pub proof fn silence_is_settled(
+  colors: [Color],
+  records: [Record],
+  set_aside: Set<Int>,
+  trait_id: Int,
+) {
+  require every record in records {
+    every range: Range { not says(colors, record, trait_id, range) }
+  }
+
+  claim facts.is_settled(colors, records, set_aside, trait_id)
+
+  prove every record in records { facts.allows(colors, record, trait_id, :carrier) } by {
+    says_what_it_allows(colors, record, trait_id, :carrier)
+  }
+
+  prove facts.settle(colors, records, set_aside, trait_id, Genes { states: SpecMap<Int, State>() })
+}
+
+pub proof fn agreement_carries_over(arranged: Arranged) {
+  require arranged.is_faithful()
+
+  claim if facts.agree(arranged.colors, arranged.records, arranged.trait_id) {
+    any world: List<State> { deduction.fits(arranged.evidence, world) }
+  }
+
+  prove every genes: Genes {
+    if facts.fit(arranged.colors, arranged.records, arranged.trait_id, genes) {
+      any world: List<State> { deduction.fits(arranged.evidence, world) }
+    }
+  } by {
+    genes_fit_evidence(
+      arranged,
+      world_of(arranged.positions, arranged.evidence.parents.size, genes),
+      genes,
+    )
   }
 }

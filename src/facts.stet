@@ -2,7 +2,7 @@
 // the code that builds the evidence without sharing any of it.
 import ./access { Color }
 import ./genetics { State, can_inherit }
-import ./records { Record }
+import ./records { Kind, Record }
 
 // One way for things to be: each dog's true state for one trait, by the dog's id.
 pub spec data Genes { states: SpecMap<Int, State> }
@@ -72,4 +72,80 @@ pub spec fn is_possible(
 
 pub spec fn without(records: [Record], set_aside: Set<Int>) -> [Record] {
   records.filter(record => not set_aside.has(record.id))
+}
+
+// ## Records that are set aside
+
+// The record says that its dog has two copies.
+pub spec fn says_affected(colors: [Color], record: Record, trait_id: Int) -> Bool {
+  not allows(colors, record, trait_id, :clear) and not allows(colors, record, trait_id, :carrier)
+}
+
+pub spec fn has_clear_parent(records: [Record], genes: Genes, dog_id: Int, kind: Kind) -> Bool {
+  any link in records {
+    link.kind == kind and link.dog_id == dog_id and parent_in(link, genes) == :clear
+  }
+}
+
+// In these genes, neither the record's dog nor its parents are clear against what the record says.
+pub spec fn heeds(
+  colors: [Color],
+  records: [Record],
+  trait_id: Int,
+  genes: Genes,
+  record: Record,
+) -> Bool {
+  is_sire_clear = has_clear_parent(records, genes, record.dog_id, :sire)
+  is_dam_clear = has_clear_parent(records, genes, record.dog_id, :dam)
+  (if genes.of(record.dog_id) == :clear or (is_sire_clear and is_dam_clear) {
+    allows(colors, record, trait_id, :clear)
+  }) and if is_sire_clear or is_dam_clear { not says_affected(colors, record, trait_id) }
+}
+
+pub spec fn settle(
+  colors: [Color],
+  records: [Record],
+  set_aside: Set<Int>,
+  trait_id: Int,
+  genes: Genes,
+) -> Bool {
+  fit(colors, without(records, set_aside), trait_id, genes)
+    and every record in records { heeds(colors, records, trait_id, genes, record) }
+}
+
+// The records that remain agree, and don't make a dog clear against one that was set aside.
+pub spec fn is_settled(
+  colors: [Color],
+  records: [Record],
+  set_aside: Set<Int>,
+  trait_id: Int,
+) -> Bool {
+  any genes: Genes { settle(colors, records, set_aside, trait_id, genes) }
+}
+
+pub proof fn fewer_records_fit(colors: [Color], records: [Record], fewer: [Record], trait_id: Int) {
+  require every record in fewer { records.has(record) }
+
+  claim every genes: Genes {
+    if fit(colors, records, trait_id, genes) { fit(colors, fewer, trait_id, genes) }
+  }
+}
+
+pub proof fn stays_settled(
+  colors: [Color],
+  records: [Record],
+  set_aside: Set<Int>,
+  more: Set<Int>,
+  trait_id: Int,
+) {
+  require is_settled(colors, records, set_aside, trait_id), every id in set_aside { more.has(id) }
+
+  claim is_settled(colors, records, more, trait_id)
+
+  fewer_records_fit(colors, without(records, set_aside), without(records, more), trait_id)
+  prove every genes: Genes {
+    if settle(colors, records, set_aside, trait_id, genes) {
+      settle(colors, records, more, trait_id, genes)
+    }
+  }
 }

@@ -7,8 +7,9 @@ import tasks
 import server/db { Tx }
 import server/http
 import ./access { Author, Color, Dog, Trait }
-import ./arrangement { Positions, are_findings_of, are_links_of, is_found }
+import ./arrangement { Arranged, Positions, are_findings_of, are_links_of, is_found }
 import ./deduction { Evidence, Finding, Link, Parents }
+import ./doubt
 import ./facts
 import ./genetics { Range }
 import ./reasoning
@@ -263,16 +264,94 @@ pub fn Family.findings_without(self, set_aside: Set<Int>, trait_id: Int) -> List
   by_dog
 }
 
-// The records that are in a contradiction about any trait.
-pub fn Family.disputed_records(self) -> Set<Int> {
-  var disputed = Set<Int>()
-  for trait_id, _ in @findings {
-    findings = @findings_without(Set(), trait_id)
-    evidence = Evidence { parents: @parents, findings }
-    pass = deduction.pass_down(evidence)
-    steps = reasoning.explain_contradictions(evidence, pass, pass.contradicted)
-    disputed.add_all(reasoning.records_cited(steps))
+// The records that are in a contradiction about this trait.
+fn Family.disputed_about(self, trait_id: Int) -> Set<Int> {
+  claim facts.is_settled(@rows.colors, @rows.records, result, trait_id)
+  claim if facts.agree(@rows.colors, @rows.records, trait_id) { result.is_empty() }
+
+  findings = @findings_without(Set(), trait_id)
+  evidence = Evidence { parents: @parents, findings }
+  pass = deduction.pass_down(evidence)
+  steps = reasoning.explain_contradictions(evidence, pass, pass.contradicted)
+  disputed = reasoning.records_cited(steps)
+  spec arranged = Arranged {
+    colors: @rows.colors,
+    records: @rows.records,
+    positions: @positions,
+    trait_id,
+    evidence,
+  }
+
+  proof {
+    prove facts.without(@rows.records, Set()) == @rows.records
+    arrangement.settling_each_dog_is_enough(arranged, pass, disputed)
+    arrangement.agreement_carries_over(arranged)
   }
 
   disputed
+}
+
+// The records that are in a contradiction about any trait.
+pub fn Family.disputed_records(self) -> Set<Int> {
+  spec colors = @rows.colors
+  spec records = @rows.records
+
+  // The rest agree with each other, and make no dog clear against one of these.
+  claim every trait_id: Int { facts.is_settled(colors, records, result, trait_id) }
+
+  // Nothing is set aside while all the records could be true.
+  claim if every trait_id: Int { facts.agree(colors, records, trait_id) } { result.is_empty() }
+
+  var disputed = Set<Int>()
+  prove every id: Int {
+    if not @findings.has(id) { facts.is_settled(colors, records, disputed, id) }
+  } by {
+    nothing_is_said(self, id)
+    arrangement.silence_is_settled(colors, records, disputed, id)
+  }
+
+  for trait_id, _ in @findings {
+    invariant every id: Int {
+      _rest.has(id) or facts.is_settled(colors, records, disputed, id)
+    }
+
+    invariant if every id: Int { facts.agree(colors, records, id) } { disputed.is_empty() }
+
+    spec earlier = disputed
+    found = @disputed_about(trait_id)
+    disputed.add_all(found)
+    proof facts.stays_settled(colors, records, found, disputed, trait_id)
+    prove every id: Int {
+      if facts.is_settled(colors, records, earlier, id) {
+        facts.is_settled(colors, records, disputed, id)
+      }
+    } by {
+      facts.stays_settled(colors, records, earlier, disputed, id)
+    }
+  }
+
+  disputed
+}
+
+proof fn nothing_is_said(family: Family, trait_id: Int) {
+  require not family.findings.has(trait_id)
+
+  spec rows = family.rows
+  claim every record in rows.records {
+    every range: Range { not arrangement.says(rows.colors, record, trait_id, range) }
+  }
+
+  prove every record in rows.records {
+    every range: Range { not arrangement.says(rows.colors, record, trait_id, range) }
+  } by {
+    prove arrangement.has_link_for(record, family.positions, family.parents)
+    prove not is_found(
+      rows.colors,
+      rows.records,
+      family.positions,
+      trait_id,
+      family.positions[record.dog_id],
+      Finding { range, record: record.id },
+    )
+  }
 }

@@ -228,6 +228,8 @@ fn Trail.explain_lines(edit self, dog: Size, ancestor: Size, pure: Range) -> Lis
 
 // The steps that rule out each state that the dog can't be in.
 pub fn explain(evidence: Evidence, dog: Size) -> List<Step> {
+  proved require any world: List<State> { deduction.fits(evidence, world) }
+
   pass = deduction.pass_down(evidence)
   if not pass.contradicted.is_empty() { panic("contradicted records are set aside first") }
 

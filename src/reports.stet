@@ -5,7 +5,7 @@ import server/verbs { Verbs }
 import ./access { Color, Dog, Trait }
 import ./arrangement { Arranged }
 import ./deduction { Evidence, Parents, Verdict }
-import ./facts
+import ./facts { Genes }
 import ./family { Family }
 import ./genetics { State }
 import ./records { Record }
@@ -45,6 +45,44 @@ spec fn TraitReport.leaves_only(self, state: State) -> Bool {
   every other: State { @could_be.has(other) == (other == state) }
 }
 
+// This judges a report by all the standing records, without asking which were set aside.
+spec fn TraitReport.does_no_harm(self, colors: [Color], records: [Record], dog_id: Int) -> Bool {
+  // It always leaves some state, and if the records are true, it never rules out the true one.
+  not @could_be.is_empty()
+    and (every genes: Genes {
+      if facts.fit(colors, records, @trait_id, genes) { @could_be.has(genes.of(dog_id)) }
+    })
+    and if @verdict == :clear {
+      every record in records {
+        // No record says that the dog has a copy, or that a puppy of its has two.
+        (if record.dog_id == dog_id { facts.allows(colors, record, @trait_id, :clear) })
+          and if any link in records { link.dog_id == record.dog_id and link.parent_id == dog_id } {
+            not facts.says_affected(colors, record, @trait_id)
+          }
+      }
+    }
+}
+
+proof fn exact_report_does_no_harm(
+  told: TraitReport,
+  colors: [Color],
+  records: [Record],
+  disputed: Set<Int>,
+  dog_id: Int,
+) {
+  require facts.is_settled(colors, records, disputed, told.trait_id)
+  require told.follows_from(colors, facts.without(records, disputed), dog_id)
+
+  claim told.does_no_harm(colors, records, dog_id)
+
+  facts.fewer_records_fit(colors, records, facts.without(records, disputed), told.trait_id)
+  prove every genes: Genes {
+    if facts.fit(colors, facts.without(records, disputed), told.trait_id, genes) {
+      told.could_be.has(genes.of(dog_id))
+    }
+  }
+}
+
 fn report_on(relatives: Family, dog_id: Int) -> Report {
   spec rows = relatives.rows
   claim result.dog.id.value == dog_id
@@ -61,11 +99,17 @@ fn report_on(relatives: Family, dog_id: Int) -> Report {
     )
   }
 
+  claim every told in result.traits { told.does_no_harm(rows.colors, rows.records, dog_id) }
+
   dog = relatives.position_of(dog_id)
   disputed = relatives.disputed_records()
   parents = relatives.parents_without(disputed)
   traits =
     relatives.rows.traits.map(each => report_on_trait(relatives, disputed, parents, dog_id, each))
+  prove every told in traits { told.does_no_harm(rows.colors, rows.records, dog_id) } by {
+    exact_report_does_no_harm(told, rows.colors, rows.records, disputed, dog_id)
+  }
+
   Report { dog: relatives.dog(dog), traits, set_aside: disputed_near(relatives, dog, disputed) }
 }
 
@@ -80,6 +124,7 @@ fn report_on_trait(
   spec trusted = facts.without(relatives.rows.records, disputed)
   proved require arrangement.are_distinct(relatives.positions, parents.size)
   proved require arrangement.are_links_of(trusted, relatives.positions, parents)
+  proved require facts.agree(colors, trusted, about.id.value)
   claim result.trait_id == about.id.value and result.name == about.name
   claim result.follows_from(colors, trusted, dog_id)
 
@@ -101,6 +146,8 @@ fn report_on_trait(
   } by {
     arrangement.same_states_are_possible(arranged, dog_id, dog, state)
   }
+
+  proof arrangement.agreement_carries_over(arranged)
 
   TraitReport {
     trait_id,
