@@ -21,7 +21,7 @@ pub data Rows {
   traits: List<Trait>,
   colors: List<Color>,
   authors: List<Author>,
-}
+} where every record in records { record.withdrawn_at is none }
 
 pub fn Rows.color(self, id: Int) -> read Color {
   @colors.first_where(color => color.id.value == id) else panic("a foreign key keeps each color")

@@ -1,4 +1,6 @@
 // What a family is told about a dog. It's worked out afresh from the standing records each time.
+part across_reports
+
 import json { Json }
 import server/http { Anyone }
 import server/verbs { Verbs }
@@ -91,6 +93,7 @@ fn report_on(relatives: Family, dog_id: Int) -> Report {
   }
 
   // Each verdict is exactly what follows from the records that aren't in dispute.
+  claim relatives.disputed_records() returns _
   claim every told in result.traits {
     told.follows_from(
       rows.colors,
