@@ -22,7 +22,7 @@ pub fn Parents.links(self) -> List<Link> {
   [@sire, @dam].filter_map(link => link)
 }
 
-fn Parents.come_before(self, dog: Int) -> Bool {
+pub fn Parents.come_before(self, dog: Int) -> Bool {
   (@sire is none or (@sire is some(sire) and sire.parent < dog))
     and (@dam is none or (@dam is some(dam) and dam.parent < dog))
 }

@@ -90,6 +90,8 @@ pub type Family {
 }
   claim @order.size == @parents.size and are_positions_in(@rows.dogs, @order, @positions)
 
+  claim every dog, own in @parents { own.come_before(dog) }
+
   // The pedigree and the findings say all that the records do, and nothing else.
   claim are_links_of(@rows.records, @positions, @parents)
   claim are_findings_in(@rows.colors, @rows.records, @positions, @findings)
@@ -149,21 +151,26 @@ fn row_of(rows: Rows, dog_id: Int) -> Int {
 
 fn parents_in(records: [Record], positions: Positions, size: Size) -> List<Parents> {
   claim result.size == size and are_links_of(records, positions, result)
+  claim every dog, own in result { own.come_before(dog) }
 
   var parents = List.filled(size, Parents {})
   for at, record in records {
     invariant parents.size == size
+    invariant every dog, own in parents { own.come_before(dog) }
     invariant every done in records[..at] { arrangement.has_link_for(done, positions, parents) }
     invariant every dog, own in parents {
       arrangement.is_on_record(records, positions, dog, :sire, own.sire)
         and arrangement.is_on_record(records, positions, dog, :dam, own.dam)
     }
 
-    edit own = parents[positions[record.dog_id]]
-    parent_id = record.parent_id else continue
+    dog = positions[record.dog_id]
+    edit own = parents[dog]
+    parent = positions[record.parent_id else continue]
+    if parent >= dog { panic("parents come before their puppies") }
+
     edit link = if record.kind == :sire { own.sire } else { own.dam }
     if link is not none { panic("the database refuses a second sire or dam") }
-    link = Link { parent: positions[parent_id], record: record.id }
+    link = Link { parent, record: record.id }
   }
 
   parents

@@ -104,6 +104,14 @@ fn report_on(relatives: Family, dog_id: Int) -> Report {
 
   claim every told in result.traits { told.does_no_harm(rows.colors, rows.records, dog_id) }
 
+  // `set_aside` has just those of the disputed records that are near the dog.
+  claim every record: Record {
+    result.set_aside.has(record)
+      == (rows.records.has(record)
+        and relatives.disputed_records().has(record.id)
+        and is_near(relatives, dog_id, record))
+  }
+
   dog = relatives.position_of(dog_id)
   disputed = relatives.disputed_records()
   parents = relatives.parents_without(disputed)
@@ -113,7 +121,7 @@ fn report_on(relatives: Family, dog_id: Int) -> Report {
     exact_report_does_no_harm(told, rows.colors, rows.records, disputed, dog_id)
   }
 
-  Report { dog: relatives.dog(dog), traits, set_aside: disputed_near(relatives, dog, disputed) }
+  Report { dog: relatives.dog(dog), traits, set_aside: disputed_near(relatives, dog_id, disputed) }
 }
 
 fn report_on_trait(
@@ -162,19 +170,60 @@ fn report_on_trait(
   }
 }
 
-// The disputed records that name this dog, or are about one of its ancestors.
-fn disputed_near(relatives: Family, dog: Size, disputed: Set<Int>) -> List<Record> {
-  var is_in_line = List.filled(relatives.parents.size, false)
-  is_in_line[dog] = true
-  for each in reverse 0..=dog {
-    if is_in_line[each] {
-      for link in relatives.parents[each].links() { is_in_line[link.parent] = true }
+spec fn is_parent(parents: Parents, dog: Int) -> Bool {
+  (parents.sire is some(sire) and sire.parent == dog)
+    or (parents.dam is some(dam) and dam.parent == dog)
+}
+
+// `other` is the dog itself, or one of its ancestors.
+spec fn is_in_line(parents: [Parents], dog: Int, other: Int) -> Bool {
+  decreases max(dog - other, 0)
+
+  other == dog or any puppy in other + 1..dog + 1 {
+    parents.get(puppy) is some(own) and is_parent(own, other) and is_in_line(parents, dog, puppy)
+  }
+}
+
+// For each position, whether it's the dog's or an ancestor's.
+fn line_of(relatives: Family, dog: Size) -> List<Bool> {
+  spec parents = relatives.parents
+  claim every other, is_in in result { is_in == is_in_line(parents, dog, other) }
+
+  var line = List.filled(relatives.parents.size, false)
+  line[dog] = true
+  for each in reverse 0..dog + 1 {
+    invariant line.size == parents.size
+    invariant every other, is_in in line {
+      is_in
+        == (other == dog or any puppy in each..dog + 1 {
+          is_parent(parents[puppy], other) and is_in_line(parents, dog, puppy)
+        })
     }
+
+    prove line[each] == is_in_line(parents, dog, each)
+    if not line[each] { continue }
+    if relatives.parents[each].sire is some(sire) { line[sire.parent] = true }
+    if relatives.parents[each].dam is some(dam) { line[dam.parent] = true }
   }
 
+  line
+}
+
+// The record names this dog, or is about one of its ancestors.
+spec fn is_near(relatives: Family, dog_id: Int, record: Record) -> Bool {
+  dog = relatives.positions.get(dog_id) else return false
+  about = relatives.positions.get(record.dog_id) else return false
+  record.parent_id == dog_id or is_in_line(relatives.parents, dog, about)
+}
+
+fn disputed_near(relatives: Family, dog_id: Int, disputed: Set<Int>) -> List<Record> {
+  claim result == relatives.rows.records.filter(
+    record => disputed.has(record.id) and is_near(relatives, dog_id, record)
+  )
+
+  line = line_of(relatives, relatives.position_of(dog_id))
   relatives.rows.records.filter(
     record => disputed.has(record.id)
-      and (is_in_line[relatives.position_of(record.dog_id)]
-        or record.parent_id == relatives.dog(dog).id.value)
+      and (line[relatives.position_of(record.dog_id)] or record.parent_id == dog_id)
   )
 }
