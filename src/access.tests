@@ -11,6 +11,9 @@ fn set_up_kennel(name: Str) -> Customer {
   (breeder, lab) = (add_account(name, :breeder), add_account("{name} lab", :laboratory))
   rival = add_account("{name} rival", :breeder)
   long = scenes.add_trait("{name} long coat", is_visible: true)
+  pair = ["black", "brown"].map(each => scenes.add_trait("{name} {each}", is_visible: true))
+  _ = created_id(scenes.add_color("{name} dark", shows: pair, lacks: []))
+  _ = created_id(scenes.add_color("{name} pale", shows: [], lacks: pair))
   color = created_id(scenes.add_color("{name} white", shows: [], lacks: []))
   (rex, pip) =
     (scenes.add_dog(breeder, "{name} Rex", :male), scenes.add_dog(breeder, "{name} Pip", :male))
