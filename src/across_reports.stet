@@ -70,7 +70,6 @@ pub proof fn puppy_with_a_copy_bars_a_clear_pair(
       and relatives.disputed_records() returns disputed {
     trait_id = rows.traits[nth_trait].id.value
     trusted = facts.without(rows.records, disputed)
-    prove facts.is_settled(rows.colors, rows.records, disputed, trait_id)
     if report_on(relatives, sire_id) returns his and report_on(relatives, dam_id) returns hers {
       prove his.traits[nth_trait].follows_from(rows.colors, trusted, sire_id)
       prove hers.traits[nth_trait].follows_from(rows.colors, trusted, dam_id)

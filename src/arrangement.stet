@@ -140,68 +140,12 @@ proof fn says_what_it_allows(colors: [Color], record: Record, trait_id: Int, sta
   }
 }
 
-proof fn genes_fit_dog(arranged: Arranged, world: [State], genes: Genes, dog: Size) {
-  require arranged.is_faithful(), are_same(arranged.positions, world, genes)
-  require dog < world.size, world.size == arranged.evidence.parents.size
-  require facts.fit(arranged.colors, arranged.records, arranged.trait_id, genes)
-
-  claim deduction.fits_dog(arranged.evidence, world, dog)
-
-  Arranged { colors, records, positions, trait_id, evidence } = arranged
-  prove every finding in evidence.findings[dog] { finding.range.allows(world[dog]) } by {
-    prove is_found(colors, records, positions, trait_id, dog, finding)
-  }
-
-  parents = evidence.parents[dog]
-  sire = records.first_where(
-    record => record.kind == :sire
-      and parents.sire is some(link)
-      and gives_link(record, positions, dog, link)
-  )
-  dam = records.first_where(
-    record => record.kind == :dam
-      and parents.dam is some(link)
-      and gives_link(record, positions, dog, link)
-  )
-  prove (sire is none) == (parents.sire is none)
-  prove (dam is none) == (parents.dam is none)
-  if sire is some(record) {
-    prove genes.of(record.dog_id) == world[dog]
-    prove facts.is_true(colors, records, trait_id, genes, record)
-    prove facts.parent_in(record, genes) == deduction.state_of(parents.sire, world)
-  }
-
-  if dam is some(record) {
-    prove genes.of(record.dog_id) == world[dog]
-    prove facts.is_true(colors, records, trait_id, genes, record)
-    prove facts.parent_in(record, genes) == deduction.state_of(parents.dam, world)
-  }
-
-  (sire_state, dam_state) =
-    (deduction.state_of(parents.sire, world), deduction.state_of(parents.dam, world))
-  if sire is some(first) and dam is some(second) {
-    prove records.has(second)
-      and second.kind == :dam
-      and first.kind == :sire
-      and first.dog_id == second.dog_id
-    prove genetics.can_inherit(world[dog], sire_state, dam_state)
-  }
-
-  prove genetics.can_inherit(world[dog], sire_state, dam_state) by {
-    cases sire is none, dam is none
-  }
-}
-
 pub proof fn genes_fit_evidence(arranged: Arranged, world: [State], genes: Genes) {
   require arranged.is_faithful(), are_same(arranged.positions, world, genes)
   require world.size == arranged.evidence.parents.size
   require facts.fit(arranged.colors, arranged.records, arranged.trait_id, genes)
 
   claim deduction.fits(arranged.evidence, world)
-
-  prove every dog in 0..world.size { deduction.fits_dog(arranged.evidence, world, dog) } by {
-    genes_fit_dog(arranged, world, genes, dog)
-  }
 }
 
 proof fn has_finding(arranged: Arranged, record: Record, range: Range) {
@@ -211,12 +155,6 @@ proof fn has_finding(arranged: Arranged, record: Record, range: Range) {
   claim arranged.positions.get(record.dog_id) is some(dog)
     and arranged.evidence.findings.get(dog) is some(own)
     and own.has(Finding { range, record: record.id })
-
-  Arranged { colors, records, positions, trait_id, evidence } = arranged
-  prove has_link_for(record, positions, evidence.parents)
-  if positions.get(record.dog_id) is some(dog) {
-    prove is_found(colors, records, positions, trait_id, dog, Finding { range, record: record.id })
-  }
 }
 
 proof fn world_fits_record(
@@ -237,7 +175,6 @@ proof fn world_fits_record(
   Arranged { colors, records, positions, trait_id, evidence } = arranged
   prove has_link_for(record, positions, evidence.parents)
   if positions.get(record.dog_id) is some(dog) {
-    prove doubt.fits_dog_without(evidence, set_aside, world, dog) and world[dog] == state
     prove every range: Range {
       if says(colors, record, trait_id, range) { range.allows(state) }
     } by {
@@ -245,12 +182,6 @@ proof fn world_fits_record(
     }
 
     says_what_it_allows(colors, record, trait_id, state)
-    prove every other in records {
-      if other.dog_id == record.dog_id and not set_aside.has(other.id) {
-        facts.parent_in(other, genes)
-          == doubt.state_unless(set_aside, link_in(evidence.parents[dog], other.kind), world)
-      }
-    }
   }
 }
 
@@ -322,7 +253,6 @@ pub proof fn same_states_are_possible(arranged: Arranged, dog_id: Int, dog: Size
   } by {
     world = world_of(positions, evidence.parents.size, genes)
     genes_fit_evidence(arranged, world, genes)
-    prove deduction.fits(evidence, world) and world.get(dog) == state
   }
 
   prove every world: List<State> {
@@ -331,10 +261,7 @@ pub proof fn same_states_are_possible(arranged: Arranged, dog_id: Int, dog: Size
     }
   } by {
     genes = genes_of(positions, world)
-    prove doubt.fits_without(evidence, Set(), world)
     world_fits_records(arranged, Set(), world, genes)
-    prove facts.without(records, Set()) == records
-    prove facts.fit(colors, records, trait_id, genes) and genes.of(dog_id) == state
   }
 }
 
@@ -351,28 +278,11 @@ proof fn world_heeds_record(arranged: Arranged, world: [State], genes: Genes, re
   claim facts.heeds(arranged.colors, arranged.records, arranged.trait_id, genes, record)
 
   Arranged { colors, records, positions, trait_id, evidence } = arranged
-  prove has_link_for(record, positions, evidence.parents)
   if positions.get(record.dog_id) is some(dog) {
-    prove doubt.heeds_findings(evidence, world, dog)
     prove every range: Range {
       if says(colors, record, trait_id, range) {
         evidence.findings[dog].has(Finding { range, record: record.id })
       }
-    } by {
-      has_finding(arranged, record, range)
-    }
-
-    says_what_it_allows(colors, record, trait_id, :clear)
-    prove if facts.says_affected(colors, record, trait_id) {
-      says(colors, record, trait_id, :affected)
-    }
-
-    prove if facts.has_clear_parent(records, genes, record.dog_id, :sire) {
-      doubt.is_clear_in(world, evidence.parents[dog].sire)
-    }
-
-    prove if facts.has_clear_parent(records, genes, record.dog_id, :dam) {
-      doubt.is_clear_in(world, evidence.parents[dog].dam)
     }
   }
 }
@@ -393,8 +303,6 @@ pub proof fn settling_each_dog_is_enough(arranged: Arranged, pass: Pass, set_asi
   prove every record in records { facts.heeds(colors, records, trait_id, genes, record) } by {
     world_heeds_record(arranged, world, genes, record)
   }
-
-  prove facts.settle(colors, records, set_aside, trait_id, genes)
 }
 
 // Where nothing has been found, every dog could be a carrier.
@@ -409,10 +317,6 @@ pub proof fn silence_is_settled(
   }
 
   claim facts.is_settled(colors, records, set_aside, trait_id)
-
-  prove every record in records { facts.allows(colors, record, trait_id, :carrier) } by {
-    says_what_it_allows(colors, record, trait_id, :carrier)
-  }
 
   prove facts.settle(colors, records, set_aside, trait_id, Genes { states: SpecMap<Int, State>() })
 }

@@ -180,16 +180,8 @@ pub fn explain_contradictions(
   }
 
   var trail = Trail { evidence, ranges: pass.ranges }
-  for at, dog in dogs {
+  for dog in dogs {
     invariant trail.evidence == evidence and trail.ranges == pass.ranges and trail.has_explained()
-    invariant if at == 0 { trail.steps.is_empty() }
-    invariant every ids: Set<Int> {
-      if deduction.is_pass_of(evidence, pass) and cite_only(trail.steps, ids) {
-        every done in dogs[..at] {
-          if pass.contradicted.has(done) { settles(evidence, pass.ranges, ids, done) }
-        }
-      }
-    }
 
     trail.explain_contradiction(dog)
   }

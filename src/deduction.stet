@@ -35,9 +35,9 @@ pub data Evidence { parents: [Parents], findings: [List<Finding>] }
 // ## What it means to fit the evidence
 // A world gives each dog its true state.
 
-pub spec fn state_of(link: Link?, world: [State]) -> State? { world.get((try link).parent) }
+spec fn state_of(link: Link?, world: [State]) -> State? { world.get((try link).parent) }
 
-pub spec fn fits_dog(evidence: Evidence, world: [State], dog: Int) -> Bool {
+spec fn fits_dog(evidence: Evidence, world: [State], dog: Int) -> Bool {
   state = world.get(dog) else return false
   parents = evidence.parents.get(dog) else return false
   findings = evidence.findings.get(dog) else return false

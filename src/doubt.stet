@@ -105,23 +105,6 @@ pub spec fn wary_world(evidence: Evidence, ranges: [Range], set_aside: Set<Int>)
   range_list(0, ranges.size).map(dog => wary_state(evidence, ranges, set_aside, dog))
 }
 
-proof fn wary_dog_fits(
-  evidence: Evidence,
-  pass: Pass,
-  set_aside: Set<Int>,
-  world: [State],
-  dog: Size,
-) {
-  require is_pass_of(evidence, pass), dog < pass.ranges.size, world.size == pass.ranges.size
-  require every each in pass.contradicted { settles(evidence, pass.ranges, set_aside, each) }
-  require every each in 0..world.size {
-    world[each] == wary_state(evidence, pass.ranges, set_aside, each)
-  }
-
-  claim fits_dog_without(evidence, set_aside, world, dog)
-  claim heeds_findings(evidence, world, dog)
-}
-
 pub proof fn wary_world_fits(evidence: Evidence, pass: Pass, set_aside: Set<Int>) {
   require is_pass_of(evidence, pass)
   require every dog in pass.contradicted { settles(evidence, pass.ranges, set_aside, dog) }
@@ -129,10 +112,4 @@ pub proof fn wary_world_fits(evidence: Evidence, pass: Pass, set_aside: Set<Int>
   spec world = wary_world(evidence, pass.ranges, set_aside)
   claim fits_without(evidence, set_aside, world)
   claim every dog in 0..world.size { heeds_findings(evidence, world, dog) }
-
-  prove every dog in 0..world.size {
-    fits_dog_without(evidence, set_aside, world, dog) and heeds_findings(evidence, world, dog)
-  } by {
-    wary_dog_fits(evidence, pass, set_aside, world, dog)
-  }
 }

@@ -143,9 +143,4 @@ pub proof fn stays_settled(
   claim is_settled(colors, records, more, trait_id)
 
   fewer_records_fit(colors, without(records, set_aside), without(records, more), trait_id)
-  prove every genes: Genes {
-    if settle(colors, records, set_aside, trait_id, genes) {
-      settle(colors, records, more, trait_id, genes)
-    }
-  }
 }

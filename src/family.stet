@@ -154,15 +154,7 @@ fn parents_in(records: [Record], positions: Positions, size: Size) -> List<Paren
   claim every dog, own in result { own.come_before(dog) }
 
   var parents = List.filled(size, Parents {})
-  for at, record in records {
-    invariant parents.size == size
-    invariant every dog, own in parents { own.come_before(dog) }
-    invariant every done in records[..at] { arrangement.has_link_for(done, positions, parents) }
-    invariant every dog, own in parents {
-      arrangement.is_on_record(records, positions, dog, :sire, own.sire)
-        and arrangement.is_on_record(records, positions, dog, :dam, own.dam)
-    }
-
+  for record in records {
     dog = positions[record.dog_id]
     edit own = parents[dog]
     parent = positions[record.parent_id else continue]
@@ -212,11 +204,7 @@ pub fn Family.new(rows: Rows) -> Family {
 
   order = parents_first(rows)
   var positions = Positions()
-  for position, row in order {
-    invariant are_positions_in(rows.dogs, order, positions)
-
-    positions[rows.dogs[row].id.value] = position
-  }
+  for position, row in order { positions[rows.dogs[row].id.value] = position }
 
   parents = parents_in(rows.records, positions, order.size)
   findings = findings_in(rows, positions)
@@ -290,7 +278,6 @@ fn Family.disputed_about(self, trait_id: Int) -> Set<Int> {
   }
 
   proof {
-    prove facts.without(@rows.records, Set()) == @rows.records
     arrangement.settling_each_dog_is_enough(arranged, pass, disputed)
     arrangement.agreement_carries_over(arranged)
   }
@@ -322,8 +309,6 @@ pub fn Family.disputed_records(self) -> Set<Int> {
       _rest.has(id) or facts.is_settled(colors, records, disputed, id)
     }
 
-    invariant if every id: Int { facts.agree(colors, records, id) } { disputed.is_empty() }
-
     spec earlier = disputed
     found = @disputed_about(trait_id)
     disputed.add_all(found)
@@ -351,7 +336,6 @@ proof fn nothing_is_said(family: Family, trait_id: Int) {
   prove every record in rows.records {
     every range: Range { not arrangement.says(rows.colors, record, trait_id, range) }
   } by {
-    prove arrangement.has_link_for(record, family.positions, family.parents)
     prove not is_found(
       rows.colors,
       rows.records,

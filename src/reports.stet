@@ -78,11 +78,6 @@ proof fn exact_report_does_no_harm(
   claim told.does_no_harm(colors, records, dog_id)
 
   facts.fewer_records_fit(colors, records, facts.without(records, disputed), told.trait_id)
-  prove every genes: Genes {
-    if facts.fit(colors, facts.without(records, disputed), told.trait_id, genes) {
-      told.could_be.has(genes.of(dog_id))
-    }
-  }
 }
 
 fn report_on(relatives: Family, dog_id: Int) -> Report {
@@ -158,6 +153,7 @@ fn report_on_trait(
     arrangement.same_states_are_possible(arranged, dog_id, dog, state)
   }
 
+  // So `explain` is never given evidence that contradicts itself.
   proof arrangement.agreement_carries_over(arranged)
 
   TraitReport {
@@ -192,7 +188,6 @@ fn line_of(relatives: Family, dog: Size) -> List<Bool> {
   var line = List.filled(relatives.parents.size, false)
   line[dog] = true
   for each in reverse 0..dog + 1 {
-    invariant line.size == parents.size
     invariant every other, is_in in line {
       is_in
         == (other == dog or any puppy in each..dog + 1 {
@@ -200,7 +195,9 @@ fn line_of(relatives: Family, dog: Size) -> List<Bool> {
         })
     }
 
+    // Its puppies all come later, so they've all been looked at.
     prove line[each] == is_in_line(parents, dog, each)
+
     if not line[each] { continue }
     if relatives.parents[each].sire is some(sire) { line[sire.parent] = true }
     if relatives.parents[each].dam is some(dam) { line[dam.parent] = true }
