@@ -129,5 +129,10 @@ pub Migrations is db.Schema {
           execute function refuse_own_ancestor()
         """,
     ),
+    // On a large table Postgres would compile that check for each link, at 100 times its cost.
+    db.step(
+      "refuse_own_ancestor_without_jit",
+      "alter function refuse_own_ancestor() set jit = off",
+    ),
   ]
 }

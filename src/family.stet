@@ -43,6 +43,7 @@ fn read(edit tx: Tx, dog_ids: [Int]) -> Rows {
 
   found = tx.all<Record>("select * from {standing} where dog_id = any({ids}) order by id")
   author_ids = Set.of(found.map(record => record.author_id)).keys()
+
   // allow(slow-guard): no proof can see that the query left out the withdrawn records.
   Rows {
     dogs: tx.all<Dog>("select * from {access.dogs()} where id = any({ids}) order by id"),

@@ -64,6 +64,10 @@ def add_breed():
     mate = f"(n - 1) / {GENERATION} * {GENERATION} - {GENERATION} + floor(random() * {GENERATION // 2}) * 2"
     run_sql(f"""
         set default_transaction_isolation = serializable;
+        -- These make the import fail if the check for loops is badly planned, or is compiled for
+        -- each link, as it otherwise would be only in a larger breed. It takes a few seconds.
+        set statement_timeout = '120s';
+        set jit_above_cost = 10000;
         select setseed(0.5);
         insert into trait (name, is_visible) select 'trait ' || n, false from generate_series(1, {TRAITS}) n;
         insert into dog (breeder_id, name, sex)
