@@ -18,6 +18,35 @@ test "only staff hand out tokens, and a new token ends the last one" {
   })
 }
 
+// Tokens are the only secrets, and the reasoning reads the accounts that hold their hashes.
+test "nothing that others are told depends on an account's token" {
+  with_server(() => {
+    dogs = scenes.add_litter()
+    _ = dogs.tested(dogs.rex, :clear)
+    _ = dogs.tested(dogs.bea, :clear)
+    _ = dogs.tested(dogs.bea, :carrier)
+    before = told_to_others(dogs)
+    for id in [2, 3] {
+      expect admin().post("/accounts/{id}/token", "").status() == 201
+    }
+
+    expect dogs.lab.get("/contradictions").status() == 401
+    expect told_to_others(dogs) == before
+  })
+}
+
+fn told_to_others(dogs: scenes.Litter) -> List<Text> {
+  paths = [
+    "/dogs",
+    "/dogs/{dogs.pip}/traits",
+    "/dogs/{dogs.bea}/contradictions",
+    "/dogs/{dogs.bea}/records",
+  ]
+  replies = paths.map(path => anonymous().get(path))
+  expect replies.all(reply => reply.status() == 200)
+  replies.map(reply => reply.body)
+}
+
 // ## The server against the model
 // The database is new, so the model's dogs, genes and coats have ids that count up from 1.
 
