@@ -13,7 +13,7 @@ SPEC.md is a short brief. These are the choices that the owner is most likely to
 2. Nothing that follows is missed. If a dog could still be clear, a carrier or affected, there's a way to give every dog its genes that makes it so, and fits the evidence.
 3. Each puppy takes exactly one copy from each parent, and an unknown parent could have any.
 4. Withdrawing a test removes every conclusion that rested on it alone, and the records that a verdict cites are enough to reach it.
-5. Records that contradict each other are shown to their breeders, and no verdict rests on them. A dog is never called clear while a record says that it has a copy.
+5. Records that contradict each other are shown to their breeders, and no verdict rests on them. No other record is set aside, and the rest always agree. A dog is never called clear while a record says that it has a copy, or that a puppy of its has two. Nor are both parents of a puppy that's recorded to have one.
 6. Only a laboratory records a test, and only a dog's breeder records its parents and looks. Only a record's author, or staff, can withdraw it.
 7. A dog has at most one sire and one dam, and is never its own ancestor.
 

@@ -63,17 +63,30 @@ A color leaves out any trait that it hides. For Labradors, black lacks brown and
 A list has `items`, and a `next` to pass as `?after=` if there are more. It takes a `?limit=` of up to 100. A write that's sent again with the same `Idempotency-Key` header is done only once.
 
 ## What's proved, and what's tested
-These are proved for every pedigree, however large or inbred, about the evidence on one trait that's given to src/deduction.stet. There, each puppy takes exactly one copy from each parent, and an unknown parent could have any.
-- A state is listed as possible exactly when some way of giving every dog its genes fits the evidence and puts the dog in that state. So nothing is ruled out wrongly, and nothing that follows is missed.
+These are proved for every pedigree, however large or inbred, from the rows that are read for a family to the report that's made of them. src/facts.stet says what each kind of record means: each puppy takes exactly one copy from each parent, and an unknown parent could have any. The claims are in src/reports.stet, src/across_reports.stet and src/family.stet.
+- A state is listed as possible exactly when some way of giving every dog its genes fits all the records that aren't set aside, and puts the dog in that state. So nothing is ruled out wrongly, nothing that follows is missed, and no verdict rests on a record that's set aside.
 - A dog is called clear, carrier or affected exactly when that state is possible and the other two aren't.
+- The records that aren't set aside always agree with each other, so a contradiction never leaves a dog with no state.
+- Nothing is set aside while all of a family's records could be true. If they are true, a report never rules out a dog's true state.
+- A dog is never called clear while a record says that it has a copy, or that a puppy of its has two. Two parents are never both called clear while a record says that their puppy has a copy. That includes the records that are set aside.
+- Once a test is withdrawn, a state is listed as possible again, unless some other standing records rule it out, and agree with each other.
+- `set_aside` has exactly those of the records set aside that name the dog, or are about its ancestors.
+
+Two more are proved only of the evidence on one trait, in src/deduction.stet:
 - A contradiction is found exactly when nothing fits the evidence.
 - A dog with an unknown parent is never called clear without a clear result of its own.
-- A dog is never called clear if that evidence gives it an affected puppy.
+
+The proofs are about the reports that are returned, and don't show that one never fails. They don't cover the SQL that reads the rows, or writing the report as JSON.
+
+These are checked as the service runs:
+- The database refuses a second sire, dam or coat, and a link that would make a dog its own ancestor, whichever route or program writes it. It doesn't look again at links that were stored before it had that last check.
+- A report fails if the rows that it's given hold a withdrawn record, a second sire or dam, or a loop.
 
 The rest is only tested:
-- Turning the stored records into that evidence, and the verdicts into replies. The running server is compared with a model that tries every assignment of genes, through random records and withdrawals.
+- That the queries find a whole family and all of its standing records, and that the replies say what the reports do. The running server is compared with a model that tries every assignment of genes, through random records and withdrawals.
+- Which records a contradiction names, and who is shown it. The proofs say that enough are set aside, but not that each deserved it. So the lists are compared with the model's own, and on thousands of random families, each record that's named has to disagree with some of the others.
 - That the records which a verdict cites are enough to reach it, and the wording of the reasons.
-- Which records a contradiction names, and that a dog isn't called clear against a record that was set aside. That the remaining records agree is also checked on every report.
-- Who may write and withdraw what, and that no dog becomes its own ancestor, even when requests race. The database itself refuses a second sire, dam or coat.
+- Who may write and withdraw what, that a sire is male and a dam female, and that public replies don't depend on anyone's token.
+- That the database refuses a loop and a second sire even when writers race.
 
-Each report reads all of the dog's relatives. With 50 traits, that took half a second for a family of 50,000 dogs (test/whole_breed.py), and under four seconds for 300,000. A server works on four at once, and one that waits 20 seconds for its turn gets 503.
+Each report reads all of the dog's relatives. With 50 traits, that took half a second for a family of 50,000 dogs (test/whole_breed.py), and about four seconds for 300,000. A server works on four at once, and one that waits 20 seconds for its turn gets 503.
