@@ -40,6 +40,25 @@ test "everyone whose dog or record is in a contradiction sees it, until it's put
   })
 }
 
+test "a contradiction about a sire doesn't hide one about his puppy" {
+  with_server(() => {
+    (dogs, bo) = (add_litter(), add_account("Bo", :breeder))
+    (tot, max) = (add_dog(bo, "Tot", :male), add_dog(dogs.ann, "Max", :male))
+    _ = created_id(name_parent(bo, tot, "sire", dogs.rex))
+    _ = dogs.tested(dogs.rex, :affected)
+    _ = dogs.tested(tot, :clear)
+    _ = dogs.tested(max, :clear)
+    before = bo.get("/contradictions")
+    expect before.int_at("items.0.dog_id") == tot
+
+    _ = created_id(name_parent(dogs.ann, dogs.rex, "sire", max))
+    expect anonymous().get("/dogs/{tot}/traits").text_at("traits.0.verdict") == "undetermined"
+    expect bo.get("/contradictions").body == before.body
+    expect anonymous().get("/dogs/{dogs.rex}/traits").json_at("traits.0.could_be")
+      == `["clear","carrier","affected"]`
+  })
+}
+
 test "contradictions come a page at a time" {
   with_server(() => {
     dogs = add_litter()
