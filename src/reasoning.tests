@@ -110,6 +110,9 @@ test "each contradiction is real, and setting them all aside leaves nothing that
       states = states_left(rest.evidence(), at)
       expect not states.is_empty()
 
+      // Whichever of the dog's findings is the true one, its report has left that open.
+      expect dog.found.all(range => states.any(state => range.allows(state)))
+
       // Even a record that's been set aside keeps a dog from being called clear.
       if states == [:clear] {
         expect dog.found.all(range => range.allows(:clear))
@@ -117,6 +120,28 @@ test "each contradiction is real, and setting them all aside leaves nothing that
         expect puppies.all(other => not other.found.has(:affected))
       }
     }
+  }
+
+  expect found >= 1_000
+}
+
+// For each contradiction, the records that it names about the dog that it's listed at.
+fn own_records_in_dispute(evidence: Evidence) -> List<Int> {
+  pass = deduction.pass_down(evidence)
+  pass.contradicted.flat_map(dog => {
+    records_cited(explain_contradictions(evidence, pass, [dog])).keys().filter(id => id / 10 == dog)
+  })
+}
+
+test "adding records never hides a contradiction" {
+  var rng = random.new(5), found = 0
+  for _ in 0..5_000 {
+    dogs = sketches.random_family(edit rng, 9, wrong_percent: 50)
+    is_earlier = List.filled_by(dogs.size * 10, _ => rng.below(4) > 0)
+    before = own_records_in_dispute(sketch_with(dogs, id => is_earlier[id]).evidence())
+    after = own_records_in_dispute(sketch(dogs).evidence())
+    expect before.all(id => after.has(id))
+    found += before.size
   }
 
   expect found >= 1_000

@@ -47,6 +47,14 @@ spec fn TraitReport.leaves_only(self, state: State) -> Bool {
   every other: State { @could_be.has(other) == (other == state) }
 }
 
+// Either may be the parent.
+spec fn are_parent_and_puppy(records: [Record], one: Int, other: Int) -> Bool {
+  any link in records {
+    (link.parent_id == one and link.dog_id == other)
+      or (link.parent_id == other and link.dog_id == one)
+  }
+}
+
 // This judges a report by all the standing records, without asking which were set aside.
 spec fn TraitReport.does_no_harm(self, colors: [Color], records: [Record], dog_id: Int) -> Bool {
   // It always leaves some state, and if the records are true, it never rules out the true one.
@@ -56,9 +64,9 @@ spec fn TraitReport.does_no_harm(self, colors: [Color], records: [Record], dog_i
     })
     and if @verdict == :clear {
       every record in records {
-        // No record says that the dog has a copy, or that a puppy of its has two.
+        // No record says that the dog has a copy, or that a parent or a puppy of its has two.
         (if record.dog_id == dog_id { facts.allows(colors, record, @trait_id, :clear) })
-          and if any link in records { link.dog_id == record.dog_id and link.parent_id == dog_id } {
+          and if are_parent_and_puppy(records, dog_id, record.dog_id) {
             not facts.says_affected(colors, record, @trait_id)
           }
       }
