@@ -13,13 +13,14 @@ SPEC.md is a short brief. These are the choices that the owner is most likely to
 2. Nothing that follows is missed. If a dog could still be clear, a carrier or affected, there's a way to give every dog its genes that makes it so, and fits the evidence.
 3. Each puppy takes exactly one copy from each parent, and an unknown parent could have any.
 4. Withdrawing a test removes every conclusion that rested on it alone, and the records that a verdict cites are enough to reach it.
-5. Records that contradict each other are shown to their breeders, and no verdict rests on them. No other record is set aside, and the rest always agree. A dog is never called clear while a record says that it has a copy, or that a puppy of its has two. Nor are both parents of a puppy that's recorded to have one.
+5. Records that contradict each other are shown to their breeders, and no verdict rests on them. One contradiction never hides another. No other record is set aside, and the rest always agree. A dog is never called clear while a record says that it has a copy, or that a parent or a puppy of its has two. Nor are both parents of a puppy that's recorded to have one.
 6. Only a laboratory records a test, and only a dog's breeder records its parents and looks. Only a record's author, or staff, can withdraw it.
 7. A dog has at most one sire and one dam, and is never its own ancestor.
 
 ## Other rules
 - A record that contradicts another is accepted, since it may be the true one.
 - A contradiction is listed at the dog whose own records disagree with each other or with its parents. It names the records that disagree, back to the nearest ancestors with a record of their own. For a parent, it names both its own records and its descent, so that neither can still call it clear.
+- A record that's contradicted still counts against other records, since it may be the true one. So one wrong record can be in a contradiction at its dog, and in more at that dog's descendants.
 - Setting a record aside can leave a relative undetermined, and withdrawing a wrong one can bring a verdict back.
 - A laboratory may test anyone's dog, and a dog may have any number of tests and observations. A newer one doesn't replace an older one.
 - To change a dog's sire, dam or coat, withdraw the one on record first. A sire has to be male, and a dam female.

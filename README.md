@@ -68,7 +68,7 @@ These are proved for every pedigree, however large or inbred, from the rows that
 - A dog is called clear, carrier or affected exactly when that state is possible and the other two aren't.
 - The records that aren't set aside always agree with each other, so a contradiction never leaves a dog with no state.
 - Nothing is set aside while all of a family's records could be true. If they are true, a report never rules out a dog's true state.
-- A dog is never called clear while a record says that it has a copy, or that a puppy of its has two. Two parents are never both called clear while a record says that their puppy has a copy. That includes the records that are set aside.
+- A dog is never called clear while a record says that it has a copy, or that a parent or a puppy of its has two. Two parents are never both called clear while a record says that their puppy has a copy. That includes the records that are set aside.
 - Once a test is withdrawn, a state is listed as possible again, unless some other standing records rule it out, and agree with each other.
 - `set_aside` has exactly those of the records set aside that name the dog, or are about its ancestors.
 
@@ -84,7 +84,7 @@ These are checked as the service runs:
 
 The rest is only tested:
 - That the queries find a whole family and all of its standing records, and that the replies say what the reports do. The running server is compared with a model that tries every assignment of genes, through random records and withdrawals.
-- Which records a contradiction names, and who is shown it. The proofs say that enough are set aside, but not that each deserved it. So the lists are compared with the model's own, and on thousands of random families, each record that's named has to disagree with some of the others.
+- Which records a contradiction names, and who is shown it. The proofs say that enough are set aside, but not that each deserved it. So the lists are compared with the model's own, and on thousands of random families, each record that's named has to disagree with some of the others, more records never hide a contradiction, and no report rules out what a record about its dog says.
 - That the records which a verdict cites are enough to reach it, and the wording of the reasons.
 - Who may write and withdraw what, that a sire is male and a dam female, and that public replies don't depend on anyone's token.
 - That the database refuses a loop and a second sire even when writers race.

@@ -1,10 +1,11 @@
 // When some evidence says just what some records do, and why the same genes then fit both. None of
 // this runs.
 import ./access { Color }
-import ./deduction { Evidence, Finding, Link, Parents, Pass }
+import ./deduction { Evidence, Finding, Link, Parents }
 import ./doubt
 import ./facts { Genes }
 import ./genetics { Range, State }
+import ./hearsay { Survey }
 import ./records { Kind, Record }
 
 // Each dog's position in the pedigree, by its id.
@@ -271,6 +272,7 @@ proof fn world_heeds_record(arranged: Arranged, world: [State], genes: Genes, re
   require arranged.is_faithful(), are_same(arranged.positions, world, genes)
   require every dog in 0..arranged.evidence.parents.size {
     doubt.heeds_findings(arranged.evidence, world, dog)
+      and doubt.heeds_parents(arranged.evidence, world, dog)
   }
 
   require arranged.records.has(record)
@@ -287,18 +289,18 @@ proof fn world_heeds_record(arranged: Arranged, world: [State], genes: Genes, re
   }
 }
 
-pub proof fn settling_each_dog_is_enough(arranged: Arranged, pass: Pass, set_aside: Set<Int>) {
-  require arranged.is_faithful(), deduction.is_pass_of(arranged.evidence, pass)
-  require every dog in pass.contradicted {
-    doubt.settles(arranged.evidence, pass.ranges, set_aside, dog)
+pub proof fn settling_each_dog_is_enough(arranged: Arranged, survey: Survey, set_aside: Set<Int>) {
+  require arranged.is_faithful(), hearsay.is_survey_of(arranged.evidence, survey)
+  require every dog in survey.contradicted {
+    doubt.settles(arranged.evidence, survey.said, set_aside, dog)
   }
 
   claim facts.is_settled(arranged.colors, arranged.records, set_aside, arranged.trait_id)
 
   Arranged { colors, records, positions, trait_id, evidence } = arranged
-  world = doubt.wary_world(evidence, pass.ranges, set_aside)
+  world = doubt.wary_world(evidence, survey.said, set_aside)
   genes = genes_of(positions, world)
-  doubt.wary_world_fits(evidence, pass, set_aside)
+  doubt.wary_world_fits(evidence, survey, set_aside)
   world_fits_records(arranged, set_aside, world, genes)
   prove every record in records { facts.heeds(colors, records, trait_id, genes, record) } by {
     world_heeds_record(arranged, world, genes, record)

@@ -1,189 +1,121 @@
 // Finds which records are behind a contradiction. Each one shows at some dog, whose own records
-// disagree with each other, or with what its parents could have given it.
+// disagree with each other, or with what its parents are said to be.
 part of reasoning
 
-fn Trail.pure_parents(self, dog: Size) -> List<Link> {
-  @evidence.parents[dog].links().filter(link => @ranges[link.parent].is_pure())
-}
-
-// The step from a dog's two parents, if both have only the same kind of copy.
-fn Trail.step_from_both_parents(self, dog: Size) -> Step? {
-  spec parents = @evidence.parents[dog]
-  spec inherited = deduction.from_parents(parents, @ranges)
-  claim (result is not none) == inherited.is_pure()
-  claim if result is some(step) {
-    step.range == inherited
-      and step.reason is :parents(sire, dam)
-      and parents.sire == sire
-      and parents.dam == dam
-  }
-
-  [sire, dam] = @pure_parents(dog) else return none
-  range = @ranges[sire.parent]
-  if @ranges[dam.parent] != range { return none }
-  Step { dog, range, reason: :parents(sire, dam) }
-}
-
-// All that a dog's parents and its own records say about it.
-fn Trail.grounds(self, dog: Size) -> List<Step> {
-  spec parents = @evidence.parents[dog]
-  spec inherited_range = deduction.from_parents(parents, @ranges)
-  claim every state: State {
-    if every ground in result { ground.range.allows(state) } {
-      deduction.is_left(@evidence, @ranges, dog, state)
-    }
-  }
-
-  claim every finding in @evidence.findings[dog] {
-    any ground in result {
-      ground.range == finding.range and ground.reason == :recorded(finding.record)
-    }
-  }
-
-  claim if inherited_range.is_pure() {
-    any ground in result {
-      ground.range == inherited_range
-        and ground.reason is :parents(sire, dam)
-        and parents.sire == sire
-        and parents.dam == dam
-    }
-  }
-
+// The step from those of a dog's parents that are said to be `pure`, if either is.
+fn step_from_parents(evidence: Evidence, said: [Said], dog: Size, pure: Range) -> Step? {
+  spec parents = evidence.parents[dog]
+  claim (result?.range else :anything) == hearsay.inherited(said, parents, pure)
   claim every link: Link {
-    if (parents.sire == link or parents.dam == link)
-        and @ranges[link.parent] == :clear
-        and not inherited_range.is_pure() {
-      any ground in result {
-        ground.range == :not_affected and ground.reason == :parent(link)
-      }
-    }
+    (result is some(step) and step.is_from(link))
+      == (parents.links().has(link) and is_said(said, link.parent, pure))
   }
 
-  inherited: List<Step> = if @step_from_both_parents(dog) is some(step) {
-    [step]
-  } else {
-    @pure_parents(dog).map(link => Step {
-      dog,
-      range: genetics.gift_of(@ranges[link.parent]),
-      reason: :parent(link),
-    })
+  match evidence.parents[dog].links().filter(link => is_said(said, link.parent, pure)) {
+    [sire, dam] => Step { dog, range: pure, reason: :parents(sire, dam) }
+    [link] => Step { dog, range: genetics.gift_of(pure), reason: :parent(link) }
+    else => none
   }
-
-  inherited + @evidence.findings[dog].map(finding => Step {
-    dog,
-    range: finding.range,
-    reason: :recorded(finding.record),
-  })
 }
 
-spec fn is_clear(evidence: Evidence, ranges: [Range], dog: Int) -> Bool {
-  ranges.get(dog) == :clear and deduction.is_left(evidence, ranges, dog, :clear)
+spec fn Step.is_from(self, link: Link) -> Bool {
+  @reason == :parent(link) or (@reason is :parents(sire, dam) and (link == sire or link == dam))
 }
 
 // Gives both a parent's own records and its descent. If either were left standing, a dog could
 // still be called clear with an affected puppy on record.
-fn Trail.explain_disputed_parent(edit self, parent: Size) {
+fn Trail.explain_disputed_parent(edit self, said: [Said], parent: Size, pure: Range) {
   claim @continues(old self)
-  claim if (old self).has_explained() and is_clear(@evidence, @ranges, parent) {
+  claim if (old self).has_explained() {
     every ids: Set<Int> {
-      if cite_only(@steps, ids) { is_in_doubt(@evidence, @ranges, ids, parent) }
+      if cite_only(@steps, ids) { is_in_doubt(@evidence, said, ids, parent, pure) }
     }
   }
 
-  @explain_pure(parent)
-  spec explained = self
-  if is_recorded_pure(@evidence, parent) and @step_from_both_parents(parent) is some(step) {
-    for link in @pure_parents(parent) {
-      invariant @continues(explained)
-
-      @explain_pure(link.parent)
-    }
-
+  @explain_pure(parent, pure)
+  if is_recorded(@evidence, parent, pure)
+      and step_from_parents(@evidence, said, parent, pure) is some(step)
+      and step.reason is :parents(sire, dam) {
+    @explain_pure(sire.parent, pure)
+    @explain_pure(dam.parent, pure)
     @steps.push(step)
   }
 }
 
-// These records include the ground's, and enough to put any clear parent that it names in doubt.
-spec fn is_blamed(evidence: Evidence, ranges: [Range], ids: Set<Int>, ground: Step) -> Bool {
-  ground.cites_only(ids) and every link: Link {
-    if ground.reason == :parent(link)
-        or (ground.reason is :parents(sire, dam) and (link == sire or link == dam)) {
-      if is_clear(evidence, ranges, link.parent) { is_in_doubt(evidence, ranges, ids, link.parent) }
-    }
-  }
-}
-
-fn Trail.blame(edit self, ground: Step) {
+// Adds a step from parents who are said to be `pure`, after the steps that say that they are.
+fn Trail.blame_parents(edit self, said: [Said], step: Step, pure: Range) {
   claim @continues(old self)
-  claim if (old self).has_explained() {
-    every ids: Set<Int> {
-      if cite_only(@steps, ids) { is_blamed(@evidence, @ranges, ids, ground) }
+  claim every ids: Set<Int>, link: Link {
+    if (old self).has_explained() and cite_only(@steps, ids) and step.is_from(link) {
+      ids.has(link.record) and is_in_doubt(@evidence, said, ids, link.parent, pure)
     }
   }
 
-  if ground.reason is :parent(link) { @explain_disputed_parent(link.parent) }
-  if ground.reason is :parents(sire, dam) {
-    @explain_disputed_parent(sire.parent)
-    @explain_disputed_parent(dam.parent)
+  if step.reason is :parent(link) { @explain_disputed_parent(said, link.parent, pure) }
+  if step.reason is :parents(sire, dam) {
+    @explain_disputed_parent(said, sire.parent, pure)
+    @explain_disputed_parent(said, dam.parent, pure)
   }
 
-  @steps.push(ground)
+  @steps.push(step)
 }
 
-spec fn disagrees(range: Range, grounds: [Step]) -> Bool {
-  any other in grounds {
-    every state: State { not (range.allows(state) and other.range.allows(state)) }
-  }
-}
-
-fn Trail.explain_contradiction(edit self, dog: Size) {
+// Explains what the dog's parents who are said to be `pure` leave it, if a finding disagrees.
+fn Trail.dispute_parents(edit self, said: [Said], dog: Size, pure: Range) {
   claim @continues(old self)
-  claim every pass: deduction.Pass, ids: Set<Int> {
-    if (old self).has_explained()
-        and deduction.is_pass_of(@evidence, pass)
-        and pass.ranges == @ranges
-        and pass.contradicted.has(dog) {
-      if cite_only(@steps, ids) { settles(@evidence, @ranges, ids, dog) }
+  claim every ids: Set<Int> {
+    if (old self).has_explained() and cite_only(@steps, ids) {
+      settles_parents(@evidence, said, ids, dog, pure)
     }
   }
 
-  grounds = @grounds(dog)
-  said = Set.of(grounds.map(ground => ground.range))
-  for at, ground in grounds {
-    invariant @continues(old self)
-    invariant every ids: Set<Int> {
-      if (old self).has_explained() and cite_only(@steps, ids) {
-        every done in grounds[..at] {
-          if disagrees(done.range, grounds) { is_blamed(@evidence, @ranges, ids, done) }
-        }
-      }
-    }
-
-    if said.any(other => ground.range.meet(other) is none) { @blame(ground) }
+  step = step_from_parents(@evidence, said, dog, pure) else return
+  if @evidence.findings[dog].any(finding => finding.range.meet(step.range) is none) {
+    @blame_parents(said, step, pure)
   }
 }
 
-// The steps that disagree about these dogs, which are among those that `pass` found contradicted.
+// A step for each of the dog's findings that disagrees with another, or with its parents.
+fn disputed_findings(evidence: Evidence, said: [Said], dog: Size) -> List<Step> {
+  claim every ids: Set<Int> {
+    if cite_only(result, ids) { settles_findings(evidence, said, ids, dog) }
+  }
+
+  (parents, findings) = (evidence.parents[dog], evidence.findings[dog])
+  var ranges = Set.of(findings.map(finding => finding.range))
+  ranges.add(hearsay.inherited(said, parents, :clear))
+  ranges.add(hearsay.inherited(said, parents, :affected))
+  findings
+    .filter(finding => ranges.any(other => finding.range.meet(other) is none))
+    .map(finding => Step { dog, range: finding.range, reason: :recorded(finding.record) })
+}
+
+fn Trail.explain_contradiction(edit self, said: [Said], dog: Size) {
+  claim @continues(old self)
+  claim every ids: Set<Int> {
+    if (old self).has_explained() and cite_only(@steps, ids) { settles(@evidence, said, ids, dog) }
+  }
+
+  @dispute_parents(said, dog, :clear)
+  @dispute_parents(said, dog, :affected)
+  @steps.extend(disputed_findings(@evidence, said, dog))
+}
+
+// The steps that disagree about these dogs, which are among those that `survey` found contradicted.
 // Without the records that they cite for all of those dogs, the rest of the evidence agrees.
-pub fn explain_contradictions(
-  evidence: Evidence,
-  pass: deduction.Pass,
-  dogs: [Size],
-) -> List<Step> {
+pub fn explain_contradictions(evidence: Evidence, survey: Survey, dogs: [Size]) -> List<Step> {
   claim if dogs.is_empty() { result.is_empty() }
   claim every ids: Set<Int> {
-    if deduction.is_pass_of(evidence, pass) and cite_only(result, ids) {
-      every dog in dogs {
-        if pass.contradicted.has(dog) { settles(evidence, pass.ranges, ids, dog) }
-      }
+    if cite_only(result, ids) {
+      every dog in dogs { settles(evidence, survey.said, ids, dog) }
     }
   }
 
-  var trail = Trail { evidence, ranges: pass.ranges }
+  var trail = Trail { evidence }
   for dog in dogs {
-    invariant trail.evidence == evidence and trail.ranges == pass.ranges and trail.has_explained()
+    invariant trail.evidence == evidence and trail.has_explained()
 
-    trail.explain_contradiction(dog)
+    trail.explain_contradiction(survey.said, dog)
   }
 
   take trail.steps
@@ -193,13 +125,13 @@ pub fn explain_contradictions(
 // so the ancestors that they have in common are only looked at once.
 pub fn find_contradiction_citing(
   evidence: Evidence,
-  pass: deduction.Pass,
+  survey: Survey,
   dogs: [Size],
   is_wanted: fn(Int) -> Bool,
 ) -> Size? {
-  var trail = Trail { evidence, ranges: pass.ranges }
+  var trail = Trail { evidence }
   for at, dog in dogs {
-    trail.explain_contradiction(dog)
+    trail.explain_contradiction(survey.said, dog)
     if trail.steps.any(step => step.records().any(id => is_wanted(id))) { return at }
     trail.steps.clear()
   }

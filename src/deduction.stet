@@ -57,7 +57,7 @@ fn range_of(link: Link?, ranges: [Range]) -> Range {
 }
 
 // What a dog's parents and its own findings leave, or none if they contradict each other.
-fn narrow(inherited: Range, findings: [Finding]) -> Range? {
+pub fn narrow(inherited: Range, findings: [Finding]) -> Range? {
   claim every state: State {
     (result is some(range) and range.allows(state))
       == (inherited.allows(state) and every finding in findings { finding.range.allows(state) })
@@ -78,7 +78,8 @@ fn narrow(inherited: Range, findings: [Finding]) -> Range? {
 
 pub data Supposition { dog: Size, state: State }
 
-// A contradicted dog's range is `anything`, so that one mistake doesn't spread to its descendants.
+// A contradicted dog's range is `anything`, so below it there may be more than `contradicted` has.
+// hearsay.stet finds them all.
 pub data Pass { ranges: List<Range>, contradicted: List<Size> }
 
 spec fn holds(supposed: Supposition?, world: [State]) -> Bool {
@@ -95,40 +96,6 @@ spec fn is_clear_for_a_reason(evidence: Evidence, ranges: [Range], dog: Int) -> 
       and ranges.get(sire.parent) == :clear
       and parents.dam is some(dam)
       and ranges.get(dam.parent) == :clear)
-}
-
-spec fn range_at(link: Link?, ranges: [Range]) -> Range {
-  if link is some(known) { ranges.get(known.parent) else :anything } else { :anything }
-}
-
-pub spec fn from_parents(parents: Parents, ranges: [Range]) -> Range {
-  genetics.of_puppy(range_at(parents.sire, ranges), range_at(parents.dam, ranges))
-}
-
-// The dog's parents and its own findings all leave this state open.
-pub spec fn is_left(evidence: Evidence, ranges: [Range], dog: Int, state: State) -> Bool {
-  parents = evidence.parents.get(dog) else return false
-  findings = evidence.findings.get(dog) else return false
-  from_parents(parents, ranges).allows(state)
-    and every finding in findings { finding.range.allows(state) }
-}
-
-spec fn is_passed(evidence: Evidence, ranges: [Range], contradicted: [Size], dog: Size) -> Bool {
-  range = ranges.get(dog) else return false
-  if contradicted.has(dog) {
-    range == :anything and every state: State { not is_left(evidence, ranges, dog, state) }
-  } else {
-    every state: State { range.allows(state) == is_left(evidence, ranges, dog, state) }
-  }
-}
-
-// What a pass gives when nothing is supposed, even if the evidence contradicts itself.
-pub spec fn is_pass_of(evidence: Evidence, pass: Pass) -> Bool {
-  pass.ranges.size == evidence.parents.size
-    and (every dog in pass.contradicted { dog < pass.ranges.size })
-    and every dog in 0..pass.ranges.size {
-      is_passed(evidence, pass.ranges, pass.contradicted, dog)
-    }
 }
 
 pub fn pass_down(evidence: Evidence, supposed: Supposition? = none) -> Pass {
@@ -151,8 +118,6 @@ pub fn pass_down(evidence: Evidence, supposed: Supposition? = none) -> Pass {
     every dog in 0..result.ranges.size { is_clear_for_a_reason(evidence, result.ranges, dog) }
   }
 
-  claim if supposed is none { is_pass_of(evidence, result) }
-
   var ranges = List<Range>(), contradicted = List<Size>()
   for dog, parents in evidence.parents {
     invariant ranges.size == dog
@@ -169,11 +134,6 @@ pub fn pass_down(evidence: Evidence, supposed: Supposition? = none) -> Pass {
       world = ranges.map(range => range.most_mixed())
       (every done in 0..dog { fits_dog(evidence, world, done) })
         and (if supposed is some(it) and it.dog < dog { holds(supposed, world) })
-    }
-
-    invariant every done in contradicted { done < dog }
-    invariant if supposed is none {
-      every done in 0..dog { is_passed(evidence, ranges, contradicted, done) }
     }
 
     inherited = genetics.of_puppy(range_of(parents.sire, ranges), range_of(parents.dam, ranges))

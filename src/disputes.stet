@@ -7,6 +7,7 @@ import server/verbs { Verbs }
 import ./access { Dog, Trait }
 import ./deduction { Evidence }
 import ./family { Family }
+import ./hearsay
 import ./reasoning { Step }
 import ./records { Record }
 import ./wording { Sentence }
@@ -98,13 +99,13 @@ fn page_of(
     trait_id = each.id.value
     findings = relatives.findings_without(Set(), trait_id)
     evidence = Evidence { parents: relatives.parents, findings }
-    pass = deduction.pass_down(evidence)
-    var left = pass.contradicted.filter(dog => (trait_id, relatives.dog(dog).id.value) > after)
+    survey = hearsay.survey(evidence)
+    var left = survey.contradicted.filter(dog => (trait_id, relatives.dog(dog).id.value) > after)
     left.sort_by(dog => relatives.dog(dog).id.value)
     loop {
       at = reasoning.find_contradiction_citing(
         evidence,
-        pass,
+        survey,
         left,
         id => party.is_concerned_by(relatives, relatives.record(id)),
       ) else break
@@ -115,7 +116,7 @@ fn page_of(
         return Page { items, next }
       }
 
-      steps = reasoning.explain_contradictions(evidence, pass, [left[at]])
+      steps = reasoning.explain_contradictions(evidence, survey, [left[at]])
       items.push(describe(relatives, each, relatives.dog(left[at]), steps))
       left.remove_range(0, at + 1)
     }

@@ -87,7 +87,11 @@ pub spec fn has_clear_parent(records: [Record], genes: Genes, dog_id: Int, kind:
   }
 }
 
-// In these genes, neither the record's dog nor its parents are clear against what the record says.
+spec fn has_clear_puppy(records: [Record], genes: Genes, dog_id: Int) -> Bool {
+  any link in records { link.parent_id == dog_id and genes.of(link.dog_id) == :clear }
+}
+
+// In these genes, the record's dog, its parents and its puppies aren't clear against what it says.
 pub spec fn heeds(
   colors: [Color],
   records: [Record],
@@ -99,7 +103,10 @@ pub spec fn heeds(
   is_dam_clear = has_clear_parent(records, genes, record.dog_id, :dam)
   (if genes.of(record.dog_id) == :clear or (is_sire_clear and is_dam_clear) {
     allows(colors, record, trait_id, :clear)
-  }) and if is_sire_clear or is_dam_clear { not says_affected(colors, record, trait_id) }
+  })
+    and if is_sire_clear or is_dam_clear or has_clear_puppy(records, genes, record.dog_id) {
+      not says_affected(colors, record, trait_id)
+    }
 }
 
 pub spec fn settle(

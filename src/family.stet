@@ -12,6 +12,7 @@ import ./deduction { Evidence, Finding, Link, Parents }
 import ./doubt
 import ./facts
 import ./genetics { Range }
+import ./hearsay
 import ./reasoning
 import ./records { Record }
 
@@ -268,8 +269,8 @@ fn Family.disputed_about(self, trait_id: Int) -> Set<Int> {
 
   findings = @findings_without(Set(), trait_id)
   evidence = Evidence { parents: @parents, findings }
-  pass = deduction.pass_down(evidence)
-  steps = reasoning.explain_contradictions(evidence, pass, pass.contradicted)
+  survey = hearsay.survey(evidence)
+  steps = reasoning.explain_contradictions(evidence, survey, survey.contradicted)
   disputed = reasoning.records_cited(steps)
   spec arranged = Arranged {
     colors: @rows.colors,
@@ -280,7 +281,7 @@ fn Family.disputed_about(self, trait_id: Int) -> Set<Int> {
   }
 
   proof {
-    arrangement.settling_each_dog_is_enough(arranged, pass, disputed)
+    arrangement.settling_each_dog_is_enough(arranged, survey, disputed)
     arrangement.agreement_carries_over(arranged)
   }
 

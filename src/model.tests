@@ -86,13 +86,13 @@ fn links_of(entries: [Entry], dog: Int) -> List<Entry> {
   entries.filter(entry => entry.dog == dog and entry.fact is :parent(_))
 }
 
-// The numbers of copies that some of one dog's entries leave it. A link stands for all that's known
-// of that parent by its own entries and its descent.
-fn left_by(own: [Entry], entries: [Entry], gene: Gene) -> List<Int> {
+// The numbers of copies that some of one dog's entries leave it. A link stands for that parent's
+// having `pure` copies, which is 0 or 2, if it's said to.
+fn left_by(own: [Entry], entries: [Entry], gene: Gene, pure: Int) -> List<Int> {
   gifts = [0, 1].map(sex => {
     link = own.first_where(entry => entry.fact is :parent(parent) and parent % 2 == sex)
-    copies = if link is some(known) { pure_copies(entries, gene, parent_in(known)) } else { none }
-    [0, 1].filter(gift => copies is none or copies == gift * 2)
+    is_pure = link is some(known) and is_said(entries, gene, parent_in(known), pure)
+    [0, 1].filter(gift => not is_pure or pure == gift * 2)
   })
 
   [0, 1, 2].filter(
@@ -101,20 +101,19 @@ fn left_by(own: [Entry], entries: [Entry], gene: Gene) -> List<Int> {
   )
 }
 
-// 0 or 2, if the dog's own entries and its descent agree that it has just that many copies.
-fn pure_copies(entries: [Entry], gene: Gene, dog: Int) -> Int? {
-  [copies] = left_by(entries.filter(entry => entry.dog == dog), entries, gene) else return none
-  if copies == 1 { none } else { copies }
+// Some entries give the dog just that many copies, whatever the others say.
+fn is_said(entries: [Entry], gene: Gene, dog: Int, pure: Int) -> Bool {
+  not support(entries, gene, dog, pure, false).is_empty()
 }
 
 // What makes a dog pure: its own entries, or else its descent. `with_descent` asks for both.
-fn support(entries: [Entry], gene: Gene, dog: Int, with_descent: Bool) -> List<Entry> {
+fn support(entries: [Entry], gene: Gene, dog: Int, pure: Int, with_descent: Bool) -> List<Entry> {
   var found =
-    entries.filter(entry => entry.dog == dog and left_by([entry], entries, gene).size == 1)
+    entries.filter(entry => entry.dog == dog and left_by([entry], entries, gene, pure) == [pure])
   links = links_of(entries, dog)
-  if (found.is_empty() or with_descent) and left_by(links, entries, gene) is [0] | [2] {
+  if (found.is_empty() or with_descent) and left_by(links, entries, gene, pure) == [pure] {
     for link in links {
-      found += [link] + support(entries, gene, parent_in(link), false)
+      found += [link] + support(entries, gene, parent_in(link), pure, false)
     }
   }
 
@@ -122,11 +121,11 @@ fn support(entries: [Entry], gene: Gene, dog: Int, with_descent: Bool) -> List<E
 }
 
 // A dog's entries in each smallest set that leaves it no state. None needs more than three.
-fn disagreeing(entries: [Entry], gene: Gene, dog: Int) -> List<Entry> {
+fn disagreeing(entries: [Entry], gene: Gene, dog: Int, pure: Int) -> List<Entry> {
   own = entries.filter(entry => entry.dog == dog)
   own.filter(first => own.any(second => own.any(third => {
-    left_by([first, second, third], entries, gene).is_empty()
-      and not left_by([second, third], entries, gene).is_empty()
+    left_by([first, second, third], entries, gene, pure).is_empty()
+      and not left_by([second, third], entries, gene, pure).is_empty()
   })))
 }
 
@@ -136,8 +135,15 @@ pub fn disputes(entries: [Entry]) -> List<Dispute> {
   var found = List<Dispute>()
   for gene in Gene.all {
     for dog in 0..dog_count {
-      var named = disagreeing(entries, gene, dog)
-      for link in links_of(named, dog) { named += support(entries, gene, parent_in(link), true) }
+      var named = List<Entry>()
+      for pure in [0, 2] {
+        own = disagreeing(entries, gene, dog, pure)
+        named += own
+        for link in links_of(own, dog) {
+          named += support(entries, gene, parent_in(link), pure, true)
+        }
+      }
+
       if named.is_empty() { continue }
       found.push(Dispute { gene, dog, named: entries.filter(entry => named.has(entry)) })
     }

@@ -2,8 +2,9 @@
 part contradictions
 
 import ./deduction { Evidence, Link, Supposition }
-import ./doubt { is_in_doubt, settles }
+import ./doubt { is_in_doubt, settles, settles_findings, settles_parents }
 import ./genetics { Range, State }
+import ./hearsay { Said, Survey, is_said }
 
 pub type Reason =
   | recorded(record: Int)
@@ -51,13 +52,8 @@ pub fn records_cited(steps: [Step]) -> Set<Int> {
   Set.of(steps.flat_map(step => step.records()))
 }
 
-// Steps that are being collected, each after those that it needs. `ranges` is from a pass down.
-type Trail {
-  evidence: Evidence,
-  ranges: [Range],
-  explained: Set<Size> = Set(),
-  steps: List<Step> = [],
-}
+// Steps that are being collected, each after those that it needs.
+type Trail { evidence: Evidence, explained: Set<(Size, Range)> = Set(), steps: List<Step> = [] }
 
 fn both_links(evidence: Evidence, dog: Size) -> (Link, Link) {
   claim evidence.parents[dog].sire == result.0
@@ -66,31 +62,30 @@ fn both_links(evidence: Evidence, dog: Size) -> (Link, Link) {
   (sire, dam)
 }
 
-fn is_recorded_pure(evidence: Evidence, dog: Size) -> Bool {
-  evidence.findings[dog].any(finding => finding.range.is_pure())
+fn is_recorded(evidence: Evidence, dog: Size, range: Range) -> Bool {
+  evidence.findings[dog].any(finding => finding.range == range)
 }
 
-// The dog's findings that give its range are among these records, or if it has no pure one, its
-// descent is.
-spec fn is_explained(evidence: Evidence, ranges: [Range], ids: Set<Int>, dog: Int) -> Bool {
+// The dog's findings that make it `pure` are among these records, or if it has none, its descent
+// is.
+spec fn is_explained(evidence: Evidence, ids: Set<Int>, dog: Int, pure: Range) -> Bool {
   parents = evidence.parents.get(dog) else return false
   findings = evidence.findings.get(dog) else return false
-  (every finding in findings { ranges.get(dog) != finding.range or ids.has(finding.record) })
-    and ((any finding in findings { finding.range.is_pure() })
+  (every finding in findings { finding.range != pure or ids.has(finding.record) })
+    and ((any finding in findings { finding.range == pure })
       or (parents.sire is some(sire) and ids.has(sire.record)))
 }
 
 spec fn Trail.has_explained(self) -> Bool {
   every ids: Set<Int> {
     if cite_only(@steps, ids) {
-      every dog in @explained { is_explained(@evidence, @ranges, ids, dog) }
+      every each in @explained { is_explained(@evidence, ids, each.0, each.1) }
     }
   }
 }
 
 spec fn Trail.continues(self, earlier: Trail) -> Bool {
   @evidence == earlier.evidence
-    and @ranges == earlier.ranges
     and (every ids: Set<Int> {
       if cite_only(@steps, ids) { cite_only(earlier.steps, ids) }
     })
@@ -98,18 +93,20 @@ spec fn Trail.continues(self, earlier: Trail) -> Bool {
 }
 
 // Says why a dog is clear, or affected, going back only as far as the nearest records that say so.
-fn Trail.explain_pure(edit self, dog: Size) {
-  claim @continues(old self) and @explained.has(dog)
+fn Trail.explain_pure(edit self, dog: Size, pure: Range) {
+  claim @continues(old self) and @explained.has((dog, pure))
 
   var needed = List<Size>(), waiting: List<Size> = [dog]
   while waiting.pop() is some(next) {
-    invariant @explained.has(dog) or waiting.has(dog)
-    invariant every each in @explained { (old @explained).has(each) or needed.has(each) }
+    invariant @explained.has((dog, pure)) or waiting.has(dog)
+    invariant every each in @explained {
+      (old @explained).has(each) or (needed.has(each.0) and each.1 == pure)
+    }
 
-    if @explained.has(next) { continue }
-    @explained.add(next)
+    if @explained.has((next, pure)) { continue }
+    @explained.add((next, pure))
     needed.push(next)
-    if not is_recorded_pure(@evidence, next) {
+    if not is_recorded(@evidence, next, pure) {
       (sire, dam) = both_links(@evidence, next)
       waiting.extend([sire.parent, dam.parent])
     }
@@ -120,22 +117,21 @@ fn Trail.explain_pure(edit self, dog: Size) {
     invariant every ids: Set<Int> {
       if cite_only(@steps, ids) {
         cite_only(old @steps, ids)
-          and every done in needed[..at] { is_explained(@evidence, @ranges, ids, done) }
+          and every done in needed[..at] { is_explained(@evidence, ids, done, pure) }
       }
     }
 
-    add_own_steps(edit @steps, @evidence, @ranges, each)
+    add_own_steps(edit @steps, @evidence, each, pure)
   }
 }
 
-fn add_own_steps(edit steps: List<Step>, evidence: Evidence, ranges: [Range], dog: Size) {
+fn add_own_steps(edit steps: List<Step>, evidence: Evidence, dog: Size, range: Range) {
   claim every ids: Set<Int> {
     if cite_only(steps, ids) {
-      cite_only(old steps, ids) and is_explained(evidence, ranges, ids, dog)
+      cite_only(old steps, ids) and is_explained(evidence, ids, dog, range)
     }
   }
 
-  range = ranges[dog]
   for at, finding in evidence.findings[dog] {
     invariant every ids: Set<Int> {
       if cite_only(steps, ids) {
@@ -150,14 +146,14 @@ fn add_own_steps(edit steps: List<Step>, evidence: Evidence, ranges: [Range], do
     }
   }
 
-  if not is_recorded_pure(evidence, dog) {
+  if not is_recorded(evidence, dog, range) {
     (sire, dam) = both_links(evidence, dog)
     steps.push(Step { dog, range, reason: :parents(sire, dam) })
   }
 }
 
 // Says why a dog can't be in a pure state, if its own records or a parent are enough for that.
-fn Trail.rule_out_directly(edit self, dog: Size, state: State) {
+fn Trail.rule_out_directly(edit self, ranges: [Range], dog: Size, state: State) {
   if @evidence.findings[dog].first_where(finding => not finding.range.allows(state))
       is some(finding) {
     @steps.push_unique(Step { dog, range: finding.range, reason: :recorded(finding.record) })
@@ -165,43 +161,44 @@ fn Trail.rule_out_directly(edit self, dog: Size, state: State) {
   }
 
   link = @evidence.parents[dog].links()
-      .first_where(link => not genetics.gift_of(@ranges[link.parent]).allows(state))
+      .first_where(link => not genetics.gift_of(ranges[link.parent]).allows(state))
     else panic("a finding or a parent rules it out")
-  @explain_pure(link.parent)
-  @steps.push(Step { dog, range: genetics.gift_of(@ranges[link.parent]), reason: :parent(link) })
+  @explain_pure(link.parent, ranges[link.parent])
+  @steps.push(Step { dog, range: genetics.gift_of(ranges[link.parent]), reason: :parent(link) })
 }
 
 // Says why a dog can't be in a pure state, if it can't. Supposing that it is leads down to some dog
-// whose records disagree, and the copy that this one has is then traced back up.
-fn Trail.rule_out(edit self, dog: Size, state: State) {
+// whose records disagree, and the copy that this one has is then traced back up. `ranges` is from a
+// pass down.
+fn Trail.rule_out(edit self, ranges: [Range], dog: Size, state: State) {
   supposed = deduction.pass_down(@evidence, Supposition { dog, state })
   witness = supposed.contradicted.first() else return
-  if witness == dog { return @rule_out_directly(dog, state) }
+  if witness == dog { return @rule_out_directly(ranges, dog, state) }
 
   pure = genetics.exactly(state)
   range: Range = if state == :clear { :not_clear } else { :not_affected }
   var holder = witness
-  if @ranges[witness].is_pure() {
+  if ranges[witness].is_pure() {
     link = @evidence.parents[witness].links()
         .first_where(link => supposed.ranges[link.parent] == pure)
       else panic("the supposition reached it through a parent")
-    @explain_pure(witness)
+    @explain_pure(witness, ranges[witness])
     @steps.push(Step { dog: link.parent, range, reason: :puppy(witness, link) })
     holder = link.parent
   } else {
-    @rule_out_directly(witness, state)
+    @rule_out_directly(ranges, witness, state)
   }
 
   while holder != dog {
     (sire, dam) = both_links(@evidence, holder)
-    (link, mate) = if @ranges[dam.parent] == pure { (sire, dam) } else { (dam, sire) }
-    if @ranges[mate.parent] != pure {
-      links = @explain_lines(holder, dog, pure)
+    (link, mate) = if ranges[dam.parent] == pure { (sire, dam) } else { (dam, sire) }
+    if ranges[mate.parent] != pure {
+      links = @explain_lines(ranges, holder, dog, pure)
       @steps.push(Step { dog, range, reason: :inbred_descendant(holder, links) })
       return
     }
 
-    @explain_pure(mate.parent)
+    @explain_pure(mate.parent, pure)
     @steps.push(Step { dog: link.parent, range, reason: :puppy_and_mate(holder, link, mate) })
     holder = link.parent
   }
@@ -209,13 +206,19 @@ fn Trail.rule_out(edit self, dog: Size, state: State) {
 
 // Follows every line up from a dog until it ends at this ancestor or at a pure dog, which it
 // explains. Returns the links on the way.
-fn Trail.explain_lines(edit self, dog: Size, ancestor: Size, pure: Range) -> List<Link> {
+fn Trail.explain_lines(
+  edit self,
+  ranges: [Range],
+  dog: Size,
+  ancestor: Size,
+  pure: Range,
+) -> List<Link> {
   var links = List<Link>(), seen = Set.of([ancestor]), waiting: List<Size> = [dog]
   while waiting.pop() is some(next) {
     if seen.has(next) { continue }
     seen.add(next)
-    if @ranges[next] == pure {
-      @explain_pure(next)
+    if ranges[next] == pure {
+      @explain_pure(next, pure)
     } else {
       (sire, dam) = both_links(@evidence, next)
       links.extend([sire, dam])
@@ -233,12 +236,12 @@ pub fn explain(evidence: Evidence, dog: Size) -> List<Step> {
   pass = deduction.pass_down(evidence)
   if not pass.contradicted.is_empty() { panic("contradicted records are set aside first") }
 
-  var trail = Trail { evidence, ranges: pass.ranges }
+  var trail = Trail { evidence }
   if pass.ranges[dog].is_pure() {
-    trail.explain_pure(dog)
+    trail.explain_pure(dog, pass.ranges[dog])
   } else {
-    trail.rule_out(dog, :clear)
-    trail.rule_out(dog, :affected)
+    trail.rule_out(pass.ranges, dog, :clear)
+    trail.rule_out(pass.ranges, dog, :affected)
   }
 
   take trail.steps

@@ -58,9 +58,9 @@ test "each step follows from the records cited so far, and together they reach t
 
 fn contradictions(dogs: [Dog]) -> List<List<Int>> {
   whole = sketch(dogs)
-  pass = deduction.pass_down(whole.evidence())
-  pass.contradicted.map(
-    dog => records_cited(explain_contradictions(whole.evidence(), pass, [dog])).keys().sorted()
+  survey = hearsay.survey(whole.evidence())
+  survey.contradicted.map(
+    dog => records_cited(explain_contradictions(whole.evidence(), survey, [dog])).keys().sorted()
   )
 }
 
@@ -74,9 +74,11 @@ test "every test that's contradicted is named, however many agree with it" {
   expect "{contradictions([founder([:clear, :clear, :affected])])}" == "[[3, 4, 5]]"
 }
 
-test "one mistake doesn't spread to a dog's descendants" {
-  dogs = [founder([:clear, :affected]), founder([:clear]), puppy(0, 1, [:carrier])]
-  expect "{contradictions(dogs)}" == "[[3, 4]]"
+test "a puppy is held against each thing that's said of a contradicted parent" {
+  parents = [founder([:clear, :affected]), founder([:clear])]
+  expect "{contradictions(parents + [puppy(0, 1, [:not_affected])])}" == "[[3, 4]]"
+  expect "{contradictions(parents + [puppy(0, 1, [:clear])])}" == "[[3, 4], [4, 21, 23]]"
+  expect "{contradictions(parents + [puppy(0, 1, [:carrier])])}" == "[[3, 4], [3, 13, 21, 22, 23]]"
 }
 
 test "each contradiction is real, and setting them all aside leaves nothing that's disputed" {
@@ -92,15 +94,15 @@ test "each contradiction is real, and setting them all aside leaves nothing that
     }
 
     whole = sketch(dogs)
-    pass = deduction.pass_down(whole.evidence())
-    expect records_cited(explain_contradictions(whole.evidence(), pass, pass.contradicted))
+    survey = hearsay.survey(whole.evidence())
+    expect records_cited(explain_contradictions(whole.evidence(), survey, survey.contradicted))
       == disputed
 
     for wanted in disputed {
       expect find_contradiction_citing(
         whole.evidence(),
-        pass,
-        pass.contradicted,
+        survey,
+        survey.contradicted,
         id => id == wanted,
       ) == contradictions(dogs).find_where(records => records.has(wanted))
     }
@@ -127,9 +129,11 @@ test "each contradiction is real, and setting them all aside leaves nothing that
 
 // For each contradiction, the records that it names about the dog that it's listed at.
 fn own_records_in_dispute(evidence: Evidence) -> List<Int> {
-  pass = deduction.pass_down(evidence)
-  pass.contradicted.flat_map(dog => {
-    records_cited(explain_contradictions(evidence, pass, [dog])).keys().filter(id => id / 10 == dog)
+  survey = hearsay.survey(evidence)
+  survey.contradicted.flat_map(dog => {
+    records_cited(explain_contradictions(evidence, survey, [dog]))
+      .keys()
+      .filter(id => id / 10 == dog)
   })
 }
 
