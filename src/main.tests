@@ -1,5 +1,6 @@
 import json
 import random
+import tasks
 import server/scenarios { Reply, TestClient, anonymous, kill, start }
 import ./genetics { State }
 import ./kennels
@@ -15,6 +16,27 @@ test "only staff hand out tokens, and a new token ends the last one" {
     expect ann.post("/accounts/2/token", "").status() == 403
     expect admin().post("/accounts/2/token", "").status() == 201
     expect ann.post("/accounts/2/token", "").status() == 401
+  })
+}
+
+// Sends the request's headers, and ends its body only after the account's token has been replaced.
+fn status_if_held(client: TestClient, account: Int, method: Str, path: Str, body: Str) -> Int {
+  (reply, _) = tasks.all(
+    () => client.with_slow_body(2s).call(method, path, body),
+    () => {
+      scenarios.wait(1s)
+      expect admin().post("/accounts/{account}/token", "").status() == 201
+    },
+  )
+  reply.status()
+}
+
+test "a stolen token can't finish a test result once it's been replaced" {
+  with_server(() => {
+    dogs = scenes.add_litter()
+    body = `{"trait_id": 1, "result": "clear"}`
+    expect status_if_held(dogs.lab, 3, "POST", "/dogs/{dogs.pip}/tests", body) == 401
+    expect anonymous().get("/dogs/{dogs.pip}/traits").text_at("traits.0.verdict") == "undetermined"
   })
 }
 
