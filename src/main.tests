@@ -40,6 +40,43 @@ test "a stolen token can't finish a test result once it's been replaced" {
   })
 }
 
+test "no write is saved once its token has been replaced, and each is with the new one" {
+  with_server(() => {
+    dogs = scenes.add_litter()
+    (colors, tested) = (scenes.add_labrador_colors(), dogs.tested(dogs.rex, :clear))
+    _ = add_account("Sam", :staff)
+    (ann, lab, sam) = (2, 3, 4)
+    writes: List<(Int, Text, Text, Text)> = [
+      (ann, "POST", "/dogs", `{"name": "Tot", "sex": "male"}`),
+      (ann, "POST", "/dogs/{dogs.rex}/parents", "\{\"role\": \"dam\", \"parent_id\": {dogs.bea}}"),
+      (ann, "POST", "/dogs/{dogs.rex}/coat", "\{\"color_id\": {colors.black}}"),
+      (ann, "POST", "/dogs/{dogs.rex}/observations", `{"trait_id": 3, "shows": false}`),
+      (lab, "POST", "/dogs/{dogs.rex}/tests", `{"trait_id": 1, "result": "clear"}`),
+      (lab, "DELETE", "/records/{tested}", `{  }`),
+      (sam, "DELETE", "/records/1", `{  }`),
+      (sam, "POST", "/traits", `{"name": "merle", "is_visible": true}`),
+      (sam, "POST", "/colors", `{"name": "white"}`),
+      (sam, "POST", "/accounts", `{"name": "Mal", "role": "staff"}`),
+      (sam, "POST", "/accounts/{sam}/token", `{  }`),
+    ]
+
+    held = writes.map(
+      ((id, method, path, body)) => status_if_held(
+        scenes.with_new_token("old", id),
+        id,
+        method,
+        path,
+        body,
+      )
+    )
+    expect held == List.filled(writes.size, 401)
+    for (id, method, path, body) in writes {
+      expect scenes.with_new_token("new", id).call(method, path, body).status()
+        == if method == "DELETE" { 204 } else { 201 }
+    }
+  })
+}
+
 // Tokens are the only secrets, and the reasoning reads the accounts that hold their hashes.
 test "nothing that others are told depends on an account's token" {
   with_server(() => {

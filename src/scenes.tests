@@ -29,10 +29,13 @@ pub fn created_id(reply: Reply) -> Int {
   reply.int_at("id")
 }
 
+pub fn with_new_token(name: Str, account: Int) -> TestClient {
+  with_token(name, admin().post("/accounts/{account}/token", "").text_at("token"))
+}
+
 pub fn add_account(name: Str, role: Role) -> TestClient {
   body = json.object().put("name", name).put("role", role).finish()
-  id = created_id(admin().post("/accounts", body))
-  with_token(name, admin().post("/accounts/{id}/token", "").text_at("token"))
+  with_new_token(name, created_id(admin().post("/accounts", body)))
 }
 
 pub fn add_dog(breeder: TestClient, name: Str, sex: Sex) -> Int {
