@@ -16,6 +16,7 @@ SPEC.md is a short brief. These are the choices that the owner is most likely to
 5. Records that contradict each other are shown to their breeders, and no verdict rests on them. One contradiction never hides another. No other record is set aside, and the rest always agree. A dog is never called clear while a record says that it has a copy, or that a parent or a puppy of its has two. Nor are both parents of a puppy that's recorded to have one.
 6. Only a laboratory records a test, and only a dog's breeder records its parents and looks. Only a record's author, or staff, can withdraw it.
 7. A dog has at most one sire and one dam, and is never its own ancestor.
+8. Once a token has been replaced, no write that's sent with it is saved, even one that had begun.
 
 ## Other rules
 - A record that contradicts another is accepted, since it may be the true one.

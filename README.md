@@ -86,7 +86,7 @@ The rest is only tested:
 - That the queries find a whole family and all of its standing records, and that the replies say what the reports do. The running server is compared with a model that tries every assignment of genes, through random records and withdrawals.
 - Which records a contradiction names, and who is shown it. The proofs say that enough are set aside, but not that each deserved it. So the lists are compared with the model's own, and on thousands of random families, each record that's named has to disagree with some of the others, more records never hide a contradiction, and no report rules out what a record about its dog says.
 - That the records which a verdict cites are enough to reach it, and the wording of the reasons.
-- Who may write and withdraw what, that a sire is male and a dam female, and that public replies don't depend on anyone's token.
+- Who may write and withdraw what, that a replaced token saves nothing more, that a sire is male and a dam female, and that public replies don't depend on anyone's token.
 - That the database refuses a loop and a second sire even when writers race.
 
 Each report reads all of the dog's relatives. With 50 traits, that took half a second for a family of 50,000 dogs (test/whole_breed.py), and about four seconds for 300,000. A server works on four at once, and one that waits 20 seconds for its turn gets 503.

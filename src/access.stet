@@ -7,7 +7,7 @@ import keys
 import sql { Row }
 import server/auth
 import server/db { Tx }
-import server/http { MaybeStaff, SignedIn, Staff }
+import server/http { SignedIn }
 import server/row
 import server/row_ids { Id }
 import server/tables
@@ -20,47 +20,85 @@ pub Role is Json
 pub Role is Row
 
 // The first migration adds this account, which is staff.
-const admin_id: Str = "1"
+const admin_id = 1
+
+// Whoever sent a token. The admin's is a setting, and every other is stored, as its hash.
+pub type Bearer { pub readonly account_id: Int, token_hash: [u8; 32]? }
 
 data TokenOwner is Row { id: Int, role: Role }
 
-// The admin's token is a setting. Every other is stored, as its hash.
-pub fn sign_in(request: http.SignInRequest, admin_token: keys.Key) -> auth.SignIn<Text> {
+pub fn sign_in(request: http.SignInRequest, admin_token: keys.Key) -> auth.SignIn<Bearer> {
   proof = auth.verify_key("ADMIN_TOKEN", request.bearer(), admin_token) catch e {
     return auth.key_unavailable(e)
   }
 
   if proof is not none {
-    return auth.by_proof_lookup(proof, _ => :found(copy admin_id, Int(Role.staff)))
+    return auth.by_proof_lookup_with_id(
+      proof,
+      _ => :found(Bearer { account_id: admin_id, token_hash: none }, Int(Role.staff)),
+      bearer => "{bearer.account_id}",
+    )
   }
 
-  auth.by_hash(request.bearer(), hash => {
-    owner = Accounts.whole().find_by_token<TokenOwner>("token_hash", hash) else return :unknown
-    :found("{owner.id}", Int(owner.role))
-  })
+  auth.by_hash_with_id(
+    request.bearer(),
+    hash => {
+      owner = Accounts.whole().find_by_token<TokenOwner>("token_hash", hash) else return :unknown
+      :found(Bearer { account_id: owner.id, token_hash: hash }, Int(owner.role))
+    },
+    bearer => "{bearer.account_id}",
+  )
 }
 
-pub fn account_id(caller: SignedIn<Text>) -> Int {
-  caller.id.to_int() else panic("sign_in gives an account's id")
+// A token can be replaced between `sign_in` and a write, so each caller below looks at it again in
+// the write's transaction. The lock keeps it from being replaced until that has ended.
+fn hold_token(edit tx: Tx, caller: SignedIn<Bearer>) {
+  hash = caller.id.token_hash else return
+  held = tx.one<Int>("""
+    select id from {Accounts.writable(caller.owner())} where token_hash = {hash} for share
+    """)
+  if held is none { fail error.new(401, "That token has been replaced.") }
 }
 
 pub check Breeder { pub readonly id: Int }
 
-pub Breeder is verbs.Caller<Text> {
+pub Breeder is verbs.Caller<Bearer> {
   checks = ["breeder"]
-  fn admit(take by: SignedIn<Text>, _: (), edit _: verbs.NoDatabase) -> Breeder {
+  fn admit(take by: SignedIn<Bearer>, _: (), edit tx: Tx) -> Breeder {
     if by.role != Int(Role.breeder) { fail error.forbidden("Only a breeder can do that.") }
-    Breeder { id: account_id(by) }
+    hold_token(edit tx, by)
+    Breeder { id: by.id.account_id }
   }
 }
 
 pub check Laboratory { pub readonly id: Int }
 
-pub Laboratory is verbs.Caller<Text> {
+pub Laboratory is verbs.Caller<Bearer> {
   checks = ["laboratory"]
-  fn admit(take by: SignedIn<Text>, _: (), edit _: verbs.NoDatabase) -> Laboratory {
+  fn admit(take by: SignedIn<Bearer>, _: (), edit tx: Tx) -> Laboratory {
     if by.role != Int(Role.laboratory) { fail error.forbidden("Only a laboratory can do that.") }
-    Laboratory { id: account_id(by) }
+    hold_token(edit tx, by)
+    Laboratory { id: by.id.account_id }
+  }
+}
+
+pub check Staff { verified: http.Staff<Bearer> }
+
+pub Staff is verbs.Caller<Bearer> {
+  checks = ["staff"]
+  fn admit(take by: http.Staff<Bearer>, _: (), edit tx: Tx) -> Staff {
+    hold_token(edit tx, http.caller_of_staff(by))
+    Staff { verified: by }
+  }
+}
+
+pub check AnyAccount { id: Int, is_staff: Bool }
+
+pub AnyAccount is verbs.Caller<Bearer> {
+  checks = []
+  fn admit(take by: SignedIn<Bearer>, _: (), edit tx: Tx) -> AnyAccount {
+    hold_token(edit tx, by)
+    AnyAccount { id: by.id.account_id, is_staff: by.role == Int(Role.staff) }
   }
 }
 
@@ -72,8 +110,8 @@ Accounts is tables.OfMember {
   member_column = "id"
 }
 
-pub fn accounts_for_staff(staff: Staff<Text>) -> sql.Writable<Accounts, sql.Everyone> {
-  Accounts.whole().for_staff(staff)
+pub fn accounts_for_staff(staff: Staff) -> sql.Writable<Accounts, sql.Everyone> {
+  Accounts.whole().for_staff(staff.verified)
 }
 
 // Whoever makes a record is named in the reasoning that cites it. Staff make none.
@@ -96,8 +134,8 @@ pub Traits is row_ids.Table {
   fn column() -> row_ids.Column { Traits.whole().ids_in("id") }
 }
 
-pub fn traits_for_staff(staff: Staff<Text>) -> sql.Writable<Traits, sql.Everyone> {
-  Traits.whole().for_staff(staff)
+pub fn traits_for_staff(staff: Staff) -> sql.Writable<Traits, sql.Everyone> {
+  Traits.whole().for_staff(staff.verified)
 }
 
 pub fn traits() -> sql.Rows<Trait> { Traits.readable() }
@@ -118,8 +156,8 @@ pub Colors is row_ids.Table {
   fn column() -> row_ids.Column { Colors.whole().ids_in("id") }
 }
 
-pub fn colors_for_staff(staff: Staff<Text>) -> sql.Writable<Colors, sql.Everyone> {
-  Colors.whole().for_staff(staff)
+pub fn colors_for_staff(staff: Staff) -> sql.Writable<Colors, sql.Everyone> {
+  Colors.whole().for_staff(staff.verified)
 }
 
 pub fn colors() -> sql.Rows<Color> { Colors.readable() }
@@ -183,8 +221,8 @@ pub fn records_for_laboratory(laboratory: Laboratory) -> sql.Writable<Records, s
 }
 
 // Owning the dog isn't enough, or a breeder could withdraw a result that they didn't like.
-pub fn withdrawal(user: MaybeStaff<Text>, id: Int, author_id: Int) -> sql.Statement {
-  if user.staff is none and author_id != account_id(user.caller) {
+pub fn withdrawal(caller: AnyAccount, id: Int, author_id: Int) -> sql.Statement {
+  if not caller.is_staff and author_id != caller.id {
     fail error.forbidden("Only its author can withdraw a record.")
   }
 

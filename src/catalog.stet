@@ -2,12 +2,12 @@
 import error
 import json { Json }
 import server/db { Page, Tx }
-import server/http { Anyone, Created, Staff }
+import server/http { Anyone, Created }
 import server/verbs { Verbs }
-import ./access { Color, Trait }
+import ./access { Bearer, Color, Staff, Trait }
 import ./inputs { Name, Paging }
 
-pub fn add_routes(edit router: http.Router<Text>) {
+pub fn add_routes(edit router: http.Router<Bearer>) {
   router.read("GET /traits", list_traits)
   router.change("POST /traits", add_trait)
   router.read("GET /colors", list_colors)
@@ -20,7 +20,7 @@ fn list_traits(_: Anyone, paging: Paging) -> Page<Trait> {
 
 data NewTrait is Json { name: Name, is_visible: Bool }
 
-fn add_trait(staff: Staff<Text>, edit tx: Tx, new: NewTrait) -> Created<Trait> {
+fn add_trait(staff: Staff, edit tx: Tx, new: NewTrait) -> Created<Trait> {
   added = tx.execute_one<Trait>("""
     insert into {access.traits_for_staff(staff)} (name, is_visible)
     values ({new.name}, {new.is_visible})
@@ -50,7 +50,7 @@ fn list_colors(_: Anyone, paging: Paging) -> Page<Color> {
 
 data NewColor is Json { name: Name, shows: List<Int> = [], lacks: List<Int> = [] }
 
-fn add_color(staff: Staff<Text>, edit tx: Tx, new: NewColor) -> Created<Color> {
+fn add_color(staff: Staff, edit tx: Tx, new: NewColor) -> Created<Color> {
   trait_ids = new.shows + new.lacks
   if Set.of(trait_ids).size != trait_ids.size {
     fail error.new(422, "A color names each trait only once.", code: "repeated_trait")

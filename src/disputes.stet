@@ -4,7 +4,7 @@ import json { Json }
 import server/db { Page }
 import server/http { Anyone, SignedIn }
 import server/verbs { Verbs }
-import ./access { Dog, Trait }
+import ./access { Bearer, Dog, Trait }
 import ./deduction { Evidence }
 import ./family { Family }
 import ./hearsay
@@ -12,7 +12,7 @@ import ./reasoning { Step }
 import ./records { Record }
 import ./wording { Sentence }
 
-pub fn add_routes(edit router: http.Router<Text>) {
+pub fn add_routes(edit router: http.Router<Bearer>) {
   router.read("GET /contradictions", list_for_caller)
   router.read("GET /dogs/:id/contradictions", list_for_dog)
 }
@@ -48,11 +48,11 @@ fn Party.is_concerned_by(self, relatives: Family, record: Record) -> Bool {
 }
 
 fn list_for_caller(
-  caller: SignedIn<Text>,
+  caller: SignedIn<Bearer>,
   request: http.Request,
   wanted: Wanted,
 ) -> Page<Contradiction> {
-  (id, after) = (access.account_id(caller), wanted.place())
+  (id, after) = (caller.id.account_id, wanted.place())
   family.study(
     request,
     tx => tx.all<Int>("""

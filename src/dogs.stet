@@ -4,10 +4,10 @@ import json { Json }
 import server/db { Page, Tx }
 import server/http { Anyone, Created }
 import server/verbs { Verbs }
-import ./access { Breeder, Dog, Sex }
+import ./access { Bearer, Breeder, Dog, Sex }
 import ./inputs { Name, Paging }
 
-pub fn add_routes(edit router: http.Router<Text>) {
+pub fn add_routes(edit router: http.Router<Bearer>) {
   router.read("GET /dogs", list_dogs)
   router.query("GET /dogs/:id", show_dog)
   router.change("POST /dogs", add_dog)

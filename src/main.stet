@@ -10,7 +10,7 @@ import system
 import server/config
 import server/db { Db, Tx }
 import server/http
-import ./access { Role }
+import ./access { Bearer, Role }
 import ./accounts
 import ./catalog
 import ./database
@@ -20,7 +20,7 @@ import ./family
 import ./records
 import ./reports
 
-fn add_routes(edit router: http.Router<Text>) {
+fn add_routes(edit router: http.Router<Bearer>) {
   accounts.add_routes(edit router)
   catalog.add_routes(edit router)
   dogs.add_routes(edit router)

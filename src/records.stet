@@ -5,15 +5,15 @@ import error
 import json { Json }
 import sql { Row }
 import server/db { Page, Tx }
-import server/http { Anyone, Created, MaybeStaff }
+import server/http { Anyone, Created }
 import server/row
 import server/verbs { Verbs }
-import ./access { Breeder, Dog, Laboratory, Sex }
+import ./access { AnyAccount, Bearer, Breeder, Dog, Laboratory, Sex }
 import ./catalog
 import ./genetics { State }
 import ./inputs { Paging }
 
-pub fn add_routes(edit router: http.Router<Text>) {
+pub fn add_routes(edit router: http.Router<Bearer>) {
   router.query("GET /dogs/:id/records", list_records)
   router.query("GET /records/:id", show_record)
   router.change("POST /dogs/:id/parents", add_parent)
@@ -57,9 +57,9 @@ fn show_record(_: Anyone, edit tx: Tx, id: Int) -> Record {
 }
 
 // No conclusion is ever stored, so there's none to take back.
-fn withdraw(user: MaybeStaff<Text>, edit tx: Tx, id: Int) {
+fn withdraw(caller: AnyAccount, edit tx: Tx, id: Int) {
   record = error.found(tx.find<Record>(access.records(), id))
-  tx.execute(access.withdrawal(user, id, record.author_id))
+  tx.execute(access.withdrawal(caller, id, record.author_id))
 }
 
 // ## Tests and looks

@@ -4,7 +4,7 @@ part across_reports
 import json { Json }
 import server/http { Anyone }
 import server/verbs { Verbs }
-import ./access { Color, Dog, Trait }
+import ./access { Bearer, Color, Dog, Trait }
 import ./arrangement { Arranged }
 import ./deduction { Evidence, Parents, Verdict }
 import ./facts { Genes }
@@ -14,7 +14,7 @@ import ./records { Record }
 import ./reasoning
 import ./wording { Sentence }
 
-pub fn add_routes(edit router: http.Router<Text>) {
+pub fn add_routes(edit router: http.Router<Bearer>) {
   router.read("GET /dogs/:id/traits", show_report)
 }
 
