@@ -19,6 +19,14 @@ test "only staff hand out tokens, and a new token ends the last one" {
   })
 }
 
+test "the admin's token is only a setting, so it can't be replaced by a request" {
+  with_server(() => {
+    refused = admin().post("/accounts/1/token", "")
+    expect refused.status() == 409 and refused.text_at("code") == "token_is_a_setting"
+    expect admin().get("/contradictions").status() == 200
+  })
+}
+
 // Sends the request's headers, and ends its body only after the account's token has been replaced.
 fn status_if_held(client: TestClient, account: Int, method: Str, path: Str, body: Str) -> Int {
   (reply, _) = tasks.all(
