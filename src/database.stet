@@ -134,5 +134,13 @@ pub Migrations is db.Schema {
       "refuse_own_ancestor_without_jit",
       "alter function refuse_own_ancestor() set jit = off",
     ),
+    // An account has one token, and the admin's is ADMIN_TOKEN.
+    db.step(
+      "store_no_admin_token",
+      """
+        update account set token_hash = null where id = 1;
+        alter table account add constraint no_admin_token check (id <> 1 or token_hash is null)
+        """,
+    ).ignorable(),
   ]
 }

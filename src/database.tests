@@ -5,6 +5,7 @@ import tasks
 import server/db { Db }
 import server/scenarios
 import server/test_db
+import ./main
 import ./scenes { add_account, add_dog, with_server }
 
 with scenarios
@@ -39,25 +40,25 @@ fn link(dog: Int, sire: Int) -> sql.Statement {
 }
 
 // What the library says of a failed check. These rows would pass all the others.
-const loop_refusal: Str = "a value is invalid"
+const refused: Str = "a value is invalid"
 
 test "the database refuses a link that closes a loop, however it's written" {
   with_three_males(() => {
-    expect outcome(link(1, 1)) == loop_refusal
+    expect outcome(link(1, 1)) == refused
     expect outcome("""
       insert into record (dog_id, author_id, kind, parent_id)
       values (1, 2, 'sire', 2), (2, 2, 'sire', 1)
       """)
-      == loop_refusal
+      == refused
 
     expect outcome(link(2, 1)) == "saved" and outcome(link(3, 2)) == "saved"
-    expect outcome(link(1, 3)) == loop_refusal
-    expect outcome("update record set parent_id = 3 where dog_id = 2") == loop_refusal
+    expect outcome(link(1, 3)) == refused
+    expect outcome("update record set parent_id = 3 where dog_id = 2") == refused
 
     // A withdrawn link is no part of a loop, so it can't be brought back into one.
     expect outcome("update record set withdrawn_at = now() where dog_id = 2") == "saved"
     expect outcome(link(1, 3)) == "saved"
-    expect outcome("update record set withdrawn_at = null") == loop_refusal
+    expect outcome("update record set withdrawn_at = null") == refused
   })
 }
 
@@ -67,7 +68,7 @@ test "the database refuses one of three links that would close a loop at once" {
       tasks.map_index(3, i => outcome(link(i + 1, (i + 1) % 3 + 1)))
     })
 
-    expect outcomes.sorted() == [loop_refusal, "saved", "saved"]
+    expect outcomes.sorted() == [refused, "saved", "saved"]
   })
 }
 
@@ -75,5 +76,17 @@ test "the database refuses a link from a transaction that could miss a race" {
   with_three_males(() => {
     expect outcome(link(2, 1), is_serializable: false) == "it failed"
     expect outcome(link(2, 1)) == "saved"
+  })
+}
+
+test "a token that was stored for the admin is ended, and no other can be" {
+  earlier = Migrations.steps[..11]
+  inserts: List<Sql> = [
+    "insert into account (name, role) values ('Sam', 'staff')",
+    "update account set token_hash = sha256(name::bytea)",
+  ]
+  test_db.run(main.main, earlier, inserts: inserts, () => {
+    expect test_db.rows("select name from account where token_hash is not null") == [[some("Sam")]]
+    expect outcome("update account set token_hash = sha256('new') where id = 1") == refused
   })
 }
