@@ -56,7 +56,7 @@ A family needs no account for that last request. Its reply has this for PRA:
 | `POST /traits` | staff | `name`, and `is_visible`, which is true only if every dog with two copies shows it |
 | `POST /colors` | staff | `name`, and the ids of the traits that it `shows` and `lacks` |
 | `POST /accounts` | staff | `name`, and `role` (`breeder`, `laboratory` or `staff`) |
-| `POST /accounts/:id/token` | staff | A new token, which ends the last one |
+| `POST /accounts/:id/token` | staff | A new token, which ends the last one. Account 1's is ADMIN_TOKEN, so change that and restart instead |
 
 A color leaves out any trait that it hides. For Labradors, black lacks brown and yellow, chocolate shows brown and lacks yellow, and yellow shows yellow and says nothing of brown.
 

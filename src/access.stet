@@ -20,7 +20,7 @@ pub Role is Json
 pub Role is Row
 
 // The first migration adds this account, which is staff.
-const admin_id = 1
+pub const admin_id = 1
 
 // Whoever sent a token. The admin's is a setting, and every other is stored, as its hash.
 pub type Bearer { pub readonly account_id: Int, token_hash: [u8; 32]? }
