@@ -99,6 +99,22 @@ def check_answers(breeder, lab):
     assert verdict(DOGS) == "clear"
 
 
+def time_to_name_dam(breeder, dam):
+    puppy = ok("POST", "/dogs", {"name": "Pip", "sex": "male"}, breeder)
+    began = time.time()
+    ok("POST", f"/dogs/{puppy['id']}/parents", {"role": "dam", "parent_id": dam}, breeder)
+    return time.time() - began
+
+
+def check_a_puppy_is_quick(breeder):
+    """A dam with thousands of ancestors takes no longer to name than one with none. The best of
+    several tries is compared, so that a busy machine doesn't matter."""
+    tries = [(time_to_name_dam(breeder, 2), time_to_name_dam(breeder, DOGS)) for _ in range(10)]
+    founder, youngest = map(min, zip(*tries))
+    print(f"naming a dam took {founder:.4f} s for a founder, and {youngest:.4f} s for the youngest")
+    assert youngest < 3 * founder
+
+
 def check_a_crowd(breeder):
     """Each of a crowd gets its report or is told to come back, and breeders can still write."""
     with ThreadPoolExecutor(24) as crowd:
@@ -135,6 +151,7 @@ try:
     breeder, lab = add_account("Ann", "breeder"), add_account("Genelab", "laboratory")
     add_breed()
     check_answers(breeder, lab)
+    check_a_puppy_is_quick(breeder)
     check_a_crowd(breeder)
     check_many_contradictions(breeder)
 finally:
