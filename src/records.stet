@@ -118,28 +118,16 @@ fn add_parent(breeder: Breeder, edit tx: Tx, id: Int, new: NewParent) -> Created
     fail error.new(422, "A sire is male, and a dam is female.", code: "wrong_sex")
   }
 
-  // The database would refuse a loop too, but this tells the breeder why.
-  if is_self_or_ancestor(edit tx, id, new.parent_id) {
-    fail error.conflict("The dog would be its own ancestor.", code: "own_ancestor")
-  }
-
-  added = tx.execute_one<Record>("""
+  added = tx.try_execute_all<Record>("""
     insert into {rows} (dog_id, author_id, kind, parent_id)
     values ({id}, {breeder.id}, {new.role.kind}, {new.parent_id})
     on conflict do nothing returning *
-    """)
-  Created(
-    added else fail error.conflict("Withdraw the parent on record first.", code: "already_recorded")
-  )
-}
+    """) catch error.Error { cause: :constraint("no_own_ancestor"), .. } {
+    fail error.conflict("The dog would be its own ancestor.", code: "own_ancestor")
+  }
 
-fn is_self_or_ancestor(edit tx: Tx, candidate: Int, dog_id: Int) -> Bool {
-  row.required(tx.one<Bool>("""
-    with recursive line (id) as (
-      select {dog_id}::bigint
-      union
-      select record.parent_id from line join {access.standing_records()} on record.dog_id = line.id
-      where record.parent_id is not null)
-    select exists (select 1 from line where id = {candidate})
-    """))
+  Created(
+    added.first()
+      else fail error.conflict("Withdraw the parent on record first.", code: "already_recorded")
+  )
 }

@@ -114,6 +114,11 @@ def check_a_puppy_is_quick(breeder):
     print(f"naming a dam took {founder:.4f} s for a founder, and {youngest:.4f} s for the youngest")
     assert youngest < 3 * founder
 
+    # So many can be registered at once, and none is refused.
+    with ThreadPoolExecutor(64) as crowd:
+        slowest = max(crowd.map(lambda n: time_to_name_dam(breeder, DOGS - 2 * n), range(128)))
+    print(f"the slowest of a crowd of puppies took {slowest:.2f} s")
+
 
 def check_a_crowd(breeder):
     """Each of a crowd gets its report or is told to come back, and breeders can still write."""
