@@ -79,6 +79,23 @@ test "the database refuses a link from a transaction that could miss a race" {
   })
 }
 
+test "the database refuses an import's row that no report could use" {
+  with_three_males(() => {
+    _ = scenes.add_trait("PRA", is_visible: false)
+    rows: List<sql.Statement> = [
+      "insert into record (dog_id, author_id, kind) values (1, 2, 'note')",
+      """
+        insert into record (dog_id, author_id, kind, trait_id, result)
+        values (1, 1, 'test', 1, 'clear')
+        """,
+      "insert into record (dog_id, author_id, kind, parent_id) values (3, 2, 'dam', 1)",
+    ]
+    outcomes = rows.map(row => outcome(row))
+    expect scenarios.anonymous().get("/dogs/1/traits").status() == 200
+    expect outcomes == [refused, refused, refused]
+  })
+}
+
 test "a token that was stored for the admin is ended, and no other can be" {
   earlier = Migrations.steps[..11]
   inserts: List<Sql> = [
