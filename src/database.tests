@@ -6,6 +6,7 @@ import server/db { Db }
 import server/scenarios
 import server/test_db
 import ./main
+import ./records
 import ./scenes { add_account, add_dog, with_server }
 
 with scenarios
@@ -94,6 +95,45 @@ test "the database refuses an import's row that no report could use" {
     expect scenarios.anonymous().get("/dogs/1/traits").status() == 200
     expect outcomes == [refused, refused, refused]
   })
+}
+
+test "the database takes a record of each kind from just the role that may make it" {
+  with_three_males(() => {
+    _ = add_account("Genelab", :laboratory)
+    _ = add_dog(add_account("Bo", :breeder), "Bea", :female)
+    _ = scenes.add_trait("long coat", is_visible: true)
+    _ = scenes.add_color("black", [], [])
+    (admin, ann, lab, male, female) = (1, 2, 3, 2, 4)
+    for kind in records.Kind.all {
+      for author in [admin, ann, lab] {
+        for parent in [male, female] {
+          is_right = author == (if kind == :test { lab } else { ann })
+            and (kind != :sire or parent == male)
+            and (kind != :dam or parent == female)
+          expect outcome(record_of(kind, author, parent))
+            == if is_right { "saved" } else { refused }
+          expect outcome("update record set withdrawn_at = now()") == "saved"
+        }
+      }
+    }
+
+    // Nor can a record be changed into one that it would refuse.
+    expect outcome("update record set withdrawn_at = null, author_id = 1 where kind = 'test'")
+      == refused
+  })
+}
+
+fn record_of(kind: records.Kind, author: Int, parent: Int) -> sql.Statement {
+  """
+    insert into record (dog_id, author_id, kind, parent_id, trait_id, result, shows, color_id)
+    select 1, {author}, kind,
+      case when kind in ('sire', 'dam') then {parent} end,
+      case when kind in ('test', 'observation') then 1 end,
+      case when kind = 'test' then 'clear' end,
+      case when kind = 'observation' then true end,
+      case when kind = 'coat' then 1 end
+    from (select {kind}::text as kind) given
+    """
 }
 
 test "a token that was stored for the admin is ended, and no other can be" {
