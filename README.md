@@ -79,14 +79,14 @@ Two more are proved only of the evidence on one trait, in src/deduction.stet:
 The proofs are about the reports that are returned, and don't show that one never fails. They don't cover the SQL that reads the rows, or writing the report as JSON.
 
 These are checked as the service runs:
-- The database refuses a second sire, dam or coat, and a link that would make a dog its own ancestor, whichever route or program writes it. It doesn't look again at links that were stored before it had that last check.
+- Whichever route or program writes a record, the database refuses a second sire, dam or coat, a link that would make a dog its own ancestor, a parent of the wrong sex, a test that isn't in a laboratory's name, and any other record that isn't in a breeder's. It doesn't look again at records that were stored before it had these checks.
 - A report fails if the rows that it's given hold a withdrawn record, a second sire or dam, or a loop.
 
 The rest is only tested:
 - That the queries find a whole family and all of its standing records, and that the replies say what the reports do. The running server is compared with a model that tries every assignment of genes, through random records and withdrawals.
 - Which records a contradiction names, and who is shown it. The proofs say that enough are set aside, but not that each deserved it. So the lists are compared with the model's own, and on thousands of random families, each record that's named has to disagree with some of the others, more records never hide a contradiction, and no report rules out what a record about its dog says.
 - That the records which a verdict cites are enough to reach it, and the wording of the reasons.
-- Who may write and withdraw what, that a replaced token saves nothing more, that a sire is male and a dam female, and that public replies don't depend on anyone's token.
+- Who may write and withdraw what, that a replaced token saves nothing more, and that public replies don't depend on anyone's token.
 - That the database refuses a loop and a second sire even when writers race.
 
 Each report reads all of the dog's relatives. With 50 traits, that took half a second for a family of 50,000 dogs (test/whole_breed.py), and about four seconds for 300,000. A server works on four at once, and one that waits 20 seconds for its turn gets 503.

@@ -142,5 +142,32 @@ pub Migrations is db.Schema {
         alter table account add constraint no_admin_token check (id <> 1 or token_hash is null)
         """,
     ).ignorable(),
+    // What the routes check of a record, for other programs. A withdrawn record isn't checked, so
+    // that one which was stored before this step can still be withdrawn.
+    db.step(
+      "refuse_unsound_record",
+      """
+        alter table record add constraint known_kind
+          check (kind in ('sire', 'dam', 'test', 'observation', 'coat')) not valid;
+        create function refuse_unsound_record() returns trigger language plpgsql
+          set enable_seqscan = off as $$
+        begin
+          if (select role from account where id = new.author_id)
+            <> (case new.kind when 'test' then 'laboratory' else 'breeder' end)
+          then
+            raise check_violation
+              using message = 'a test is by a laboratory, and any other record by a breeder';
+          end if;
+          if (select sex from dog where id = new.parent_id)
+            <> (case new.kind when 'sire' then 'male' else 'female' end)
+          then
+            raise check_violation using message = 'a sire is male, and a dam is female';
+          end if;
+          return new;
+        end $$;
+        create trigger sound_record before insert or update on record for each row
+          when (new.withdrawn_at is null) execute function refuse_unsound_record()
+        """,
+    ).ignorable(),
   ]
 }
