@@ -85,6 +85,17 @@ test "no write is saved once its token has been replaced, and each is with the n
   })
 }
 
+test "when two of the staff replace each other's tokens at once, only one does" {
+  with_server(() => {
+    staff = ["Sam", "Mal"].map(name => add_account(name, :staff))
+    statuses = simulate(only: [], () => {
+      tasks.map_index(2, i => staff[i].post("/accounts/{3 - i}/token", "").status())
+    })
+
+    expect statuses.sorted() == [201, 401]
+  })
+}
+
 // Tokens are the only secrets, and the reasoning reads the accounts that hold their hashes.
 test "nothing that others are told depends on an account's token" {
   with_server(() => {
