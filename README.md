@@ -72,8 +72,8 @@ These are proved for every pedigree, however large or inbred, from the rows that
 - Once a test is withdrawn, a state is listed as possible again, unless some other standing records rule it out, and agree with each other.
 - `set_aside` has exactly those of the records set aside that name the dog, or are about its ancestors.
 
-Two more are proved only of the evidence on one trait, in src/deduction.stet:
-- A contradiction is found exactly when nothing fits the evidence.
+Two more are proved only of the evidence on one trait, in src/hearsay.stet and src/deduction.stet:
+- At least one contradiction is found exactly when nothing fits the evidence.
 - A dog with an unknown parent is never called clear without a clear result of its own.
 
 The proofs are about the reports that are returned, and don't show that one never fails. They don't cover the SQL that reads the rows, or writing the report as JSON.

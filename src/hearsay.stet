@@ -2,6 +2,7 @@
 // Each record is taken at its word, even if it's contradicted itself, since it may be the true one.
 // So one contradiction never hides another.
 import ./deduction { Evidence, Link, Parents, fits }
+import ./doubt
 import ./genetics { Range, State }
 
 // A dog is said to be clear, or affected, if one of its findings says so or both of its parents are
@@ -48,9 +49,16 @@ pub spec fn is_survey_of(evidence: Evidence, found: Survey) -> Bool {
 pub fn survey(evidence: Evidence) -> Survey {
   claim is_survey_of(evidence, result)
 
-  // A contradiction is never imagined.
+  // A contradiction is never imagined...
   claim every world: List<State> {
     if fits(evidence, world) { result.contradicted.is_empty() }
+  }
+
+  // ...and if none is found, there is none.
+  claim if result.contradicted.is_empty() {
+    fits(evidence, doubt.wary_world(evidence, result.said, Set()))
+  } by {
+    doubt.wary_world_fits(evidence, result, Set())
   }
 
   var said = List<Said>(), contradicted = List<Size>()
