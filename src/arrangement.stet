@@ -135,12 +135,6 @@ pub spec fn are_same(positions: Positions, world: [State], genes: Genes) -> Bool
   every id, position in positions { world.get(position) == genes.of(id) }
 }
 
-proof fn says_what_it_allows(colors: [Color], record: Record, trait_id: Int, state: State) {
-  claim facts.allows(colors, record, trait_id, state) == every range: Range {
-    if says(colors, record, trait_id, range) { range.allows(state) }
-  }
-}
-
 pub proof fn genes_fit_evidence(arranged: Arranged, world: [State], genes: Genes) {
   require arranged.is_faithful(), are_same(arranged.positions, world, genes)
   require world.size == arranged.evidence.parents.size
@@ -181,8 +175,6 @@ proof fn world_fits_record(
     } by {
       has_finding(arranged, record, range)
     }
-
-    says_what_it_allows(colors, record, trait_id, state)
   }
 }
 

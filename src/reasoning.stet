@@ -132,15 +132,7 @@ fn add_own_steps(edit steps: List<Step>, evidence: Evidence, dog: Size, range: R
     }
   }
 
-  for at, finding in evidence.findings[dog] {
-    invariant every ids: Set<Int> {
-      if cite_only(steps, ids) {
-        cite_only(old steps, ids) and every done in evidence.findings[dog][..at] {
-          done.range != range or ids.has(done.record)
-        }
-      }
-    }
-
+  for finding in evidence.findings[dog] {
     if finding.range == range {
       steps.push(Step { dog, range, reason: :recorded(finding.record) })
     }
