@@ -4,7 +4,9 @@
 SPEC.md is a short brief. These are the choices that the owner is most likely to want otherwise.
 
 - **What should a family be told while records contradict each other?** Nothing says which one is wrong, so all the records in a contradiction are set aside until one is withdrawn, and the rest are still used. That holds for every trait, since a sire who is in doubt for a coat color is in doubt for a disease too.
-- **Does a stud's owner have to agree to being named?** Today a breeder may name any dog as a parent. So a wrong record about a puppy can put its parents' tests in doubt, until its author or staff withdraw it.
+- **How far should one contradiction reach?** Today it reaches down to every descendant whose own records disagree with either side, so one wrong record can unsettle several litters and their other parents. It reaches up only to the nearest ancestors with a record of their own, so such an ancestor can still be called clear by its descent. The alternatives are to stop at the first contradicted dog, which can call a puppy of an affected sire clear, or to go all the way up.
+- **Does a stud's owner have to agree to being named?** Today a breeder may name any dog as a parent. So a wrong record about a puppy can put its parents' tests in doubt, until its author or staff withdraw it. A breeder can also turn their own dog's affected or carrier result into undetermined, by naming parents that contradict it. The result is then in `set_aside`, but the summary doesn't mention it. The alternative is to trust a laboratory over a breeder.
+- **How large can a family get, and should anyone's use be limited?** Today there are no quotas and no limits on rate. One account can add records until its family is too large to report on, and a crowd of anonymous readers can keep every other report waiting. README.md has the sizes. Quotas would stop that, but could refuse a large laboratory.
 - **Are pedigrees and test results public?** Today they are, so that a family needs no account.
 - **Are there traits on the sex chromosomes?** Today there aren't: every dog has two copies of every gene, and takes one from each parent.
 
@@ -13,7 +15,7 @@ SPEC.md is a short brief. These are the choices that the owner is most likely to
 2. Nothing that follows is missed. If a dog could still be clear, a carrier or affected, there's a way to give every dog its genes that makes it so, and fits the evidence.
 3. Each puppy takes exactly one copy from each parent, and an unknown parent could have any.
 4. Withdrawing a test removes every conclusion that rested on it alone, and the records that a verdict cites are enough to reach it.
-5. Records that contradict each other are shown to their breeders, and no verdict rests on them. One contradiction never hides another. No other record is set aside, and the rest always agree. A dog is never called clear while a record says that it has a copy, or that a parent or a puppy of its has two. Nor are both parents of a puppy that's recorded to have one.
+5. Records that contradict each other, back to the nearest ancestors with a record of their own, are shown to their breeders, and no verdict rests on them. One contradiction never hides another. No other record is set aside, and the rest always agree. A dog is never called clear while a record says that it has a copy, or that a parent or a puppy of its has two. Nor are both parents of a puppy that's recorded to have one.
 6. Only a laboratory records a test, and only a dog's breeder records its parents and looks. Only a record's author, or staff, can withdraw it.
 7. A dog has at most one sire and one dam, and is never its own ancestor.
 8. Once a token has been replaced, no write that's sent with it is saved, even one that had begun.
@@ -27,6 +29,6 @@ SPEC.md is a short brief. These are the choices that the owner is most likely to
 - To change a dog's sire, dam or coat, withdraw the one on record first. A sire has to be male, and a dam female.
 - Another program, such as an import, can only record a parent in a serializable transaction. An import is quickest with the oldest dogs' parents first.
 - Withdrawing is final, and doing it again changes nothing. The record stays on view, with the time that it was withdrawn.
-- Dogs, traits and colors can't be changed or deleted. Names have 1 to 100 characters. A trait's or a color's has to be unique, but a dog's needn't be.
+- Dogs, traits and colors can't be changed or deleted. Names have 1 to 100 characters. A trait's or a color's has to be unique, but a dog's needn't be. Case and spaces count, so PRA and pra are two traits.
 - The reasoning gives the name of each breeder or laboratory whose test, coat or observation it cites.
 - A page of contradictions may end before its `limit`, once it cites 5,000 records.
