@@ -9,7 +9,8 @@ import ./genetics { Range, State }
 // said to be. It can be said to be both.
 pub data Said { is_clear: Bool, is_affected: Bool }
 
-// Whether this dog is said to be `pure`, which is clear or affected.
+// Whether this dog is said to be `pure`, which is clear or affected. Claims ask this of any
+// position, so it has an answer for one that's out of range.
 pub fn is_said(said: [Said], dog: Int, pure: Range) -> Bool {
   it = said.get(dog) else return false
   (pure == :clear and it.is_clear) or (pure == :affected and it.is_affected)
