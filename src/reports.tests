@@ -1,8 +1,8 @@
 import keys
 import server/scenarios { Reply, anonymous }
 import ./scenes {
-  add_dog, add_labrador_colors, add_litter, created_id, name_parent, observe, record_coat,
-  with_server,
+  add_account, add_dog, add_labrador_colors, add_litter, add_trait, created_id, name_parent,
+  observe, record_coat, report_test, with_server,
 }
 
 with scenarios
@@ -139,5 +139,85 @@ test "a family is told what follows from a mate, and from inbreeding" {
     _ = dogs.tested(sis, :carrier)
     expect told(dogs.rex)[2]
       == "Rex isn't clear, since his puppy Sis has a copy of the trait, which can't have come from Bea, who is clear."
+  })
+}
+
+// ## Warnings
+
+const notice: Str = "Some records are in dispute, and weren't used."
+
+fn warned(dog: Int, nth_trait: Int = 0) -> List<Text> {
+  (reply, path) = (report(dog), "traits.{nth_trait}.warnings")
+  List.filled_by(reply.int_at("{path}.size"), i => reply.text_at("{path}.{i}.text"))
+}
+
+fn summary(dog: Int, nth_trait: Int = 0) -> Text {
+  report(dog).text_at("traits.{nth_trait}.summary")
+}
+
+fn is_untroubled(dog: Int, nth_trait: Int) -> Bool {
+  warned(dog, nth_trait).is_empty() and not summary(dog, nth_trait).contains(notice)
+}
+
+test "a family is told of an affected result that's in dispute, until the dispute ends" {
+  with_server(() => {
+    (ann, lab) = (add_account("Ann", :breeder), add_account("Genelab", :laboratory))
+    pra = add_trait("PRA", is_visible: false)
+    _ = add_labrador_colors()
+    (max, tot, bea) =
+      (add_dog(ann, "Max", :male), add_dog(ann, "Tot", :male), add_dog(ann, "Bea", :female))
+    _ = created_id(name_parent(ann, tot, "sire", max))
+    tot_test = created_id(report_test(lab, tot, pra, :affected))
+    bea_test = created_id(report_test(lab, bea, pra, :clear))
+    _ = created_id(name_parent(ann, tot, "dam", bea))
+
+    of_tot = "In dispute: Tot is affected, since a test by Genelab says so."
+    of_bea = "In dispute: Tot's dam Bea is clear, since a test by Genelab says so."
+    expect summary(tot)
+      == "Tot could be clear or a carrier or affected. The sire, Max, isn't known to be clear. "
+        + "There's no undisputed dam on record, and an unknown parent could have any copy. {notice} {of_tot} {of_bea}"
+    expect verdict(tot) == "undetermined" and warned(tot) == [of_tot, of_bea]
+
+    expect verdict(max) == "undetermined" and set_aside(max).is_empty()
+    expect warned(max)
+      == ["In dispute: Max's puppy Tot is affected, since a test by Genelab says so."]
+    expect report(max).int_at("traits.0.warnings.0.dog_id") == tot
+    expect report(max).json_at("traits.0.warnings.0.record_ids") == "[{tot_test}]"
+    expect summary(max).ends_with(notice)
+
+    // The record of Tot's dam is set aside for brown too.
+    expect warned(tot, 1).is_empty() and summary(tot, 1).ends_with(notice)
+    expect is_untroubled(max, 1)
+
+    (pip, dot) = (add_dog(ann, "Pip", :male), add_dog(ann, "Dot", :female))
+    _ = created_id(name_parent(ann, pip, "sire", tot))
+    _ = created_id(name_parent(ann, dot, "sire", pip))
+    of_sire = "In dispute: Pip's sire Tot is affected, since a test by Genelab says so."
+    expect warned(pip) == [of_sire] and summary(pip).ends_with("{notice} {of_sire}")
+    expect warned(dot).is_empty() and summary(dot).ends_with(notice)
+
+    expect lab.delete("/records/{bea_test}").status() == 204
+    for dog in [max, tot, bea, pip, dot] {
+      for nth_trait in 0..3 { expect is_untroubled(dog, nth_trait) }
+    }
+
+    expect summary(tot) == "Tot is affected: the evidence rules out both other states."
+    expect summary(max) == "Max could be a carrier or affected."
+  })
+}
+
+test "a coat that's in dispute is warned of under each trait that it says something of" {
+  with_server(() => {
+    (dogs, colors) = (add_litter(), add_labrador_colors())
+    sam = add_dog(dogs.ann, "Sam", :male)
+    _ = created_id(record_coat(dogs.ann, sam, colors.chocolate))
+    _ = created_id(report_test(dogs.lab, sam, trait_id: 2, result: :clear))
+    expect warned(sam, 1) == [
+      "In dispute: Sam is affected, since Ann recorded his coat as chocolate.",
+      "In dispute: Sam is clear, since a test by Genelab says so.",
+    ]
+    expect warned(sam, 2)
+      == ["In dispute: Sam isn't affected, since Ann recorded his coat as chocolate."]
+    expect is_untroubled(sam, 0)
   })
 }
