@@ -76,6 +76,11 @@ pub spec fn without(records: [Record], set_aside: Set<Int>) -> [Record] {
 
 // ## Records that are set aside
 
+// The record rules out some state of this trait.
+pub spec fn speaks_of(colors: [Color], record: Record, trait_id: Int) -> Bool {
+  any state: State { not allows(colors, record, trait_id, state) }
+}
+
 // The record says that its dog has two copies.
 pub spec fn says_affected(colors: [Color], record: Record, trait_id: Int) -> Bool {
   not allows(colors, record, trait_id, :clear) and not allows(colors, record, trait_id, :carrier)

@@ -6,6 +6,7 @@ import ./genetics { State }
 import ./kennels
 import ./model { Dispute, Entry, Fact, Gene, dog_count }
 import ./scenes { add_account, admin, with_server }
+import ./wording { Sentence }
 
 with scenarios
 with Keys, KeyChecks = scenes.secrets()
@@ -195,6 +196,10 @@ fn expect_reports_to_match(standing: [Entry]) {
       states = model.states_of(dog, worlds[Int(gene)])
       expect not states.is_empty() and told.at("could_be").decode<List<Text>>() == states
       expect told.at("verdict").text() == if states.size == 1 { states[0] } else { "undetermined" }
+
+      warnings = told.at("warnings").decode<List<Sentence>>()
+      expect warnings.map(warning => (warning.dog_id, warning.record_ids[0]))
+        == model.warned_of(standing, dog, gene).map(entry => (entry.dog + 1, entry.id))
 
       var cited = Set<Int>()
       for step in told.at("reasoning").items() {

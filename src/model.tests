@@ -163,3 +163,67 @@ pub fn set_aside_near(entries: [Entry], dog: Int) -> List<Int> {
   near = entries.filter(entry => entry.names(dog) or descends_from(entries, dog, entry.dog))
   near.filter(entry => not trusted.has(entry)).map(entry => entry.id)
 }
+
+// ## Warnings
+
+fn ruled_out_by(entry: Entry, gene: Gene) -> List<Int> {
+  [0, 1, 2].filter(copies => not is_true(entry.fact, gene, copies))
+}
+
+fn has_parent(entries: [Entry], dog: Int, parent: Int) -> Bool {
+  entries.any(entry => entry.dog == dog and entry.fact == :parent(parent))
+}
+
+// The entries that a dog's report warns of, under this gene.
+pub fn warned_of(entries: [Entry], dog: Int, gene: Gene) -> List<Entry> {
+  trusted = undisputed(entries)
+  entries.filter(
+    entry => not trusted.has(entry)
+      and not ruled_out_by(entry, gene).is_empty()
+      and (entry.dog == dog
+        or has_parent(entries, dog, entry.dog)
+        or has_parent(entries, entry.dog, dog))
+  )
+}
+
+// Here each dog is named by its number, and Ann made every record.
+pub fn warning_text(entries: [Entry], dog: Int, gene: Gene, entry: Entry) -> Text {
+  (name, is_male) = ("Dog {entry.dog}", entry.dog % 2 == 0)
+  kin = if has_parent(entries, dog, entry.dog) {
+    if is_male { "sire" } else { "dam" }
+  } else {
+    "puppy"
+  }
+
+  is_what = match ruled_out_by(entry, gene) {
+    [1, 2] => "is clear"
+    [0, 2] => "is a carrier"
+    [0, 1] => "is affected"
+    else => "isn't affected"
+  }
+
+  source: Text = match entry.fact {
+    :coat(coat) => "Ann recorded {if is_male { "his" } else { "her" }} coat as {coat.name}"
+    :looks_yellow(true) => "Ann saw that {name} shows the trait"
+    :looks_yellow(false) => "Ann saw that {name} doesn't show the trait"
+    else => "a test by Ann says so"
+  }
+
+  who = if entry.dog == dog { name } else { "Dog {dog}'s {kin} {name}" }
+  "In dispute: {who} {is_what}, since {source}."
+}
+
+// The sentences that a summary ends with, after those about the dog's states and its parents.
+pub fn summary_ending(entries: [Entry], dog: Int, gene: Gene) -> List<Text> {
+  (warned, set_aside) = (warned_of(entries, dog, gene), set_aside_near(entries, dog))
+  has_notice = not warned.is_empty()
+    or entries.any(
+      entry => set_aside.has(entry.id)
+        and (entry.fact is :parent(_) or not ruled_out_by(entry, gene).is_empty())
+    )
+  if not has_notice { return [] }
+
+  shown = warned.filter(entry => not has_parent(entries, entry.dog, dog))
+  ["Some records are in dispute, and weren't used."]
+    + shown.map(entry => warning_text(entries, dog, gene, entry))
+}

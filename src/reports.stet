@@ -25,6 +25,7 @@ data TraitReport {
   could_be: List<State>,
   summary: Text,
   reasoning: List<Sentence>,
+  warnings: List<Sentence>,
 }
 
 data Report is Json { dog: Dog, traits: List<TraitReport>, set_aside: List<Record> }
@@ -53,6 +54,22 @@ spec fn are_parent_and_puppy(records: [Record], one: Int, other: Int) -> Bool {
     (link.parent_id == one and link.dog_id == other)
       or (link.parent_id == other and link.dog_id == one)
   }
+}
+
+// The record is about the dog, or a parent or a puppy of its.
+spec fn is_close(records: [Record], dog_id: Int, record: Record) -> Bool {
+  record.dog_id == dog_id or are_parent_and_puppy(records, dog_id, record.dog_id)
+}
+
+// It has one warning for each of these records, in their order, and no others.
+spec fn TraitReport.warns_of_just(self, records: [Record]) -> Bool {
+  @warnings.size == records.size and every i, warning in @warnings {
+    warning.dog_id == records[i].dog_id and warning.record_ids == [records[i].id]
+  }
+}
+
+spec fn TraitReport.warns_of(self, record: Record) -> Bool {
+  any warning in @warnings { warning.record_ids == [record.id] }
 }
 
 // This judges a report by all the standing records, without asking which were set aside.
@@ -106,6 +123,38 @@ fn report_on(relatives: Family, dog_id: Int) -> Report {
   }
 
   claim every told in result.traits { told.does_no_harm(rows.colors, rows.records, dog_id) }
+
+  // The warnings are of just the disputed records that are close to the dog and speak of the trait.
+  claim every told in result.traits {
+    told.warns_of_just(
+      rows.records.filter(
+        record => relatives.disputed_records().has(record.id)
+          and is_close(rows.records, dog_id, record)
+          and facts.speaks_of(rows.colors, record, told.trait_id)
+      )
+    )
+  }
+
+  // A report never goes against one of its dog's own records without a warning.
+  claim every told in result.traits {
+    every record in rows.records {
+      if record.dog_id == dog_id and not told.warns_of(record) {
+        every state in told.could_be { facts.allows(rows.colors, record, told.trait_id, state) }
+      }
+    }
+  }
+
+  // Nor does it say that the dog could be clear while a parent or a puppy is on record as affected,
+  // unless it warns of that record, or shows that the link between them is set aside.
+  claim every told in result.traits {
+    every record in rows.records {
+      if told.could_be.has(:clear)
+          and are_parent_and_puppy(rows.records, dog_id, record.dog_id)
+          and facts.says_affected(rows.colors, record, told.trait_id) {
+        told.warns_of(record) or are_parent_and_puppy(result.set_aside, dog_id, record.dog_id)
+      }
+    }
+  }
 
   // `set_aside` has just those of the disputed records that are near the dog.
   claim every record: Record {
@@ -171,6 +220,7 @@ fn report_on_trait(
     could_be: conclusion.could_be,
     summary: wording.summary(relatives, evidence, dog, conclusion),
     reasoning: wording.sentences(relatives, reasoning.explain(evidence, dog)),
+    warnings: [],
   }
 }
 

@@ -1,5 +1,8 @@
 import keys
+import random
 import server/scenarios { Reply, anonymous }
+import ./kennels
+import ./model
 import ./scenes {
   add_account, add_dog, add_labrador_colors, add_litter, add_trait, created_id, name_parent,
   observe, record_coat, report_test, with_server,
@@ -220,4 +223,29 @@ test "a coat that's in dispute is warned of under each trait that it says someth
       == ["In dispute: Sam isn't affected, since Ann recorded his coat as chocolate."]
     expect is_untroubled(sam, 0)
   })
+}
+
+test "each report words its warnings, and ends its summary, as the model does" {
+  set_time_limit(2m)
+  var rng = random.new(5), of_puppies = 0, bare_notices = 0
+  for _ in 0..400 {
+    entries = kennels.random_entries(edit rng)
+    (relatives, dog) = (Family(kennels.rows_of(entries)), rng.below(model.dog_count))
+
+    // Alone, the undisputed records lead to the same verdicts, and leave nothing to warn of.
+    calm = report_on(Family(kennels.rows_of(model.undisputed(entries))), dog + 1)
+    for nth, each in report_on(relatives, dog + 1).traits {
+      gene = model.Gene.all[nth]
+      texts = each.warnings.map(warning => warning.text)
+      expect texts == model.warned_of(entries, dog, gene)
+        .map(entry => model.warning_text(entries, dog, gene, entry))
+
+      (opening, ending) = (calm.traits[nth].summary, model.summary_ending(entries, dog, gene))
+      expect not opening.contains(notice) and each.summary == ([opening] + ending).join(" ")
+      of_puppies += texts.count(text => text.contains("puppy"))
+      if texts.is_empty() and not ending.is_empty() { bare_notices += 1 }
+    }
+  }
+
+  expect of_puppies >= 50 and bare_notices >= 20
 }
