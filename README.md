@@ -36,12 +36,17 @@ A family needs no account for that last request. Its reply has this for PRA:
      "summary": "Pip could be clear or a carrier. The dam, Bea, isn't known to be clear.",
      "reasoning": [
        {"dog_id": 1, "text": "Rex is clear, since a test by Genelab says so.", "record_ids": [3]},
-       {"dog_id": 3, "text": "Pip isn't affected, since his sire Rex is clear, and can only pass on a normal copy.", "record_ids": [1]}]}
+       {"dog_id": 3, "text": "Pip isn't affected, since his sire Rex is clear, and can only pass on a normal copy.", "record_ids": [1]}],
+     "warnings": []}
+
+Records that contradict each other are set aside, and no verdict rests on them. A trait's `warnings` has each such test, coat or observation that says something of the trait, and is about the dog, or a parent or a puppy of its. They're in order of id and have the form of the reasoning, as in "In dispute: Pip's sire Rex is clear, since a test by Genelab says so."
+
+The summary adds "Some records are in dispute, and weren't used." if the trait has a warning, or if `set_aside` has a parent record or one about the trait. It then repeats the warnings, except for those about puppies.
 
 ## Routes
 | Route | Who | Body, or what it gives |
 |-|-|-|
-| `GET /dogs/:id/traits` | anyone | A verdict for each trait. `set_aside` has the disputed records that name the dog, or are about its ancestors |
+| `GET /dogs/:id/traits` | anyone | A verdict and warnings for each trait. `set_aside` has the disputed records that name the dog, or are about its ancestors |
 | `GET /dogs/:id/contradictions` | anyone | The contradictions in which a record names this dog |
 | `GET /contradictions` | any account | Those that involve the caller's dogs or records |
 | `GET /dogs`, `/dogs/:id` | anyone | The list takes `?name=` and `?breeder_id=` |
@@ -71,6 +76,8 @@ These are proved for every pedigree, however large or inbred, from the rows that
 - A dog is never called clear while a record says that it has a copy, or that a parent or a puppy of its has two. Two parents are never both called clear while a record says that their puppy has a copy. That includes the records that are set aside.
 - Once a test is withdrawn, a state is listed as possible again, unless some other standing records rule it out, and agree with each other.
 - `set_aside` has exactly those of the records set aside that name the dog, or are about its ancestors.
+- A trait has one warning for each record set aside that says something of it, and is about the dog, or a parent or a puppy of its. It has no others, and each has its record's id and dog. The warnings' words, and the summary, are only tested.
+- A report never lists a state that one of the dog's own records rules out, unless it warns of that record. Nor does it say that the dog could be clear while a record says that a parent or a puppy of its is affected, unless it warns of that record, or `set_aside` has the link between them.
 
 Two more are proved only of the evidence on one trait, in src/hearsay.stet and src/deduction.stet:
 - At least one contradiction is found exactly when nothing fits the evidence.
@@ -86,6 +93,7 @@ The rest is only tested:
 - That the queries find a whole family and all of its standing records, and that the replies say what the reports do. The running server is compared with a model that tries every assignment of genes, through random records and withdrawals.
 - Which records a contradiction names, and who is shown it. The proofs say that enough are set aside, but not that each deserved it. So the lists are compared with the model's own, and on thousands of random families, each record that's named has to disagree with some of the others, more records never hide a contradiction, and no report rules out what a record about its dog says.
 - That the records which a verdict cites are enough to reach it, and the wording of the reasons.
+- The wording of the warnings, and how a summary ends. They're compared with the model's on hundreds of random families.
 - Who may write and withdraw what, that a replaced token saves nothing more, and that public replies don't depend on anyone's token.
 - That the database refuses a loop and a second sire even when writers race.
 

@@ -227,6 +227,25 @@ pub fn Family.author_of(self, record: Record) -> Str {
     else panic("it was read with the record")
 }
 
+// What a record says of one trait, if anything.
+pub fn Family.range_in(self, record: Record, trait_id: Int) -> Range? {
+  claim (result is not none) == facts.speaks_of(@rows.colors, record, trait_id)
+
+  (_, range) = try ranges_in(@rows, record).first_where(((id, _)) => id == trait_id)
+  range
+}
+
+pub type Kin = itself | sire | dam | puppy
+
+// What the dog with `other_id` is to this one. A link counts even if it's set aside.
+pub fn Family.kin_of(self, dog: Size, other_id: Int) -> Kin? {
+  other = @position_of(other_id)
+  if other == dog { return :itself }
+  if @parents[dog].sire?.parent == other { return :sire }
+  if @parents[dog].dam?.parent == other { return :dam }
+  if @parents[other].links().any(link => link.parent == dog) { :puppy } else { none }
+}
+
 fn link_without(set_aside: Set<Int>, link: Link?) -> Link? {
   if set_aside.has((try link).record) { none } else { link }
 }

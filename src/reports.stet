@@ -56,22 +56,6 @@ spec fn are_parent_and_puppy(records: [Record], one: Int, other: Int) -> Bool {
   }
 }
 
-// The record is about the dog, or a parent or a puppy of its.
-spec fn is_close(records: [Record], dog_id: Int, record: Record) -> Bool {
-  record.dog_id == dog_id or are_parent_and_puppy(records, dog_id, record.dog_id)
-}
-
-// It has one warning for each of these records, in their order, and no others.
-spec fn TraitReport.warns_of_just(self, records: [Record]) -> Bool {
-  @warnings.size == records.size and every i, warning in @warnings {
-    warning.dog_id == records[i].dog_id and warning.record_ids == [records[i].id]
-  }
-}
-
-spec fn TraitReport.warns_of(self, record: Record) -> Bool {
-  any warning in @warnings { warning.record_ids == [record.id] }
-}
-
 // This judges a report by all the standing records, without asking which were set aside.
 spec fn TraitReport.does_no_harm(self, colors: [Color], records: [Record], dog_id: Int) -> Bool {
   // It always leaves some state, and if the records are true, it never rules out the true one.
@@ -105,6 +89,66 @@ proof fn exact_report_does_no_harm(
   facts.fewer_records_fit(colors, records, facts.without(records, disputed), told.trait_id)
 }
 
+// The disputed records that are about the dog, or a parent or a puppy of its.
+spec fn close_among(records: [Record], disputed: Set<Int>, dog_id: Int) -> [Record] {
+  records.filter(
+    record => disputed.has(record.id)
+      and (record.dog_id == dog_id or are_parent_and_puppy(records, dog_id, record.dog_id))
+  )
+}
+
+// It has one warning for each of these records that speaks of its trait, in order, and no others.
+spec fn TraitReport.warns_of_just(self, colors: [Color], records: [Record]) -> Bool {
+  wanted = records.filter(record => facts.speaks_of(colors, record, @trait_id))
+  @warnings.size == wanted.size and every i, record in wanted {
+    @warnings[i].dog_id == record.dog_id and @warnings[i].record_ids == [record.id]
+  }
+}
+
+spec fn TraitReport.warns_of(self, record: Record) -> Bool {
+  any warning in @warnings { warning.record_ids == [record.id] }
+}
+
+// This doesn't ask which records are disputed. A report that doesn't warn of a record lists no
+// state that it rules out for its own dog. Nor could the dog be clear if the record says that a
+// parent or a puppy is affected, unless the link between them is shown as set aside.
+spec fn TraitReport.hides_nothing(
+  self,
+  colors: [Color],
+  records: [Record],
+  set_aside: [Record],
+  dog_id: Int,
+) -> Bool {
+  every record in records {
+    is_against_own = record.dog_id == dog_id
+      and any state in @could_be { not facts.allows(colors, record, @trait_id, state) }
+    is_against_kin = @could_be.has(:clear)
+      and facts.says_affected(colors, record, @trait_id)
+      and are_parent_and_puppy(records, dog_id, record.dog_id)
+      and not are_parent_and_puppy(set_aside, dog_id, record.dog_id)
+    if is_against_own or is_against_kin { @warns_of(record) }
+  }
+}
+
+proof fn warned_report_hides_nothing(
+  told: TraitReport,
+  colors: [Color],
+  records: [Record],
+  disputed: Set<Int>,
+  set_aside: [Record],
+  dog_id: Int,
+) {
+  require told.follows_from(colors, facts.without(records, disputed), dog_id)
+  require told.warns_of_just(colors, close_among(records, disputed, dog_id))
+  require every record in records {
+    if disputed.has(record.id) and (record.dog_id == dog_id or record.parent_id == dog_id) {
+      set_aside.has(record)
+    }
+  }
+
+  claim told.hides_nothing(colors, records, set_aside, dog_id)
+}
+
 fn report_on(relatives: Family, dog_id: Int) -> Report {
   spec rows = relatives.rows
   claim result.dog.id.value == dog_id
@@ -124,36 +168,12 @@ fn report_on(relatives: Family, dog_id: Int) -> Report {
 
   claim every told in result.traits { told.does_no_harm(rows.colors, rows.records, dog_id) }
 
-  // The warnings are of just the disputed records that are close to the dog and speak of the trait.
   claim every told in result.traits {
-    told.warns_of_just(
-      rows.records.filter(
-        record => relatives.disputed_records().has(record.id)
-          and is_close(rows.records, dog_id, record)
-          and facts.speaks_of(rows.colors, record, told.trait_id)
-      )
-    )
+    told.warns_of_just(rows.colors, close_among(rows.records, relatives.disputed_records(), dog_id))
   }
 
-  // A report never goes against one of its dog's own records without a warning.
   claim every told in result.traits {
-    every record in rows.records {
-      if record.dog_id == dog_id and not told.warns_of(record) {
-        every state in told.could_be { facts.allows(rows.colors, record, told.trait_id, state) }
-      }
-    }
-  }
-
-  // Nor does it say that the dog could be clear while a parent or a puppy is on record as affected,
-  // unless it warns of that record, or shows that the link between them is set aside.
-  claim every told in result.traits {
-    every record in rows.records {
-      if told.could_be.has(:clear)
-          and are_parent_and_puppy(rows.records, dog_id, record.dog_id)
-          and facts.says_affected(rows.colors, record, told.trait_id) {
-        told.warns_of(record) or are_parent_and_puppy(result.set_aside, dog_id, record.dog_id)
-      }
-    }
+    told.hides_nothing(rows.colors, rows.records, result.set_aside, dog_id)
   }
 
   // `set_aside` has just those of the disputed records that are near the dog.
@@ -167,19 +187,37 @@ fn report_on(relatives: Family, dog_id: Int) -> Report {
   dog = relatives.position_of(dog_id)
   disputed = relatives.disputed_records()
   parents = relatives.parents_without(disputed)
-  traits =
-    relatives.rows.traits.map(each => report_on_trait(relatives, disputed, parents, dog_id, each))
+  left_out = LeftOut {
+    set_aside: disputed_near(relatives, dog_id, disputed),
+    close: disputed_close(relatives, dog_id, disputed),
+  }
+
+  traits = relatives.rows.traits.map(
+    each => report_on_trait(relatives, disputed, parents, left_out, dog_id, each)
+  )
   prove every told in traits { told.does_no_harm(rows.colors, rows.records, dog_id) } by {
     exact_report_does_no_harm(told, rows.colors, rows.records, disputed, dog_id)
   }
 
-  Report { dog: relatives.dog(dog), traits, set_aside: disputed_near(relatives, dog_id, disputed) }
+  prove every told in traits {
+    told.hides_nothing(rows.colors, rows.records, left_out.set_aside, dog_id)
+  } by {
+    warned_report_hides_nothing(
+      told, rows.colors, rows.records, disputed, left_out.set_aside, dog_id,
+    )
+  }
+
+  Report { dog: relatives.dog(dog), traits, set_aside: take left_out.set_aside }
 }
+
+// The disputed records that a dog's report lists, and those that it may warn of.
+data LeftOut { set_aside: List<Record>, close: List<Record> }
 
 fn report_on_trait(
   relatives: Family,
   disputed: Set<Int>,
   parents: [Parents],
+  left_out: LeftOut,
   dog_id: Int,
   about: Trait,
 ) -> TraitReport {
@@ -190,6 +228,7 @@ fn report_on_trait(
   proved require facts.agree(colors, trusted, about.id.value)
   claim result.trait_id == about.id.value and result.name == about.name
   claim result.follows_from(colors, trusted, dog_id)
+  claim result.warns_of_just(colors, left_out.close)
 
   (dog, trait_id) = (relatives.position_of(dog_id), about.id.value)
   findings = relatives.findings_without(disputed, trait_id)
@@ -213,14 +252,18 @@ fn report_on_trait(
   // So `explain` is never given evidence that contradicts itself.
   proof arrangement.agreement_carries_over(arranged)
 
+  warnings = left_out.close
+    .filter(record => relatives.range_in(record, trait_id) is not none)
+    .map(record => wording.warning(relatives, dog, trait_id, record))
   TraitReport {
     trait_id,
     name: about.name,
     verdict: conclusion.verdict,
     could_be: conclusion.could_be,
-    summary: wording.summary(relatives, evidence, dog, conclusion),
+    summary: wording.summary(relatives, evidence, dog, conclusion)
+      + wording.caveat(relatives, dog, trait_id, left_out.set_aside, warnings),
     reasoning: wording.sentences(relatives, reasoning.explain(evidence, dog)),
-    warnings: [],
+    warnings,
   }
 }
 
@@ -280,5 +323,21 @@ fn disputed_near(relatives: Family, dog_id: Int, disputed: Set<Int>) -> List<Rec
   relatives.rows.records.filter(
     record => disputed.has(record.id)
       and (line[relatives.position_of(record.dog_id)] or record.parent_id == dog_id)
+  )
+}
+
+fn disputed_close(relatives: Family, dog_id: Int, disputed: Set<Int>) -> List<Record> {
+  claim result == close_among(relatives.rows.records, disputed, dog_id)
+
+  dog = relatives.position_of(dog_id)
+  prove arrangement.are_distinct(relatives.positions, relatives.parents.size)
+  prove every record in relatives.rows.records {
+    (relatives.kin_of(dog, record.dog_id) is not none)
+      == (record.dog_id == dog_id
+        or are_parent_and_puppy(relatives.rows.records, dog_id, record.dog_id))
+  }
+
+  relatives.rows.records.filter(
+    record => disputed.has(record.id) and relatives.kin_of(dog, record.dog_id) is not none
   )
 }

@@ -70,15 +70,31 @@ fn because(relatives: Family, step: Step) -> Text {
   }
 }
 
+fn statement(relatives: Family, step: Step) -> Text {
+  "{relatives.dog(step.dog).name} {is_what(step.range)}, since {because(relatives, step)}."
+}
+
 pub fn sentences(relatives: Family, steps: [Step]) -> List<Sentence> {
-  steps.map(step => {
-    dog = relatives.dog(step.dog)
-    Sentence {
-      dog_id: dog.id.value,
-      text: "{dog.name} {is_what(step.range)}, since {because(relatives, step)}.",
-      record_ids: step.records(),
-    }
+  steps.map(step => Sentence {
+    dog_id: relatives.dog(step.dog).id.value,
+    text: statement(relatives, step),
+    record_ids: step.records(),
   })
+}
+
+// Warns, in this dog's report, of a disputed record that's about its kin and speaks of the trait.
+pub fn warning(relatives: Family, dog: Size, trait_id: Int, record: Record) -> Sentence {
+  claim result.dog_id == record.dog_id and result.record_ids == [record.id]
+
+  kin = relatives.kin_of(dog, record.dog_id) else panic("it's about the dog, a parent or a puppy")
+  range = relatives.range_in(record, trait_id) else panic("it speaks of the trait")
+  whose = if kin == :itself { "" } else { "{relatives.dog(dog).name}'s {kin.name} " }
+  step = Step { dog: relatives.position_of(record.dog_id), range, reason: :recorded(record.id) }
+  Sentence {
+    dog_id: record.dog_id,
+    text: "In dispute: {whose}{statement(relatives, step)}",
+    record_ids: [record.id],
+  }
 }
 
 // Says what keeps a dog from being clear by its ancestry, on one side. `link` is none if that
@@ -103,4 +119,26 @@ pub fn summary(relatives: Family, evidence: Evidence, dog: Size, conclusion: Con
 
   (parents, ranges) = (evidence.parents[dog], deduction.pass_down(evidence).ranges)
   open + gap(relatives, "sire", parents.sire, ranges) + gap(relatives, "dam", parents.dam, ranges)
+}
+
+// What a summary adds about the records that weren't used. It leaves out the warnings about
+// puppies, since a stud may have hundreds.
+pub fn caveat(
+  relatives: Family,
+  dog: Size,
+  trait_id: Int,
+  set_aside: [Record],
+  warnings: [Sentence],
+) -> Text {
+  is_in_dispute = not warnings.is_empty()
+    or set_aside.any(record => record.parent_id is not none)
+    or set_aside.any(record => relatives.range_in(record, trait_id) is not none)
+  if not is_in_dispute { return "" }
+
+  var text = " Some records are in dispute, and weren't used."
+  for each in warnings {
+    if relatives.kin_of(dog, each.dog_id) != :puppy { text.add(" {each.text}") }
+  }
+
+  text
 }
