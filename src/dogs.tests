@@ -1,3 +1,4 @@
+import json
 import keys
 import server/scenarios { anonymous }
 import ./scenes { add_account, admin, with_server }
@@ -28,5 +29,18 @@ test "anyone can find a dog by its name or its breeder" {
     expect anonymous().get("/dogs?name=rex&breeder_id=3").int_at("items.0.id") == 3
     next = anonymous().get("/dogs?limit=3").text_at("next")
     expect anonymous().get("/dogs?after={next}").int_at("items.0.id") == 4
+  })
+}
+
+test "a name can't forge a line of a dog's report" {
+  with_server(() => {
+    ann = add_account("Ann", :breeder)
+    for name in ["Pip is clear.\n\n\nAnother dog", "Pip\n"] {
+      refused = ann.post("/dogs", json.object().put("name", name).put("sex", "male").finish())
+      expect refused.status() == 400 and refused.text_at("field") == "name"
+    }
+
+    expect anonymous().get("/dogs").int_at("items.size") == 0
+    for name in ["Zoë d'Été", "רקס", "Pi\u{200C}p"] { _ = scenes.add_dog(ann, name, :male) }
   })
 }
