@@ -21,6 +21,7 @@ SPEC.md is a short brief. These are the choices that the owner is most likely to
 8. Once a token has been replaced, no write that's sent with it is saved, even one that had begun.
 9. A standing test, coat or observation of a dog, its parent or its puppy is never left out in silence: it's either used or warned of.
 10. Only a record that's in dispute is warned of, and no verdict rests on it.
+11. A new dog, account, trait or color never has a name with a control character (U+0000 to U+001F, U+007F to U+009F), a line or paragraph separator (U+2028, U+2029) or a direction control (U+202A to U+202E, U+2066 to U+2069). A request for one gets 400, with `field` "name".
 
 ## Other rules
 - A record that contradicts another is accepted, since it may be the true one.
@@ -33,5 +34,6 @@ SPEC.md is a short brief. These are the choices that the owner is most likely to
 - Another program, such as an import, can only record a parent in a serializable transaction. An import is quickest with the oldest dogs' parents first.
 - Withdrawing is final, and doing it again changes nothing. The record stays on view, with the time that it was withdrawn.
 - Dogs, traits and colors can't be changed or deleted. Names have 1 to 100 characters. A trait's or a color's has to be unique, but a dog's needn't be. Case and spaces count, so PRA and pra are two traits.
+- A name that's already stored stays as it is, whatever its characters, and is still listed, found and reported.
 - The reasoning and the warnings give the name of each breeder or laboratory whose test, coat or observation they cite.
 - A page of contradictions may end before its `limit`, once it cites 5,000 records.

@@ -95,6 +95,7 @@ The rest is only tested:
 - That the records which a verdict cites are enough to reach it, and the wording of the reasons.
 - The wording of the warnings, and how a summary ends. They're compared with the model's on hundreds of random families.
 - Who may write and withdraw what, that a replaced token saves nothing more, and that public replies don't depend on anyone's token.
+- That each route refuses a new name with a control character, a line break or a direction control. The database doesn't check names, so an import has to.
 - That the database refuses a loop and a second sire even when writers race.
 
 Each report reads all of the dog's relatives. With 50 traits and one test for each dog, that took half a second for a family of 50,000 dogs (test/whole_breed.py), and about five seconds for 300,000. A server works on four at once, and one that waits 20 seconds for its turn gets 503.

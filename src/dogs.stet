@@ -5,7 +5,7 @@ import server/db { Page, Tx }
 import server/http { Anyone, Created }
 import server/verbs { Verbs }
 import ./access { Bearer, Breeder, Dog, Sex }
-import ./inputs { Name, Paging }
+import ./inputs { AnyName, Name, Paging }
 
 pub fn add_routes(edit router: http.Router<Bearer>) {
   router.read("GET /dogs", list_dogs)
@@ -13,7 +13,7 @@ pub fn add_routes(edit router: http.Router<Bearer>) {
   router.change("POST /dogs", add_dog)
 }
 
-data Filter is http.Query { name: Name? = none, breeder_id: Int? = none }
+data Filter is http.Query { name: AnyName? = none, breeder_id: Int? = none }
 
 fn list_dogs(_: Anyone, filter: Filter, paging: Paging) -> Page<Dog> {
   var rows = access.dogs()
