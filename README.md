@@ -100,4 +100,4 @@ The rest is only tested:
 
 Each report reads all of the dog's relatives. With 50 traits and one test for each dog, that took half a second for a family of 50,000 dogs (test/whole_breed.py), and about five seconds for 300,000. A server works on four at once, and one that waits 20 seconds for its turn gets 503.
 
-A report has 512 MB, and five seconds of CPU time when the server is busy. So a family of a million records worked, but with 2.5 million, as when 50,000 dogs are each tested for 50 traits, every report got 507. With 300,000 dogs, one of a crowd's reports got 500. Nothing limits the reasoning's length: 25 untested generations below clear founders, with 50 traits, made a reply of 211 MB.
+A report has 512 MB, and five seconds of CPU time when the server is busy. So a family of a million records worked, but with 2.5 million, as when 50,000 dogs are each tested for 50 traits, every report got 507. With 300,000 dogs, one of a crowd's reports got 500. Nothing limits the reasoning's length: 25 untested generations below clear founders, with 50 traits, made a reply of 211 MB. Nor does anything limit the warnings: a stud with 5,000 puppies, each with a disputed coat that shows 50 traits, made one of 32 MB.

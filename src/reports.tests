@@ -249,3 +249,17 @@ test "each report words its warnings, and ends its summary, as the model does" {
 
   expect of_puppies >= 50 and bare_notices >= 20
 }
+
+test "a sire's undisputed result gets no warning when only his link is set aside, but a notice" {
+  with_server(() => {
+    (dogs, colors) = (add_litter(), add_labrador_colors())
+    _ = dogs.tested(dogs.rex, :affected)
+    for parent in [dogs.rex, dogs.bea] {
+      _ = created_id(record_coat(dogs.ann, parent, colors.yellow))
+    }
+
+    _ = created_id(record_coat(dogs.ann, dogs.pip, colors.black))
+    expect verdict(dogs.rex) == "affected" and verdict(dogs.pip) == "undetermined"
+    expect warned(dogs.pip).is_empty() and summary(dogs.pip).ends_with(notice)
+  })
+}

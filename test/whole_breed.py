@@ -150,6 +150,26 @@ def check_many_contradictions(breeder):
     assert following["items"][0]["dog_id"] == first + len(page["items"])
 
 
+def check_a_disputed_stud():
+    """A clear stud has thousands of puppies whose coat shows every trait. Each is warned of under
+    each trait, and his summaries stay short."""
+    puppies = 5_000
+    run_sql(f"""
+        set default_transaction_isolation = serializable;
+        insert into color (name, shows, lacks) select 'all', array_agg(id), array[]::bigint[] from trait;
+        insert into dog (breeder_id, name, sex) values (2, 'Stud', 'male');
+        insert into dog (breeder_id, name, sex) select 2, 'Tot', 'male' from generate_series(1, {puppies});
+        insert into record (dog_id, author_id, kind, trait_id, result)
+          select id, 3, 'test', 1, 'clear' from dog where name = 'Stud';
+        insert into record (dog_id, author_id, kind, parent_id)
+          select tot.id, 2, 'sire', stud.id from dog tot, dog stud where tot.name = 'Tot' and stud.name = 'Stud';
+        insert into record (dog_id, author_id, kind, color_id) select id, 2, 'coat', 1 from dog where name = 'Tot'""")
+    stud = ok("GET", "/dogs?name=Stud")["items"][0]["id"]
+    traits = ok("GET", f"/dogs/{stud}/traits")["traits"]
+    assert [len(each["warnings"]) for each in traits] == [puppies + 1] + [puppies] * (TRAITS - 1)
+    assert [each["summary"].count("In dispute: ") for each in traits] == [1] + [0] * (TRAITS - 1)
+
+
 server = subprocess.Popen([os.environ["PROGRAM"]], env={**os.environ, "ADMIN_TOKEN": ADMIN})
 try:
     wait_until_up()
@@ -159,6 +179,7 @@ try:
     check_a_puppy_is_quick(breeder)
     check_a_crowd(breeder)
     check_many_contradictions(breeder)
+    check_a_disputed_stud()
 finally:
     server.terminate()
     server.wait()
