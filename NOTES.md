@@ -1,14 +1,7 @@
 # Notes
 
 ## Open questions
-SPEC.md is a short brief. These are the choices that the owner is most likely to want otherwise.
-
-- **What should a family be told while records contradict each other?** Nothing says which one is wrong, so all the records in a contradiction are set aside until one is withdrawn, and the rest are still used. That holds for every trait, since a sire who is in doubt for a coat color is in doubt for a disease too.
-- **How far should one contradiction reach?** Today it reaches down to every descendant whose own records disagree with either side, so one wrong record can unsettle several litters and their other parents. It reaches up only to the nearest ancestors with a record of their own, so such an ancestor can still be called clear by its descent. The alternatives are to stop at the first contradicted dog, which can call a puppy of an affected sire clear, or to go all the way up.
-- **Does a stud's owner have to agree to being named?** Today a breeder may name any dog as a parent. So a wrong record about a puppy can put its parents' tests in doubt, until its author or staff withdraw it. A breeder can also turn their own dog's affected or carrier result into undetermined, by naming parents that contradict it. The alternative is to trust a laboratory over a breeder.
-- **How large can a family get, and should anyone's use be limited?** Today there are no quotas and no limits on rate. One account can add records until its family is too large to report on, and a crowd of anonymous readers can keep every other report waiting. README.md has the sizes. Quotas would stop that, but could refuse a large laboratory.
-- **Are pedigrees and test results public?** Today they are, so that a family needs no account.
-- **Are there traits on the sex chromosomes?** Today there aren't: every dog has two copies of every gene, and takes one from each parent.
+- **Should a parent's or a puppy's result be warned of when only the link is in dispute?** Say that Rex tests affected for PRA, which nobody disputes, and a dispute about coats sets aside the record that he's Pip's sire. Rex's test counts in his own report, but can't reach Pip's. Rule 9 could be read to want a warning there, and rule 10 forbids one. Today Pip's PRA has none, his summary says that some records are in dispute, and the link is in `set_aside`.
 
 ## Rules that must always hold
 1. A dog is called clear only when the evidence rules out both carrier and affected. The same goes for the other two verdicts.
@@ -25,15 +18,19 @@ SPEC.md is a short brief. These are the choices that the owner is most likely to
 
 ## Other rules
 - A record that contradicts another is accepted, since it may be the true one.
+- All the records in a contradiction are set aside until one is withdrawn, for every trait, and the rest are still used. A laboratory doesn't outrank a breeder, since samples get mixed up too.
+- A contradiction reaches down to every descendant whose own records disagree with either side. It reaches up only to the nearest ancestors with a record of their own, so such an ancestor can still be called clear by its descent.
 - A contradiction is listed at the dog whose own records disagree with each other or with its parents. It names the records that disagree, back to the nearest ancestors with a record of their own. For a parent, it names both its own records and its descent, so that neither can still call it clear.
 - A record that's contradicted still counts against other records, since it may be the true one. So one wrong record can be in a contradiction at its dog, and in more at that dog's descendants.
 - Setting a record aside can leave a relative undetermined, and withdrawing a wrong one can bring a verdict back.
 - Any standing parent record makes two dogs parent and puppy for a warning, even one that's set aside.
 - A laboratory may test anyone's dog, and a dog may have any number of tests and observations. A newer one doesn't replace an older one.
+- A breeder may name any dog as a parent, and its owner needn't agree.
 - To change a dog's sire, dam or coat, withdraw the one on record first. A sire has to be male, and a dam female.
 - Another program, such as an import, can only record a parent in a serializable transaction. An import is quickest with the oldest dogs' parents first.
 - Withdrawing is final, and doing it again changes nothing. The record stays on view, with the time that it was withdrawn.
 - Dogs, traits and colors can't be changed or deleted. Names have 1 to 100 characters. A trait's or a color's has to be unique, but a dog's needn't be. Case and spaces count, so PRA and pra are two traits.
 - A name that's already stored stays as it is, whatever its characters, and is still listed, found and reported.
 - The reasoning and the warnings give the name of each breeder or laboratory whose test, coat or observation they cite.
+- Pedigrees and results are public. There are no quotas, and no limits on rate.
 - A page of contradictions may end before its `limit`, once it cites 5,000 records.

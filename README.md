@@ -2,6 +2,8 @@
 
 An HTTP service on Postgres that says which hidden traits a puppy could carry. Breeders record parents and coat colors, and laboratories add test results. The service reasons down from parents and up from puppies and mates, and calls each dog `clear`, `carrier`, `affected` or `undetermined`, with its reasons. It also lists the records that contradict each other. No conclusion is stored, so a withdrawn record stops counting at once.
 
+Traits on the sex chromosomes aren't supported: every dog is taken to have two copies of every gene, one from each parent.
+
 ## Running it
 It needs Postgres 14 or later, and creates its own tables. Set DATABASE_URL to an empty database, and then:
 
@@ -62,6 +64,8 @@ The summary adds "Some records are in dispute, and weren't used." if the trait h
 | `POST /colors` | staff | `name`, and the ids of the traits that it `shows` and `lacks` |
 | `POST /accounts` | staff | `name`, and `role` (`breeder`, `laboratory` or `staff`) |
 | `POST /accounts/:id/token` | staff | A new token, which ends the last one. Account 1's is ADMIN_TOKEN, so change that and restart instead |
+
+Staff can get a token for any account but the admin's, and so act in its name.
 
 A color leaves out any trait that it hides. For Labradors, black lacks brown and yellow, chocolate shows brown and lacks yellow, and yellow shows yellow and says nothing of brown.
 
