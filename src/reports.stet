@@ -330,7 +330,6 @@ fn disputed_close(relatives: Family, dog_id: Int, disputed: Set<Int>) -> List<Re
   claim result == close_among(relatives.rows.records, disputed, dog_id)
 
   dog = relatives.position_of(dog_id)
-  prove arrangement.are_distinct(relatives.positions, relatives.parents.size)
   prove every record in relatives.rows.records {
     (relatives.kin_of(dog, record.dog_id) is not none)
       == (record.dog_id == dog_id
