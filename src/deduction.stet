@@ -3,9 +3,10 @@
 // A pass down the pedigree narrows each dog's range by its parents' and by its own findings. If no
 // dog is left with nothing, then all of them can be in their most mixed states at once, so the
 // pass finds every contradiction, even in an inbred family. To reason upward, from puppies and
-// mates, we suppose that the dog is in some state, and see whether the pass contradicts that.
+// mates, we suppose that the dog is in some state, and see whether the pass contradicts that. To
+// find what two dogs could be together, we suppose a state for each.
 import json { Json }
-import ./genetics { Range, State, can_inherit }
+import ./genetics { Pair, Range, State, can_inherit }
 
 // Here a dog is its position in the pedigree, and `record` is the id of the record that says so.
 pub data Link { parent: Size, record: Int }
@@ -82,8 +83,25 @@ pub data Supposition { dog: Size, state: State }
 // hearsay.stet finds them all.
 pub data Pass { ranges: List<Range>, contradicted: List<Size> }
 
-spec fn holds(supposed: Supposition?, world: [State]) -> Bool {
-  if supposed is some(it) { world.get(it.dog) == it.state } else { true }
+spec fn holds(supposed: [Supposition], world: [State]) -> Bool {
+  every it in supposed { world.get(it.dog) == it.state }
+}
+
+// What's left of a dog's range by the states that it's supposed to be in.
+fn suppose(known: Range?, supposed: [Supposition], dog: Size) -> Range? {
+  claim every state: State {
+    (result is some(range) and range.allows(state))
+      == (known is some(before)
+        and before.allows(state)
+        and every it in supposed { it.dog != dog or it.state == state })
+  }
+
+  var range = try known
+  for it in supposed {
+    if it.dog == dog { range = try range.meet(genetics.exactly(it.state)) }
+  }
+
+  range
 }
 
 // If the dog is clear, then a finding says so, or else both of its parents are known and clear.
@@ -98,8 +116,8 @@ spec fn is_clear_for_a_reason(evidence: Evidence, ranges: [Range], dog: Int) -> 
       and ranges.get(dam.parent) == :clear)
 }
 
-pub fn pass_down(evidence: Evidence, supposed: Supposition? = none) -> Pass {
-  require supposed is none or (supposed is some(it) and it.dog < evidence.parents.size)
+pub fn pass_down(evidence: Evidence, supposed: [Supposition] = []) -> Pass {
+  require every it in supposed { it.dog < evidence.parents.size }
 
   claim result.ranges.size == evidence.parents.size
 
@@ -114,7 +132,7 @@ pub fn pass_down(evidence: Evidence, supposed: Supposition? = none) -> Pass {
     fits(evidence, world) and holds(supposed, world)
   }
 
-  claim if supposed is none {
+  claim if supposed.is_empty() {
     every dog in 0..result.ranges.size { is_clear_for_a_reason(evidence, result.ranges, dog) }
   }
 
@@ -133,13 +151,11 @@ pub fn pass_down(evidence: Evidence, supposed: Supposition? = none) -> Pass {
     invariant if contradicted.is_empty() {
       world = ranges.map(range => range.most_mixed())
       (every done in 0..dog { fits_dog(evidence, world, done) })
-        and (if supposed is some(it) and it.dog < dog { holds(supposed, world) })
+        and every it in supposed { it.dog >= dog or world[it.dog] == it.state }
     }
 
     inherited = genetics.of_puppy(range_of(parents.sire, ranges), range_of(parents.dam, ranges))
-    var range = narrow(inherited, evidence.findings[dog])
-    if supposed is some(it) and it.dog == dog { range = range?.meet(genetics.exactly(it.state)) }
-
+    range = suppose(narrow(inherited, evidence.findings[dog]), supposed, dog)
     if range is none { contradicted.push(dog) }
     ranges.push(range else :anything)
   }
@@ -156,7 +172,7 @@ pub spec fn is_possible(evidence: Evidence, dog: Int, state: State) -> Bool {
 fn could_be(evidence: Evidence, dog: Size, state: State) -> Bool {
   claim result == is_possible(evidence, dog, state)
 
-  pass_down(evidence, Supposition { dog, state }).contradicted.is_empty()
+  pass_down(evidence, [Supposition { dog, state }]).contradicted.is_empty()
 }
 
 pub type Verdict = clear | carrier | affected | undetermined
@@ -187,6 +203,34 @@ pub fn conclude(evidence: Evidence, dog: Size) -> Conclusion {
 // The evidence allows this state, and rules out both of the others.
 pub spec fn is_certain(evidence: Evidence, dog: Int, state: State) -> Bool {
   every other: State { is_possible(evidence, dog, other) == (other == state) }
+}
+
+// ## Two dogs together
+
+pub data Mates { sire: Size, dam: Size }
+
+pub fn Mates.supposing(self, pair: Pair) -> [Supposition; 2] {
+  [Supposition { dog: @sire, state: pair.sire }, Supposition { dog: @dam, state: pair.dam }]
+}
+
+pub spec fn is_possible_pair(evidence: Evidence, mates: Mates, pair: Pair) -> Bool {
+  any world: List<State> {
+    fits(evidence, world)
+      and world.get(mates.sire) == pair.sire
+      and world.get(mates.dam) == pair.dam
+  }
+}
+
+fn could_both_be(evidence: Evidence, mates: Mates, pair: Pair) -> Bool {
+  claim result == is_possible_pair(evidence, mates, pair)
+
+  pass_down(evidence, mates.supposing(pair)).contradicted.is_empty()
+}
+
+pub fn pairs_left(evidence: Evidence, mates: Mates) -> List<Pair> {
+  claim every pair: Pair { result.has(pair) == is_possible_pair(evidence, mates, pair) }
+
+  genetics.all_pairs().filter(pair => could_both_be(evidence, mates, pair))
 }
 
 // ## The harm that must never happen

@@ -40,3 +40,24 @@ test "an inbred puppy's copy is traced to the ancestor on both of its sides" {
 test "evidence that contradicts itself leaves no state" {
   expect states_left([founder([:clear]), founder([:clear]), puppy(0, 1, [:carrier])], 2).is_empty()
 }
+
+fn pairs_of(dogs: [Dog], sire: Size, dam: Size) -> Text {
+  pairs = pairs_left(sketch(dogs).evidence(), Mates { sire, dam })
+  pairs.map(pair => "{pair.sire}/{pair.dam}").join(" ")
+}
+
+test "unrelated dogs could be in any pair of their own states" {
+  expect pairs_of([founder([:not_affected]), founder([:not_affected])], 0, 1)
+    == "clear/clear clear/carrier carrier/clear carrier/carrier"
+}
+
+test "the parents of a carrier can't both be clear, or both be affected" {
+  expect pairs_of([founder(), founder(), puppy(0, 1, [:carrier])], 0, 1)
+    == "clear/carrier clear/affected carrier/clear carrier/carrier carrier/affected "
+      + "affected/clear affected/carrier"
+}
+
+test "a daughter's state goes with her sire's" {
+  expect pairs_of([founder(), founder([:clear]), puppy(0, 1)], 0, 2)
+    == "clear/clear carrier/clear carrier/carrier affected/carrier"
+}

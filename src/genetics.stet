@@ -7,6 +7,17 @@ pub type State = clear | carrier | affected
 pub State is Json
 pub State is Row
 
+// The states of two dogs that could be mated.
+pub data Pair { sire: State, dam: State }
+pub Pair is Json
+
+// In order of the sire's state, and then the dam's.
+pub fn all_pairs() -> List<Pair> {
+  claim every pair: Pair { result.has(pair) }
+
+  State.all.flat_map(sire => State.all.map(dam => Pair { sire, dam }))
+}
+
 // ## Inheritance, in the specification's words
 // Only claims use these, so that they judge the code below without sharing any of it.
 

@@ -163,7 +163,7 @@ fn Trail.rule_out_directly(edit self, ranges: [Range], dog: Size, state: State) 
 // whose records disagree, and the copy that this one has is then traced back up. `ranges` is from a
 // pass down.
 fn Trail.rule_out(edit self, ranges: [Range], dog: Size, state: State) {
-  supposed = deduction.pass_down(@evidence, Supposition { dog, state })
+  supposed = deduction.pass_down(@evidence, [Supposition { dog, state }])
   witness = supposed.contradicted.first() else return
   if witness == dog { return @rule_out_directly(ranges, dog, state) }
 
