@@ -25,6 +25,9 @@ fn set_up_kennel(name: Str) -> Customer {
     _ = breeder.get("{path}?after=0.0")
   }
 
+  bea = scenes.add_dog(breeder, "{name} Bea", :female)
+  expect breeder.get("/matings?sire_id={rex}&dam_id={bea}").status() == 200
+
   Customer {
     people: [breeder, lab, rival],
     staff: [scenes.admin()],
@@ -51,6 +54,7 @@ test "no route lets a role change what isn't theirs" {
       :shared_reply("GET /colors"),
       :shared_reply("GET /dogs/*"),
       :shared_reply("GET /records/:id"),
+      :shared_reply("GET /matings"),
     ],
     read_rows: test_db.rows,
   )

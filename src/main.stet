@@ -17,6 +17,7 @@ import ./database
 import ./disputes
 import ./dogs
 import ./family
+import ./matings
 import ./records
 import ./reports
 
@@ -28,6 +29,7 @@ fn add_routes(edit router: http.Router<Bearer>) {
   router.with(family.route_options, group => {
     reports.add_routes(edit group)
     disputes.add_routes(edit group)
+    matings.add_routes(edit group)
   })
 
   router.health("/healthz", () => true)

@@ -108,15 +108,21 @@ table ParentRole | kind: Kind | sex: Sex {
   dam            | :dam       | :female
 }
 
+pub fn named_parent(edit tx: Tx, id: Int, if_unknown: error.Sentence) -> Dog {
+  tx.find<Dog>(access.dogs(), id) else fail error.new(422, if_unknown, code: "unknown_parent")
+}
+
+pub fn check_sex(parent: Dog, sex: Sex) {
+  if parent.sex != sex {
+    fail error.new(422, "A sire is male, and a dam is female.", code: "wrong_sex")
+  }
+}
+
 data NewParent is Json { role: ParentRole, parent_id: Int }
 
 fn add_parent(breeder: Breeder, edit tx: Tx, id: Int, new: NewParent) -> Created<Record> {
   rows = access.records_for_breeder(edit tx, breeder, id)
-  parent = tx.find<Dog>(access.dogs(), new.parent_id)
-    else fail error.new(422, "No dog has that parent_id.", code: "unknown_parent")
-  if parent.sex != new.role.sex {
-    fail error.new(422, "A sire is male, and a dam is female.", code: "wrong_sex")
-  }
+  check_sex(named_parent(edit tx, new.parent_id, "No dog has that parent_id."), new.role.sex)
 
   added = tx.try_execute_all<Record>("""
     insert into {rows} (dog_id, author_id, kind, parent_id)

@@ -1,9 +1,10 @@
 // Puts the reasoning into sentences that a family can follow.
 import json { Json }
 import ./access { Dog }
-import ./deduction { Conclusion, Evidence, Link }
+import ./deduction { Conclusion, Evidence, Link, Mates }
 import ./family { Family }
-import ./genetics { Range }
+import ./genetics { Pair, Range }
+import ./odds
 import ./reasoning { Step }
 import ./records { Record }
 
@@ -141,4 +142,22 @@ pub fn caveat(
   }
 
   text
+}
+
+// ## Matings
+
+fn names_of(relatives: Family, mates: Mates) -> Text {
+  "{relatives.dog(mates.sire).name} and {relatives.dog(mates.dam).name}"
+}
+
+pub fn mating_summary(relatives: Family, mates: Mates, pairs: [Pair]) -> Text {
+  both = names_of(relatives, mates)
+  if odds.outlook(pairs) == :safe { return "No puppy of {both} can be affected." }
+
+  risk = odds.chances(pairs).affected
+  chance = if risk.least == risk.most { "{risk.most}%" } else { "{risk.least}% to {risk.most}%" }
+  to_test = odds.test_next(pairs)
+    .map(mate => relatives.dog(if mate == :sire { mates.sire } else { mates.dam }).name)
+  advice = if to_test.is_empty() { "" } else { " Test {to_test.join(" or ")} next." }
+  "Each puppy of {both} has a {chance} chance of being affected.{advice}"
 }

@@ -1,0 +1,80 @@
+// What a breeder is told about a litter that she's planning. None of it is stored.
+import json { Json }
+import server/db { Tx }
+import server/http { Anyone }
+import server/verbs { Verbs }
+import ./access { Bearer, Dog, Trait }
+import ./deduction { Evidence, Mates, Parents }
+import ./family { Family }
+import ./genetics { Pair }
+import ./odds { Chances, Outlook }
+import ./records
+import ./wording
+
+pub fn add_routes(edit router: http.Router<Bearer>) { router.read("GET /matings", show_plan) }
+
+data Mating is http.Query { sire_id: Int, dam_id: Int }
+
+data TraitPlan {
+  trait_id: Int,
+  name: Text,
+  pairs: List<Pair>,
+  chances: Chances,
+  outlook: Outlook,
+  test_next: List<Int>,
+  summary: Text,
+}
+
+data Plan is Json { sire: Dog, dam: Dog, traits: List<TraitPlan> }
+
+fn show_plan(_: Anyone, request: http.Request, mating: Mating) -> Plan {
+  family.study(
+    request,
+    tx => checked_ids(edit tx, mating),
+    relatives => plan_for(relatives, mating),
+  )
+}
+
+// An unknown dog is refused ahead of a wrong sex, whichever of the two it is.
+fn checked_ids(edit tx: Tx, mating: Mating) -> List<Int> {
+  sire = records.named_parent(edit tx, mating.sire_id, "No dog has that sire_id.")
+  dam = records.named_parent(edit tx, mating.dam_id, "No dog has that dam_id.")
+  records.check_sex(sire, :male)
+  records.check_sex(dam, :female)
+  [mating.sire_id, mating.dam_id]
+}
+
+fn Mating.among(self, relatives: Family) -> Mates {
+  Mates { sire: relatives.position_of(@sire_id), dam: relatives.position_of(@dam_id) }
+}
+
+fn plan_for(relatives: Family, mating: Mating) -> Plan {
+  mates = mating.among(relatives)
+  disputed = relatives.disputed_records()
+  parents = relatives.parents_without(disputed)
+  traits = relatives.rows.traits.map(each => plan_trait(relatives, disputed, parents, mating, each))
+  Plan { sire: relatives.dog(mates.sire), dam: relatives.dog(mates.dam), traits }
+}
+
+fn plan_trait(
+  relatives: Family,
+  disputed: Set<Int>,
+  parents: [Parents],
+  mating: Mating,
+  about: Trait,
+) -> TraitPlan {
+  (mates, trait_id) = (mating.among(relatives), about.id.value)
+  findings = relatives.findings_without(disputed, trait_id)
+  evidence = Evidence { parents, findings }
+  pairs = deduction.pairs_left(evidence, mates)
+  TraitPlan {
+    trait_id,
+    name: about.name,
+    pairs,
+    chances: odds.chances(pairs),
+    outlook: odds.outlook(pairs),
+    test_next: odds.test_next(pairs)
+      .map(mate => if mate == :sire { mating.sire_id } else { mating.dam_id }),
+    summary: wording.mating_summary(relatives, mates, pairs),
+  }
+}

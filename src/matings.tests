@@ -1,0 +1,187 @@
+import keys
+import server/scenarios { Reply, TestClient, anonymous }
+import ./access { Sex }
+import ./genetics { State }
+import ./scenes { add_account, created_id, with_server }
+
+with scenarios
+with keys.Keys, keys.KeyChecks = scenes.secrets()
+
+const pra = 0
+const brown = 1
+const yellow = 2
+
+data Kennel { ann: TestClient, lab: TestClient, colors: scenes.Labradors }
+
+fn open_kennel() -> Kennel {
+  (ann, lab) = (add_account("Ann", :breeder), add_account("Genelab", :laboratory))
+  _ = scenes.add_trait("PRA", is_visible: false)
+  Kennel { ann, lab, colors: scenes.add_labrador_colors() }
+}
+
+// Tests the dog for PRA, and returns the record's id.
+fn Kennel.tested(self, dog: Int, result: State) -> Int {
+  created_id(scenes.report_test(@lab, dog, pra + 1, result))
+}
+
+fn Kennel.add(self, name: Str, sex: Sex, result: State? = none) -> Int {
+  dog = scenes.add_dog(@ann, name, sex)
+  if result is some(state) { _ = @tested(dog, state) }
+  dog
+}
+
+// Returns the ids of the two records.
+fn Kennel.name_parents(self, puppy: Int, sire: Int, dam: Int) -> List<Int> {
+  [
+    created_id(scenes.name_parent(@ann, puppy, "sire", sire)),
+    created_id(scenes.name_parent(@ann, puppy, "dam", dam)),
+  ]
+}
+
+fn ask(sire: Int, dam: Int) -> Reply { anonymous().get("/matings?sire_id={sire}&dam_id={dam}") }
+
+fn plan(sire: Int, dam: Int, nth_trait: Int = pra) -> TraitPlan {
+  json.decode<Plan>(ask(sire, dam).body).traits[nth_trait]
+}
+
+fn TraitPlan.pair_names(self) -> Text { @pairs.map(pair => "{pair.sire}/{pair.dam}").join(" ") }
+
+fn TraitPlan.spans(self) -> Text {
+  [@chances.clear, @chances.carrier, @chances.affected]
+    .map(chance => "{chance.least}-{chance.most}")
+    .join(" ")
+}
+
+test "two tested carriers are at risk, and two untested dogs are unknown" {
+  with_server(() => {
+    kennel = open_kennel()
+    (rex, bea) = (kennel.add("Rex", :male, :carrier), kennel.add("Bea", :female, :carrier))
+    reply = ask(rex, bea)
+    expect reply.json_at("sire") == anonymous().get("/dogs/{rex}").body
+    expect reply.json_at("dam") == anonymous().get("/dogs/{bea}").body
+    expect reply.int_at("traits.0.trait_id") == 1 and reply.text_at("traits.0.name") == "PRA"
+    expect reply.json_at("traits.0.pairs") == `[{"sire":"carrier","dam":"carrier"}]`
+    expect reply.json_at("traits.0.chances")
+      == `{"clear":{"least":25,"most":25},"carrier":{"least":50,"most":50},"affected":{"least":25,"most":25}}`
+    expect reply.text_at("traits.0.outlook") == "at_risk"
+    expect reply.json_at("traits.0.test_next") == "[]"
+    expect reply.text_at("traits.0.summary")
+      == "Each puppy of Rex and Bea has a 25% chance of being affected."
+
+    untested = plan(rex, bea, brown)
+    expect untested.pairs.size == 9 and untested.spans() == "0-100 0-100 0-100"
+    expect untested.summary
+      == "Each puppy of Rex and Bea has a 0% to 100% chance of being affected. Test Rex or Bea next."
+
+    expect anonymous().get("/dogs").int_at("items.size") == 2
+    expect anonymous().get("/records/2").status() == 200
+    expect anonymous().get("/records/3").status() == 404
+  })
+}
+
+test "one clear parent makes a mating safe, whatever the other is" {
+  with_server(() => {
+    kennel = open_kennel()
+    (rex, bea) = (kennel.add("Rex", :male, :carrier), kennel.add("Bea", :female, :carrier))
+    (max, zoe) = (kennel.add("Max", :male, :clear), kennel.add("Zoe", :female))
+
+    with_bea = plan(max, bea)
+    expect with_bea.outlook == :safe and with_bea.spans() == "50-50 50-50 0-0"
+    expect with_bea.summary == "No puppy of Max and Bea can be affected."
+
+    with_zoe = plan(max, zoe)
+    expect with_zoe.outlook == :safe and with_zoe.test_next.is_empty()
+    expect with_zoe.pairs.size == 3 and with_zoe.spans() == "0-100 0-100 0-0"
+
+    open = plan(rex, zoe)
+    expect open.outlook == :unknown and open.spans() == "0-50 50-50 0-50"
+    expect open.summary
+      == "Each puppy of Rex and Zoe has a 0% to 50% chance of being affected. Test Zoe next."
+  })
+}
+
+test "a carrier puppy rules out two pairs for its parents, until its test is withdrawn" {
+  with_server(() => {
+    kennel = open_kennel()
+    (sam, ivy, pip) =
+      (kennel.add("Sam", :male), kennel.add("Ivy", :female), kennel.add("Pip", :male))
+    _ = kennel.name_parents(pip, sam, ivy)
+    tested = kennel.tested(pip, :carrier)
+    for dog in [sam, ivy] {
+      expect anonymous().get("/dogs/{dog}/traits").int_at("traits.0.could_be.size") == 3
+    }
+
+    told = plan(sam, ivy)
+    expect told.pair_names()
+      == "clear/carrier clear/affected carrier/clear carrier/carrier carrier/affected "
+        + "affected/clear affected/carrier"
+    expect told.spans() == "0-50 50-100 0-50"
+    expect told.outlook == :unknown and told.test_next == [sam, ivy]
+
+    expect kennel.lab.delete("/records/{tested}").status() == 204
+    reopened = plan(sam, ivy)
+    expect reopened.pairs.size == 9 and reopened.spans() == "0-100 0-100 0-100"
+  })
+}
+
+test "testing a daughter settles her mating with her sire, and testing him may not" {
+  with_server(() => {
+    kennel = open_kennel()
+    (tom, una, joy) =
+      (kennel.add("Tom", :male), kennel.add("Una", :female, :clear), kennel.add("Joy", :female))
+    _ = kennel.name_parents(joy, tom, una)
+
+    told = plan(tom, joy)
+    expect told.pair_names() == "clear/clear carrier/clear carrier/carrier affected/carrier"
+    expect told.spans() == "0-100 0-50 0-50"
+    expect told.outlook == :unknown and told.test_next == [joy]
+  })
+}
+
+test "coats narrow a litter's chances" {
+  with_server(() => {
+    kennel = open_kennel()
+    (rex, bea) = (kennel.add("Rex", :male, :carrier), kennel.add("Bea", :female, :carrier))
+    _ = created_id(scenes.record_coat(kennel.ann, rex, kennel.colors.chocolate))
+    _ = created_id(scenes.record_coat(kennel.ann, bea, kennel.colors.black))
+
+    of_brown = plan(rex, bea, brown)
+    expect of_brown.pair_names() == "affected/clear affected/carrier"
+    expect of_brown.spans() == "0-0 50-100 0-50" and of_brown.test_next == [bea]
+
+    of_yellow = plan(rex, bea, yellow)
+    expect of_yellow.pairs.size == 4 and of_yellow.spans() == "25-100 0-50 0-25"
+    expect of_yellow.summary
+      == "Each puppy of Rex and Bea has a 0% to 25% chance of being affected. Test Rex or Bea next."
+  })
+}
+
+test "a mating is refused for a bad id, then for an unknown dog, and then for a wrong sex" {
+  with_server(() => {
+    kennel = open_kennel()
+    (rex, bea) = (kennel.add("Rex", :male), kennel.add("Bea", :female))
+    malformed: List<(Text, Text)> = [
+      ("sire_id={rex}", "dam_id"),
+      ("dam_id={bea}", "sire_id"),
+      ("sire_id=x&dam_id={bea}", "sire_id"),
+      ("sire_id=&dam_id={bea}", "sire_id"),
+      ("sire_id=99&dam_id=1.5", "dam_id"),
+      ("sire_id={bea}&dam_id=99999999999999999999", "dam_id"),
+      ("", "sire_id"),
+    ]
+    for (query, field) in malformed {
+      reply = anonymous().get("/matings?{query}")
+      expect reply.status() == 400 and reply.text_at("field") == field
+    }
+
+    for (sire, dam) in [(bea, 99), (99, rex), (rex, 0), (-1, bea), (rex, Int.max_value())] {
+      reply = ask(sire, dam)
+      expect reply.status() == 422 and reply.text_at("code") == "unknown_parent"
+    }
+
+    for (sire, dam) in [(bea, rex), (rex, rex), (bea, bea)] {
+      reply = ask(sire, dam)
+      expect reply.status() == 422 and reply.text_at("code") == "wrong_sex"
+    }
+  })
+}
