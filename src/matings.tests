@@ -156,6 +156,59 @@ test "coats narrow a litter's chances" {
   })
 }
 
+const notice: Str = "Some records are in dispute, and weren't used."
+
+fn texts(sentences: [Sentence]) -> List<Text> { sentences.map(sentence => sentence.text) }
+
+fn set_aside(sire: Int, dam: Int) -> List<Int> {
+  json.decode<Plan>(ask(sire, dam).body).set_aside.map(record => record.id)
+}
+
+test "a mating is no longer safe once the sire's clear test is in dispute" {
+  with_server(() => {
+    kennel = open_kennel()
+    (bea, max, tot) =
+      (kennel.add("Bea", :female, :carrier), kennel.add("Max", :male), kennel.add("Tot", :male))
+    tested = kennel.tested(max, :clear)
+    link = created_id(scenes.name_parent(kennel.ann, tot, "sire", max))
+    _ = kennel.tested(tot, :affected)
+
+    told = plan(max, bea)
+    expect told.outlook == :unknown
+    expect told.pair_names() == "clear/carrier carrier/carrier affected/carrier"
+    of_max = "In dispute: Max is clear, since a test by Genelab says so."
+    expect texts(told.warnings)
+      == [of_max, "In dispute: Max's puppy Tot is affected, since a test by Genelab says so."]
+    expect told.summary
+      == "Each puppy of Max and Bea has a 0% to 50% chance of being affected. Test Max next. {notice} {of_max}"
+    expect set_aside(max, bea) == [tested, link]
+
+    of_brown = plan(max, bea, brown)
+    expect of_brown.warnings.is_empty() and of_brown.summary.ends_with(notice)
+  })
+}
+
+test "a record that both dogs' reports warn of is warned of once, in the sire's words" {
+  with_server(() => {
+    kennel = open_kennel()
+    (tom, joy) = (kennel.add("Tom", :male), kennel.add("Joy", :female))
+    records = [
+      kennel.tested(joy, :affected),
+      created_id(scenes.name_parent(kennel.ann, joy, "sire", tom)),
+      kennel.tested(tom, :clear),
+    ]
+
+    warnings: List<Text> = [
+      "In dispute: Tom's puppy Joy is affected, since a test by Genelab says so.",
+      "In dispute: Tom is clear, since a test by Genelab says so.",
+    ]
+    told = plan(tom, joy)
+    expect texts(told.warnings) == warnings
+    expect told.summary.ends_with("{notice} {warnings.join(" ")}")
+    expect set_aside(tom, joy) == records
+  })
+}
+
 test "a mating is refused for a bad id, then for an unknown dog, and then for a wrong sex" {
   with_server(() => {
     kennel = open_kennel()

@@ -187,11 +187,7 @@ fn report_on(relatives: Family, dog_id: Int) -> Report {
   dog = relatives.position_of(dog_id)
   disputed = relatives.disputed_records()
   parents = relatives.parents_without(disputed)
-  left_out = LeftOut {
-    set_aside: disputed_near(relatives, dog_id, disputed),
-    close: disputed_close(relatives, dog_id, disputed),
-  }
-
+  left_out = LeftOut(relatives, dog_id, disputed)
   traits = relatives.rows.traits.map(
     each => report_on_trait(relatives, disputed, parents, left_out, dog_id, each)
   )
@@ -211,7 +207,20 @@ fn report_on(relatives: Family, dog_id: Int) -> Report {
 }
 
 // The disputed records that a dog's report lists, and those that it may warn of.
-data LeftOut { set_aside: List<Record>, close: List<Record> }
+pub data LeftOut { set_aside: List<Record>, close: List<Record> }
+
+pub fn LeftOut.new(relatives: Family, dog_id: Int, disputed: Set<Int>) -> LeftOut {
+  LeftOut {
+    set_aside: disputed_near(relatives, dog_id, disputed),
+    close: disputed_close(relatives, dog_id, disputed),
+  }
+}
+
+pub fn LeftOut.warnings(self, relatives: Family, dog: Size, trait_id: Int) -> List<Sentence> {
+  @close
+    .filter(record => relatives.range_in(record, trait_id) is not none)
+    .map(record => wording.warning(relatives, dog, trait_id, record))
+}
 
 fn report_on_trait(
   relatives: Family,
@@ -252,16 +261,21 @@ fn report_on_trait(
   // So `explain` is never given evidence that contradicts itself.
   proof arrangement.agreement_carries_over(arranged)
 
-  warnings = left_out.close
-    .filter(record => relatives.range_in(record, trait_id) is not none)
-    .map(record => wording.warning(relatives, dog, trait_id, record))
+  warnings = left_out.warnings(relatives, dog, trait_id)
+
+  // The summary leaves out the warnings about puppies, since a stud may have hundreds.
   TraitReport {
     trait_id,
     name: about.name,
     verdict: conclusion.verdict,
     could_be: conclusion.could_be,
-    summary: wording.summary(relatives, evidence, dog, conclusion)
-      + wording.caveat(relatives, dog, trait_id, left_out.set_aside, warnings),
+    summary: wording.summary(relatives, evidence, dog, conclusion) + wording.caveat(
+      relatives,
+      trait_id,
+      left_out.set_aside,
+      warnings,
+      id => relatives.kin_of(dog, id) != :puppy,
+    ),
     reasoning: wording.sentences(relatives, reasoning.explain(evidence, dog)),
     warnings,
   }

@@ -122,14 +122,14 @@ pub fn summary(relatives: Family, evidence: Evidence, dog: Size, conclusion: Con
   open + gap(relatives, "sire", parents.sire, ranges) + gap(relatives, "dam", parents.dam, ranges)
 }
 
-// What a summary adds about the records that weren't used. It leaves out the warnings about
-// puppies, since a stud may have hundreds.
+// What a summary adds about the records that weren't used. It repeats the warnings about the dogs
+// whose ids `is_repeated` accepts.
 pub fn caveat(
   relatives: Family,
-  dog: Size,
   trait_id: Int,
   set_aside: [Record],
   warnings: [Sentence],
+  is_repeated: fn(Int) -> Bool,
 ) -> Text {
   is_in_dispute = not warnings.is_empty()
     or set_aside.any(record => record.parent_id is not none)
@@ -138,7 +138,7 @@ pub fn caveat(
 
   var text = " Some records are in dispute, and weren't used."
   for each in warnings {
-    if relatives.kin_of(dog, each.dog_id) != :puppy { text.add(" {each.text}") }
+    if is_repeated(each.dog_id) { text.add(" {each.text}") }
   }
 
   text
