@@ -1,9 +1,9 @@
 // Finds the steps that lead from records to what deduction.stet concludes.
-part contradictions
+part contradictions, exclusions
 
-import ./deduction { Evidence, Link, Supposition }
+import ./deduction { Evidence, Link, Mates, Pass, Supposition }
 import ./doubt { is_in_doubt, settles, settles_findings, settles_parents }
-import ./genetics { Range, State }
+import ./genetics { Pair, Range, State }
 import ./hearsay { Said, Survey, is_said }
 
 pub type Reason =
@@ -159,16 +159,34 @@ fn Trail.rule_out_directly(edit self, ranges: [Range], dog: Size, state: State) 
   @steps.push(Step { dog, range: genetics.gift_of(ranges[link.parent]), reason: :parent(link) })
 }
 
-// Says why a dog can't be in a pure state, if it can't. Supposing that it is leads down to some dog
-// whose records disagree, and the copy that this one has is then traced back up. `ranges` is from a
-// pass down.
+// Says why a dog can't be in a pure state, if it can't. `ranges` is from a pass down.
 fn Trail.rule_out(edit self, ranges: [Range], dog: Size, state: State) {
   supposed = deduction.pass_down(@evidence, [Supposition { dog, state }])
   witness = supposed.contradicted.first() else return
   if witness == dog { return @rule_out_directly(ranges, dog, state) }
 
-  pure = genetics.exactly(state)
-  range: Range = if state == :clear { :not_clear } else { :not_affected }
+  holder = @trace_copy(ranges, supposed, [dog], state)
+  if holder != dog {
+    links = @explain_lines(ranges, holder, [dog], genetics.exactly(state))
+    @steps.push(Step { dog, range: all_but(state), reason: :inbred_descendant(holder, links) })
+  }
+}
+
+fn all_but(pure: State) -> Range {
+  if pure == :clear { :not_clear } else { :not_affected }
+}
+
+// Supposing that these ancestors are in a pure state led down to some dog whose records disagree.
+// This traces the copy that it has back up, and returns the last dog that's sure to have it. That's
+// one of the ancestors, or a dog that could have had it from either parent.
+fn Trail.trace_copy(
+  edit self,
+  ranges: [Range],
+  supposed: Pass,
+  ancestors: [Size],
+  state: State,
+) -> Size {
+  (witness, pure, range) = (supposed.contradicted[0], genetics.exactly(state), all_but(state))
   var holder = witness
   if ranges[witness].is_pure() {
     link = @evidence.parents[witness].links()
@@ -181,31 +199,29 @@ fn Trail.rule_out(edit self, ranges: [Range], dog: Size, state: State) {
     @rule_out_directly(ranges, witness, state)
   }
 
-  while holder != dog {
+  while not ancestors.has(holder) {
     (sire, dam) = both_links(@evidence, holder)
     (link, mate) = if ranges[dam.parent] == pure { (sire, dam) } else { (dam, sire) }
-    if ranges[mate.parent] != pure {
-      links = @explain_lines(ranges, holder, dog, pure)
-      @steps.push(Step { dog, range, reason: :inbred_descendant(holder, links) })
-      return
-    }
+    if ranges[mate.parent] != pure { break }
 
     @explain_pure(mate.parent, pure)
     @steps.push(Step { dog: link.parent, range, reason: :puppy_and_mate(holder, link, mate) })
     holder = link.parent
   }
+
+  holder
 }
 
-// Follows every line up from a dog until it ends at this ancestor or at a pure dog, which it
-// explains. Returns the links on the way.
+// Follows every line up from a dog until it ends at one of these ancestors or at a pure dog, which
+// it explains. Returns the links on the way.
 fn Trail.explain_lines(
   edit self,
   ranges: [Range],
   dog: Size,
-  ancestor: Size,
+  ancestors: [Size],
   pure: Range,
 ) -> List<Link> {
-  var links = List<Link>(), seen = Set.of([ancestor]), waiting: List<Size> = [dog]
+  var links = List<Link>(), seen = Set.of(ancestors), waiting: List<Size> = [dog]
   while waiting.pop() is some(next) {
     if seen.has(next) { continue }
     seen.add(next)

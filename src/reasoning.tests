@@ -54,6 +54,77 @@ test "each step follows from the records cited so far, and together they reach t
   expect inbred_steps >= 10
 }
 
+// ## Two dogs together
+
+fn grounds_for(evidence: Evidence, mates: Mates) -> Grounds {
+  explain_pairs(evidence, mates, deduction.pairs_left(evidence, mates))
+}
+
+// The pair that it rules out.
+fn Exclusion.pair(self, mates: Mates) -> Pair {
+  match self {
+    :descendant(state, _, _) => Pair { sire: state, dam: state }
+    :parent(dog, ancestor, _) | :parents(dog, ancestor, _) => {
+      (sire, dam) = if dog.dog == mates.sire { (dog, ancestor) } else { (ancestor, dog) }
+      expect sire.dog == mates.sire and dam.dog == mates.dam
+      Pair { sire: sire.state, dam: dam.state }
+    }
+  }
+}
+
+// Where a family has few findings, more of its pairs are ruled out only together.
+fn thinly_tested_family(edit rng: random.Rng) -> List<Dog> {
+  var dogs = sketches.random_family(edit rng, 6 + rng.below(9), wrong_percent: 0)
+  for edit dog in dogs {
+    if rng.below(3) == 0 { dog.found.clear() }
+  }
+
+  dogs
+}
+
+test "each pair that's ruled out only together is explained, by records that are enough for it" {
+  set_time_limit(2m)
+  var rng = random.new(7), shapes = Map<Text, Int>()
+  for _ in 0..2_000 {
+    dogs = thinly_tested_family(edit rng)
+    whole = sketch(dogs)
+    for sire in 0..dogs.size by 2 {
+      for dam in 1..dogs.size by 2 {
+        mates = Mates { sire, dam }
+        pairs = deduction.pairs_left(whole.evidence(), mates)
+        grounds = grounds_for(whole.evidence(), mates)
+        (his, hers) = (states_left(whole.evidence(), sire), states_left(whole.evidence(), dam))
+        expect grounds.exclusions.map(each => each.pair(mates)) == genetics.all_pairs()
+          .filter(pair => his.has(pair.sire) and hers.has(pair.dam) and not pairs.has(pair))
+        if grounds.exclusions.is_empty() { continue }
+
+        var cited = Set<Int>()
+        for step in grounds.steps {
+          cited.extend(step.records())
+          so_far = sketch_with(dogs, record => cited.has(record))
+          expect states_left(so_far.evidence(), step.dog).all(state => step.range.allows(state))
+        }
+
+        for each in grounds.exclusions {
+          its_own = sketch_with(dogs, record => cited.has(record) or each.records().has(record))
+          expect not deduction.pairs_left(its_own.evidence(), mates).has(each.pair(mates))
+          shapes.increment(match each {
+            :descendant(_, _, lines) => "descendant {lines.size > 2}"
+            :parent(_, _, lines) => "parent {lines.size > 1}"
+            :parents(_, _, lines) => "parents {lines.size > 2}"
+          })
+        }
+
+        cited.extend(grounds.exclusions.flat_map(each => each.records()))
+        only_cited = sketch_with(dogs, record => cited.has(record))
+        expect deduction.pairs_left(only_cited.evidence(), mates) == pairs
+      }
+    }
+  }
+
+  expect shapes.size == 6 and shapes.all((_, count) => count >= 20)
+}
+
 // ## Contradictions
 
 fn contradictions(dogs: [Dog]) -> List<List<Int>> {
