@@ -6,15 +6,13 @@ part of reasoning
 pub type Exclusion =
   // They aren't both in this pure state, since the descendant has the other kind of copy.
   | descendant(state: State, descendant: Size, lines: List<Link>)
-  // The ancestor's pure state would leave the dog's parent on the first link with only that kind.
-  | parent(dog: Supposition, ancestor: Supposition, lines: List<Link>)
-  // It would leave both of the dog's parents, who are on the first two links, with only that kind.
-  | parents(dog: Supposition, ancestor: Supposition, lines: List<Link>)
+  // The elder's pure state would be passed down to the younger's parents. It takes both of them to
+  // rule out a carrier, and one to rule out the opposite state. `lines` begins with their links.
+  | descent(younger: Supposition, elder: Supposition, lines: List<Link>)
 
 pub fn Exclusion.records(self) -> List<Int> {
   match self {
-    :descendant(_, _, lines) | :parent(_, _, lines) | :parents(_, _, lines) =>
-      lines.map(link => link.record)
+    :descendant(_, _, lines) | :descent(_, _, lines) => lines.map(link => link.record)
   }
 }
 
@@ -34,7 +32,7 @@ fn Trail.exclude(edit self, ranges: [Range], mates: Mates, pair: Pair) -> Exclus
   }
 
   if younger.state == :carrier {
-    return :parents(younger, elder, @explain_lines(ranges, younger.dog, [elder.dog], pure))
+    return :descent(younger, elder, @explain_lines(ranges, younger.dog, [elder.dog], pure))
   }
 
   // Either parent would do, and the earlier is the elder itself, if that's one of them.
@@ -42,7 +40,7 @@ fn Trail.exclude(edit self, ranges: [Range], mates: Mates, pair: Pair) -> Exclus
       .filter(link => supposed.ranges[link.parent] == pure)
       .min_by(link => link.parent)
     else panic("the supposition reached it through a parent")
-  :parent(younger, elder, [link] + @explain_lines(ranges, link.parent, [elder.dog], pure))
+  :descent(younger, elder, [link] + @explain_lines(ranges, link.parent, [elder.dog], pure))
 }
 
 // The exclusions come last, since they need some of the steps.

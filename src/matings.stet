@@ -8,6 +8,7 @@ import ./deduction { Evidence, Mates, Parents }
 import ./family { Family }
 import ./genetics { Pair }
 import ./odds { Chances, Outlook }
+import ./reasoning
 import ./records { Record }
 import ./reports { LeftOut }
 import ./wording { Sentence }
@@ -23,6 +24,7 @@ data TraitPlan {
   chances: Chances,
   outlook: Outlook,
   test_next: List<Int>,
+  reasoning: List<Sentence>,
   warnings: List<Sentence>,
   summary: Text,
 }
@@ -111,6 +113,11 @@ fn plan_trait(
     outlook: odds.outlook(pairs),
     test_next: odds.test_next(pairs)
       .map(mate => if mate == :sire { mating.sire_id } else { mating.dam_id }),
+    reasoning: wording.mating_sentences(
+      relatives,
+      mates,
+      reasoning.explain_pairs(evidence, mates, pairs),
+    ),
     warnings,
     summary,
   }

@@ -52,6 +52,12 @@ fn TraitPlan.spans(self) -> Text {
     .join(" ")
 }
 
+fn texts(sentences: [Sentence]) -> List<Text> { sentences.map(sentence => sentence.text) }
+
+fn TraitPlan.cited(self) -> List<Int> {
+  Set.of(@reasoning.flat_map(sentence => sentence.record_ids)).keys().sorted()
+}
+
 test "two tested carriers are at risk, and two untested dogs are unknown" {
   with_server(() => {
     kennel = open_kennel()
@@ -67,8 +73,13 @@ test "two tested carriers are at risk, and two untested dogs are unknown" {
     expect reply.json_at("traits.0.test_next") == "[]"
     expect reply.text_at("traits.0.summary")
       == "Each puppy of Rex and Bea has a 25% chance of being affected."
+    expect texts(plan(rex, bea).reasoning) == [
+      "Rex is a carrier, since a test by Genelab says so.",
+      "Bea is a carrier, since a test by Genelab says so.",
+    ]
 
     untested = plan(rex, bea, brown)
+    expect untested.reasoning.is_empty()
     expect untested.pairs.size == 9 and untested.spans() == "0-100 0-100 0-100"
     expect untested.summary
       == "Each puppy of Rex and Bea has a 0% to 100% chance of being affected. Test Rex or Bea next."
@@ -105,7 +116,7 @@ test "a carrier puppy rules out two pairs for its parents, until its test is wit
     kennel = open_kennel()
     (sam, ivy, pip) =
       (kennel.add("Sam", :male), kennel.add("Ivy", :female), kennel.add("Pip", :male))
-    _ = kennel.name_parents(pip, sam, ivy)
+    links = kennel.name_parents(pip, sam, ivy)
     tested = kennel.tested(pip, :carrier)
     for dog in [sam, ivy] {
       expect anonymous().get("/dogs/{dog}/traits").int_at("traits.0.could_be.size") == 3
@@ -117,9 +128,16 @@ test "a carrier puppy rules out two pairs for its parents, until its test is wit
         + "affected/clear affected/carrier"
     expect told.spans() == "0-50 50-100 0-50"
     expect told.outlook == :unknown and told.test_next == [sam, ivy]
+    expect told.cited() == links + [tested]
+    expect texts(told.reasoning) == [
+      "Pip is a carrier, since a test by Genelab says so.",
+      "Sam and Ivy can't both be clear, since their puppy Pip has a copy of the trait, which must have come from one of them.",
+      "Sam and Ivy can't both be affected, since their puppy Pip has a normal copy, which must have come from one of them.",
+    ]
 
     expect kennel.lab.delete("/records/{tested}").status() == 204
     reopened = plan(sam, ivy)
+    expect reopened.reasoning.is_empty()
     expect reopened.pairs.size == 9 and reopened.spans() == "0-100 0-100 0-100"
   })
 }
@@ -129,12 +147,72 @@ test "testing a daughter settles her mating with her sire, and testing him may n
     kennel = open_kennel()
     (tom, una, joy) =
       (kennel.add("Tom", :male), kennel.add("Una", :female, :clear), kennel.add("Joy", :female))
-    _ = kennel.name_parents(joy, tom, una)
+    links = kennel.name_parents(joy, tom, una)
 
     told = plan(tom, joy)
     expect told.pair_names() == "clear/clear carrier/clear carrier/carrier affected/carrier"
     expect told.spans() == "0-100 0-50 0-50"
     expect told.outlook == :unknown and told.test_next == [joy]
+    expect told.cited() == [1] + links
+    expect texts(told.reasoning) == [
+      "Una is clear, since a test by Genelab says so.",
+      "Joy isn't affected, since her dam Una is clear, and can only pass on a normal copy.",
+      "Joy can't be a carrier if Tom is clear, since her sire Tom and her dam Una would then both be clear.",
+      "Joy can't be clear if Tom is affected, since her sire Tom could then only pass on a copy of the trait.",
+    ]
+  })
+}
+
+test "a breeder is told how a dam's state reaches her grandson" {
+  with_server(() => {
+    kennel = open_kennel()
+    (max, ivy) = (kennel.add("Max", :male, :clear), kennel.add("Ivy", :female))
+    (kit, tot) = (kennel.add("Kit", :female), kennel.add("Tot", :male))
+    _ = kennel.name_parents(kit, max, ivy)
+    _ = kennel.name_parents(tot, max, kit)
+    expect texts(plan(tot, ivy).reasoning)[2..] == [
+      "Tot can't be a carrier if Ivy is clear, since he would have a copy of the trait, and every line that it could have come by leads back to Ivy.",
+    ]
+
+    _ = created_id(scenes.record_coat(kennel.ann, max, kennel.colors.chocolate))
+    (sam, pip) = (kennel.add("Sam", :male), kennel.add("Pip", :male))
+    _ = kennel.name_parents(pip, sam, kit)
+    expect texts(plan(pip, ivy).reasoning).last()
+      == "Pip can't be affected if Ivy is clear, since he would have a copy of the trait from his dam Kit, and every line that it could have come by leads back to Ivy."
+    expect texts(plan(pip, ivy, brown).reasoning).last()
+      == "Pip can't be clear if Ivy is affected, since he would have a normal copy from his dam Kit, and every line that it could have come by leads back to Ivy."
+  })
+}
+
+test "a breeder is told of a grandpuppy whose copy came from one of the two" {
+  with_server(() => {
+    kennel = open_kennel()
+    (sam, ivy) = (kennel.add("Sam", :male), kennel.add("Ivy", :female))
+    (pip, kit, tot) =
+      (kennel.add("Pip", :male), kennel.add("Kit", :female), kennel.add("Tot", :male, :carrier))
+    for puppy in [pip, kit] { _ = kennel.name_parents(puppy, sam, ivy) }
+    _ = kennel.name_parents(tot, pip, kit)
+
+    told = plan(sam, ivy)
+    expect told.cited().size == 7
+    expect told.reasoning[1].text
+      == "Sam and Ivy can't both be clear, since their descendant Tot has a copy of the trait, and every line that it could have come by leads back to one of them."
+  })
+}
+
+test "a sentence that both dogs' reports have is given once, but namesakes each keep theirs" {
+  with_server(() => {
+    kennel = open_kennel()
+    (max, rex, bea) =
+      (kennel.add("Max", :male, :clear), kennel.add("Rex", :male), kennel.add("Bea", :female))
+    for puppy in [rex, bea] {
+      _ = created_id(scenes.name_parent(kennel.ann, puppy, "sire", max))
+    }
+
+    expect plan(rex, bea).reasoning.map(sentence => sentence.dog_id) == [max, rex, bea]
+
+    namesake = kennel.add("Max", :female, :clear)
+    expect plan(max, namesake).reasoning.map(sentence => sentence.dog_id) == [max, namesake]
   })
 }
 
@@ -157,8 +235,6 @@ test "coats narrow a litter's chances" {
 }
 
 const notice: Str = "Some records are in dispute, and weren't used."
-
-fn texts(sentences: [Sentence]) -> List<Text> { sentences.map(sentence => sentence.text) }
 
 fn set_aside(sire: Int, dam: Int) -> List<Int> {
   json.decode<Plan>(ask(sire, dam).body).set_aside.map(record => record.id)

@@ -64,8 +64,8 @@ fn grounds_for(evidence: Evidence, mates: Mates) -> Grounds {
 fn Exclusion.pair(self, mates: Mates) -> Pair {
   match self {
     :descendant(state, _, _) => Pair { sire: state, dam: state }
-    :parent(dog, ancestor, _) | :parents(dog, ancestor, _) => {
-      (sire, dam) = if dog.dog == mates.sire { (dog, ancestor) } else { (ancestor, dog) }
+    :descent(younger, elder, _) => {
+      (sire, dam) = if younger.dog == mates.sire { (younger, elder) } else { (elder, younger) }
       expect sire.dog == mates.sire and dam.dog == mates.dam
       Pair { sire: sire.state, dam: dam.state }
     }
@@ -110,8 +110,8 @@ test "each pair that's ruled out only together is explained, by records that are
           expect not deduction.pairs_left(its_own.evidence(), mates).has(each.pair(mates))
           shapes.increment(match each {
             :descendant(_, _, lines) => "descendant {lines.size > 2}"
-            :parent(_, _, lines) => "parent {lines.size > 1}"
-            :parents(_, _, lines) => "parents {lines.size > 2}"
+            :descent(younger, _, lines) if younger.state == :carrier => "parents {lines.size > 2}"
+            :descent(_, _, lines) => "parent {lines.size > 1}"
           })
         }
 

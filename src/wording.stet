@@ -1,11 +1,11 @@
 // Puts the reasoning into sentences that a family can follow.
 import json { Json }
 import ./access { Dog }
-import ./deduction { Conclusion, Evidence, Link, Mates }
+import ./deduction { Conclusion, Evidence, Link, Mates, Supposition }
 import ./family { Family }
-import ./genetics { Pair, Range }
+import ./genetics { Pair, Range, State }
 import ./odds
-import ./reasoning { Step }
+import ./reasoning { Exclusion, Grounds, Step }
 import ./records { Record }
 
 pub data Sentence is Json { dog_id: Int, text: Text, record_ids: List<Int> }
@@ -17,6 +17,14 @@ table is_what(range: Range) -> Str {
   :clear        => "is clear"
   :carrier      => "is a carrier"
   :affected     => "is affected"
+}
+
+fn as_noun(state: State) -> Str {
+  if state == :carrier { "a carrier" } else { state.name }
+}
+
+fn they(dog: Dog) -> Str {
+  if dog.sex == :male { "he" } else { "she" }
 }
 
 fn their(dog: Dog) -> Str {
@@ -109,8 +117,7 @@ fn gap(relatives: Family, role: Str, link: Link?, ranges: [Range]) -> Text {
 
 pub fn summary(relatives: Family, evidence: Evidence, dog: Size, conclusion: Conclusion) -> Text {
   name = relatives.dog(dog).name
-  states =
-    conclusion.could_be.map(state => if state == :carrier { "a carrier" } else { state.name })
+  states = conclusion.could_be.map(state => as_noun(state))
   if conclusion.verdict != :undetermined {
     return "{name} is {states[0]}: the evidence rules out both other states."
   }
@@ -148,6 +155,70 @@ pub fn caveat(
 
 fn names_of(relatives: Family, mates: Mates) -> Text {
   "{relatives.dog(mates.sire).name} and {relatives.dog(mates.dam).name}"
+}
+
+// The only kind of copy that a dog in this pure state has, and the kind that it lacks.
+fn kinds_of_copy(pure: State) -> (Str, Str) {
+  if pure == :clear {
+    ("a normal copy", "a copy of the trait")
+  } else {
+    ("a copy of the trait", "a normal copy")
+  }
+}
+
+// As in "her sire Tom".
+fn parent_of(relatives: Family, dog: Dog, link: Link) -> Text {
+  parent = relatives.dog(link.parent)
+  "{their(dog)} {role_of(parent)} {parent.name}"
+}
+
+const every_line: Str = "and every line that it could have come by leads back to"
+
+fn not_both(relatives: Family, mates: Mates, state: State, descendant: Dog, lines: [Link]) -> Text {
+  (_, lacked) = kinds_of_copy(state)
+  why = if lines.size == 2 {
+    "their puppy {descendant.name} has {lacked}, which must have come from one of them"
+  } else {
+    "their descendant {descendant.name} has {lacked}, {every_line} one of them"
+  }
+
+  "{names_of(relatives, mates)} can't both be {state.name}, since {why}."
+}
+
+fn not_by_descent(
+  relatives: Family,
+  younger: Supposition,
+  elder: Supposition,
+  lines: [Link],
+) -> Text {
+  (dog, ancestor) = (relatives.dog(younger.dog), relatives.dog(elder.dog))
+  (had, lacked) = kinds_of_copy(elder.state)
+  parent = parent_of(relatives, dog, lines[0])
+  why = match (younger.state, lines) {
+    (:carrier, [_, dam]) =>
+      "{parent} and {parent_of(relatives, dog, dam)} would then both be {elder.state.name}"
+    (:carrier, _) => "{they(dog)} would have {lacked}, {every_line} {ancestor.name}"
+    (_, [_]) => "{parent} could then only pass on {had}"
+    else => "{they(dog)} would have {lacked} from {parent}, {every_line} {ancestor.name}"
+  }
+
+  "{dog.name} can't be {as_noun(younger.state)} if {ancestor.name} is {elder.state.name}, since {why}."
+}
+
+fn ruling_out(relatives: Family, mates: Mates, exclusion: Exclusion) -> Sentence {
+  (about, text) = match exclusion {
+    :descendant(state, descendant, lines) =>
+      (mates.sire, not_both(relatives, mates, state, relatives.dog(descendant), lines))
+    :descent(younger, elder, lines) =>
+      (younger.dog, not_by_descent(relatives, younger, elder, lines))
+  }
+
+  Sentence { dog_id: relatives.dog(about).id.value, text, record_ids: exclusion.records() }
+}
+
+pub fn mating_sentences(relatives: Family, mates: Mates, grounds: Grounds) -> List<Sentence> {
+  sentences(relatives, grounds.steps)
+    + grounds.exclusions.map(each => ruling_out(relatives, mates, each))
 }
 
 pub fn mating_summary(relatives: Family, mates: Mates, pairs: [Pair]) -> Text {
