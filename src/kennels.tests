@@ -53,9 +53,9 @@ fn record_of(entry: Entry) -> Record {
   }
 }
 
-pub fn rows_of(entries: [Entry]) -> Rows {
+pub fn rows_of(entries: [Entry], size: Size = dog_count) -> Rows {
   Rows {
-    dogs: List.filled_by(dog_count, dog => Dog {
+    dogs: List.filled_by(size, dog => Dog {
       id: Id<Dogs>(dog + 1),
       name: "Dog {dog}",
       sex: if dog % 2 == 0 { :male } else { :female },

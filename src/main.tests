@@ -2,7 +2,7 @@ import json
 import random
 import tasks
 import server/scenarios { Reply, TestClient, anonymous, kill, start }
-import ./genetics { State }
+import ./genetics { Pair, State }
 import ./kennels
 import ./model { Dispute, Entry, Fact, Gene, dog_count }
 import ./scenes { add_account, admin, with_server }
@@ -217,6 +217,21 @@ fn expect_reports_to_match(standing: [Entry]) {
   }
 }
 
+fn expect_mating_to_match(standing: [Entry], sire: Int, dam: Int) {
+  plan = json.parse(anonymous().get("/matings?sire_id={sire + 1}&dam_id={dam + 1}").body)
+  near = model.set_aside_near(standing, sire) + model.set_aside_near(standing, dam)
+  expect ids_in(plan.at("set_aside")) == Set.of(near).keys().sorted()
+  for gene in Gene.all {
+    told = plan.at("traits").item(Int(gene))
+    expect told.at("pairs").decode<List<Pair>>().map(pair => (Int(pair.sire), Int(pair.dam)))
+      == model.pairs_of(sire, dam, model.worlds(model.undisputed(standing), gene))
+
+    // The model has Ann make every record.
+    summary = told.at("summary").text().replace("Genelab", "Ann").replace("Bo ", "Ann ")
+    expect summary == model.mating_summary(standing, sire, dam, gene)
+  }
+}
+
 test "verdicts, reasoning and contradictions agree with the model" (seed: u64) {
   set_time_limit(5m)
   with_server(() => {
@@ -252,6 +267,7 @@ test "verdicts, reasoning and contradictions agree with the model" (seed: u64) {
       if turn % 5 == 0 {
         expect_contradictions_to_match(people, standing)
         expect_reports_to_match(standing)
+        expect_mating_to_match(standing, sire: turn % 3 * 2, dam: turn % 2 * 2 + 1)
       }
     }
   })

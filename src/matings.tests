@@ -1,7 +1,11 @@
 import keys
+import random
 import server/scenarios { Reply, TestClient, anonymous }
 import ./access { Sex }
 import ./genetics { State }
+import ./family { Rows }
+import ./kennels
+import ./model { Entry, Gene, dog_count }
 import ./scenes { add_account, created_id, with_server }
 
 with scenarios
@@ -313,4 +317,116 @@ test "a mating is refused for a bad id, then for an unknown dog, and then for a 
       expect reply.status() == 422 and reply.text_at("code") == "wrong_sex"
     }
   })
+}
+
+// ## Random families
+// The model's dogs count up from 0, and their ids from 1.
+
+fn plan_among(rows: Rows, sire: Int, dam: Int) -> Plan {
+  plan_for(Family(rows), Mating { sire_id: sire + 1, dam_id: dam + 1 })
+}
+
+test "each plan agrees with the model, and with the report on a new puppy" {
+  set_time_limit(2m)
+  var rng = random.new(6), linked = 0, warned = 0
+  for _ in 0..600 {
+    // Some have few findings, which leaves more to be ruled out only together.
+    is_thin = rng.below(2) == 0
+    entries = kennels.random_entries(edit rng)
+      .filter(entry => not is_thin or entry.fact is :parent(_) or entry.id % 4 == 0)
+    (sire, dam, trusted) = (rng.below(3) * 2, rng.below(2) * 2 + 1, model.undisputed(entries))
+    links =
+      [sire, dam].map(parent => Entry { id: 100 + parent, dog: dog_count, fact: :parent(parent) })
+    with_puppy = kennels.rows_of(entries + links.sorted_by(link => link.id), dog_count + 1)
+    puppy = reports.report_on(Family(with_puppy), dog_count + 1)
+
+    for nth, told in plan_among(kennels.rows_of(entries), sire, dam).traits {
+      gene = Gene.all[nth]
+      worlds = model.worlds(trusted, gene)
+      pairs = model.pairs_of(sire, dam, worlds)
+      expect told.pairs.map(pair => (Int(pair.sire), Int(pair.dam))) == pairs
+
+      chances = [told.chances.clear, told.chances.carrier, told.chances.affected]
+      for copies, chance in chances {
+        expect (chance.least, chance.most) == model.chance_of(copies, pairs)
+      }
+
+      expect puppy.traits[nth].could_be == State.all.filter(state => chances[Int(state)].most > 0)
+      expect told.outlook.name == model.outlook_of(pairs)
+      expect told.test_next == model.to_test(sire, dam, worlds).map(dog => dog + 1)
+      expect told.summary == model.mating_summary(entries, sire, dam, gene)
+      expect told.warnings
+        == model.mating_warnings(entries, sire, dam, gene)
+          .map(((entry, text)) => Sentence { dog_id: entry.dog + 1, text, record_ids: [entry.id] })
+
+      grounds = trusted.filter(entry => told.cited().has(entry.id))
+      expect grounds.size == told.cited().size
+      expect model.pairs_of(sire, dam, model.worlds(grounds, gene)) == pairs
+
+      if pairs.size < model.states_of(sire, worlds).size * model.states_of(dam, worlds).size {
+        linked += 1
+      }
+
+      if not told.warnings.is_empty() { warned += 1 }
+    }
+  }
+
+  expect linked >= 50 and warned >= 50
+}
+
+// Which of two families the dog is in. Their ids are mixed together.
+fn side_of(dog: Int) -> Int { dog / 2 % 2 }
+
+fn two_families(edit rng: random.Rng, size: Size) -> List<Entry> {
+  var entries = List<Entry>()
+  for id in 1..=size * 8 {
+    dog = rng.below(size)
+    fact: model.Fact = match rng.below(16) {
+      0 => :tested(:brown, 0)
+      1 => kennels.random_fact(edit rng)
+      else => :parent(rng.below(size))
+    }
+
+    is_across = fact is :parent(parent) and side_of(parent) != side_of(dog)
+    if not is_across and model.accepts(entries, dog, fact) { entries.push(Entry { id, dog, fact }) }
+  }
+
+  entries
+}
+
+// A dog's own report reads only its own family, and its steps follow the order that the family is
+// put in. So this fails if reading a second family beside it ever changes that order.
+test "a plan's reasoning begins with each dog's own, even if they're in separate families" {
+  set_time_limit(2m)
+  var rng = random.new(8), long_ones = 0
+  for _ in 0..1_000 {
+    size = 24
+    rows = kennels.rows_of(two_families(edit rng, size), size)
+    (sire, dam) = (rng.below(size / 2) * 2, rng.below(size / 2) * 2 + 1)
+    [his, hers] = [sire, dam].map(dog => {
+      own = Rows {
+        ..rows,
+        dogs: rows.dogs.filter(other => side_of(other.id.value - 1) == side_of(dog)),
+        records: rows.records.filter(record => side_of(record.dog_id - 1) == side_of(dog)),
+      }
+
+      reports.report_on(Family(own), dog + 1)
+    }) else panic("there are two")
+
+    for nth, told in plan_among(rows, sire, dam).traits {
+      var own = List<Sentence>()
+      for sentence in his.traits[nth].reasoning + hers.traits[nth].reasoning {
+        own.push_unique(sentence)
+      }
+
+      expect told.reasoning.first_items(own.size) == own
+      expect Set.of(told.reasoning).size == told.reasoning.size
+      if side_of(sire) != side_of(dam) {
+        expect told.reasoning == own
+        if own.size >= 5 { long_ones += 1 }
+      }
+    }
+  }
+
+  expect long_ones >= 20
 }

@@ -227,3 +227,84 @@ pub fn summary_ending(entries: [Entry], dog: Int, gene: Gene) -> List<Text> {
   ["Some records are in dispute, and weren't used."]
     + shown.map(entry => warning_text(entries, dog, gene, entry))
 }
+
+// ## Matings
+
+// The numbers of copies that the two have together in some world, the sire's first.
+pub fn pairs_of(sire: Int, dam: Int, among: [List<Int>]) -> List<(Int, Int)> {
+  Set.of(among.map(copies => (copies[sire], copies[dam]))).keys().sorted()
+}
+
+// The least and the most chance that a puppy has this many copies. It takes either of each parent's
+// two, and here a carrier's first is the trait's.
+pub fn chance_of(copies: Int, pairs: [(Int, Int)]) -> (Int, Int) {
+  percents = pairs
+    .map(((sire, dam)) => {
+      25 * [(0, 0), (0, 1), (1, 0), (1, 1)].count(
+        ((his, hers)) => Int(his < sire) + Int(hers < dam) == copies
+      )
+    })
+    .sorted()
+  (percents[0], percents[percents.size - 1])
+}
+
+pub fn outlook_of(pairs: [(Int, Int)]) -> Str {
+  match chance_of(2, pairs) {
+    (_, 0) => "safe"
+    (0, _) => "unknown"
+    else => "at_risk"
+  }
+}
+
+pub fn to_test(sire: Int, dam: Int, among: [List<Int>]) -> List<Int> {
+  if outlook_of(pairs_of(sire, dam, among)) != "unknown" { return [] }
+
+  decisive = [sire, dam].filter(dog => [0, 1, 2].all(found => {
+    left = among.filter(copies => copies[dog] == found)
+    left.is_empty() or outlook_of(pairs_of(sire, dam, left)) != "unknown"
+  }))
+
+  if decisive.is_empty() { [sire, dam] } else { decisive }
+}
+
+// Each entry that a mating warns of, with the warning's text.
+pub fn mating_warnings(entries: [Entry], sire: Int, dam: Int, gene: Gene) -> List<(Entry, Text)> {
+  var found = List<(Entry, Text)>()
+  for dog in [sire, dam] {
+    for entry in warned_of(entries, dog, gene) {
+      if found.all(((earlier, _)) => earlier != entry) {
+        found.push((entry, warning_text(entries, dog, gene, entry)))
+      }
+    }
+  }
+
+  found
+}
+
+pub fn mating_summary(entries: [Entry], sire: Int, dam: Int, gene: Gene) -> Text {
+  among = worlds(undisputed(entries), gene)
+  both = "Dog {sire} and Dog {dam}"
+  var said: List<Text> = [
+    match chance_of(2, pairs_of(sire, dam, among)) {
+      (_, 0) => "No puppy of {both} can be affected."
+      (least, most) if least == most =>
+        "Each puppy of {both} has a {most}% chance of being affected."
+      (least, most) => "Each puppy of {both} has a {least}% to {most}% chance of being affected."
+    },
+  ]
+
+  match to_test(sire, dam, among) {
+    [dog] => said.push("Test Dog {dog} next.")
+    [first, second] => said.push("Test Dog {first} or Dog {second} next.")
+    else => {}
+  }
+
+  if [sire, dam].any(dog => not summary_ending(entries, dog, gene).is_empty()) {
+    said.push("Some records are in dispute, and weren't used.")
+    for (entry, text) in mating_warnings(entries, sire, dam, gene) {
+      if entry.dog == sire or entry.dog == dam { said.push(text) }
+    }
+  }
+
+  said.join(" ")
+}

@@ -18,7 +18,7 @@ pub fn add_routes(edit router: http.Router<Bearer>) {
   router.read("GET /dogs/:id/traits", show_report)
 }
 
-data TraitReport {
+pub data TraitReport {
   trait_id: Int,
   name: Text,
   verdict: Verdict,
@@ -28,7 +28,7 @@ data TraitReport {
   warnings: List<Sentence>,
 }
 
-data Report is Json { dog: Dog, traits: List<TraitReport>, set_aside: List<Record> }
+pub data Report is Json { dog: Dog, traits: List<TraitReport>, set_aside: List<Record> }
 
 fn show_report(_: Anyone, request: http.Request, id: Int) -> Report {
   family.study_dog(request, id, relatives => report_on(relatives, id))
@@ -149,7 +149,7 @@ proof fn warned_report_hides_nothing(
   claim told.hides_nothing(colors, records, set_aside, dog_id)
 }
 
-fn report_on(relatives: Family, dog_id: Int) -> Report {
+pub fn report_on(relatives: Family, dog_id: Int) -> Report {
   spec rows = relatives.rows
   claim result.dog.id.value == dog_id
   claim result.traits.size == rows.traits.size and every i, told in result.traits {
