@@ -99,6 +99,27 @@ def check_answers(breeder, lab):
     assert verdict(DOGS) == "clear"
 
 
+def mating_path(sire, dam):
+    return f"/matings?sire_id={sire}&dam_id={dam}"
+
+
+def timed_plan(sire, dam):
+    """It should take a few seconds at most. The limit leaves room for a busy machine."""
+    began = time.time()
+    traits = ok("GET", mating_path(sire, dam))["traits"]
+    assert time.time() - began < 10 and len(traits) == TRAITS
+    return traits
+
+
+def check_a_mating():
+    """Both are clear by descent, from mostly the same ancestors, who are only explained once."""
+    sire, dam = DOGS - 1, DOGS
+    plan = timed_plan(sire, dam)[0]
+    assert plan["outlook"] == "safe" and plan["pairs"] == [{"sire": "clear", "dam": "clear"}]
+    own = [json.dumps(step) for dog in [sire, dam] for step in ok("GET", f"/dogs/{dog}/traits")["traits"][0]["reasoning"]]
+    assert [json.dumps(step) for step in plan["reasoning"]] == list(dict.fromkeys(own))
+
+
 def time_to_name_dam(breeder, dam):
     puppy = ok("POST", "/dogs", {"name": "Pip", "sex": "male"}, breeder)
     began = time.time()
@@ -121,18 +142,23 @@ def check_a_puppy_is_quick(breeder):
 
 
 def check_a_crowd(breeder):
-    """Each of a crowd gets its report or is told to come back, and breeders can still write."""
-    with ThreadPoolExecutor(24) as crowd:
+    """Each of a crowd gets its report or plan, or is told to come back, and breeders can still write."""
+    with ThreadPoolExecutor(32) as crowd:
         replies = [crowd.submit(call, "GET", f"/dogs/{DOGS - n}/traits") for n in range(24)]
+        plans = [crowd.submit(call, "GET", mating_path(DOGS - 1, DOGS - 2 * n)) for n in range(8)]
         time.sleep(1)
         puppy = ok("POST", "/dogs", {"name": "Pip", "sex": "male"}, breeder)
         ok("POST", f"/dogs/{puppy['id']}/parents", {"role": "dam", "parent_id": DOGS}, breeder)
         replies = [reply.result() for reply in replies]
+        plans = [plan.result() for plan in plans]
 
     statuses = [status for status, _ in replies]
     print("a crowd got", statuses)
     assert set(statuses) <= {200, 503} and statuses.count(200) >= 4, statuses
     assert all(reply["traits"][0]["verdict"] == "clear" for status, reply in replies if status == 200)
+
+    print("its plans got", [status for status, _ in plans])
+    assert all(status == 503 or (status == 200 and plan["traits"][0]["outlook"] == "safe") for status, plan in plans)
 
 
 def check_many_contradictions(breeder):
@@ -159,6 +185,7 @@ def check_a_disputed_stud():
         insert into color (name, shows, lacks) select 'all', array_agg(id), array[]::bigint[] from trait;
         insert into dog (breeder_id, name, sex) values (2, 'Stud', 'male');
         insert into dog (breeder_id, name, sex) select 2, 'Tot', 'male' from generate_series(1, {puppies});
+        analyze dog;
         insert into record (dog_id, author_id, kind, trait_id, result)
           select id, 3, 'test', 1, 'clear' from dog where name = 'Stud';
         insert into record (dog_id, author_id, kind, parent_id)
@@ -170,16 +197,45 @@ def check_a_disputed_stud():
     assert [each["summary"].count("In dispute: ") for each in traits] == [1] + [0] * (TRAITS - 1)
 
 
+def check_a_closed_colony(breeder):
+    """A second family as large all descends from one pair. Its youngest dog carries every trait, so
+    each trait has two pairs that are ruled out only by lines through most of the family."""
+    first = ok("POST", "/dogs", {"name": "Adam", "sex": "male"}, breeder)["id"]
+    generation = f"(n - 3) / {GENERATION} * {GENERATION}"
+    mate = f"case when n <= {GENERATION + 2} then 0 else {generation} - {GENERATION - 2} + floor(random() * {GENERATION // 2}) * 2 end"
+    run_sql(f"""
+        set default_transaction_isolation = serializable;
+        select setseed(0.5);
+        insert into dog (breeder_id, name, sex)
+          select 2, 'dog ' || n, case n % 2 when 1 then 'male' else 'female' end from generate_series(2, {DOGS}) n;
+        insert into record (dog_id, author_id, kind, parent_id)
+          select {first - 1} + n, 2, kind, {first - 1} + side + {mate}
+          from generate_series(3, {DOGS}) n, (values ('sire', 1), ('dam', 2)) role (kind, side)
+          order by n;
+        insert into record (dog_id, author_id, kind, trait_id, result)
+          select {first - 1 + DOGS}, 3, 'test', id, 'carrier' from trait;
+        analyze""")
+    for plan in timed_plan(first, first + 1):
+        assert len(plan["pairs"]) == 7 and len(plan["reasoning"]) == 3
+
+    # This reads both families.
+    his, hers = (ok("GET", f"/dogs/{dog}/traits")["traits"] for dog in [first, 2])
+    for plan, sire, dam in zip(timed_plan(first, 2), his, hers):
+        assert plan["pairs"] == [{"sire": one, "dam": other} for one in sire["could_be"] for other in dam["could_be"]]
+
+
 server = subprocess.Popen([os.environ["PROGRAM"]], env={**os.environ, "ADMIN_TOKEN": ADMIN})
 try:
     wait_until_up()
     breeder, lab = add_account("Ann", "breeder"), add_account("Genelab", "laboratory")
     add_breed()
     check_answers(breeder, lab)
+    check_a_mating()
     check_a_puppy_is_quick(breeder)
     check_a_crowd(breeder)
     check_many_contradictions(breeder)
     check_a_disputed_stud()
+    check_a_closed_colony(breeder)
 finally:
     server.terminate()
     server.wait()
