@@ -1,10 +1,10 @@
 // When some evidence says just what some records do, and why the same genes then fit both. None of
 // this runs.
 import ./access { Color }
-import ./deduction { Evidence, Finding, Link, Parents }
+import ./deduction { Evidence, Finding, Link, Mates, Parents }
 import ./doubt
 import ./facts { Genes }
-import ./genetics { Range, State }
+import ./genetics { Pair, Range, State }
 import ./hearsay { Survey }
 import ./records { Kind, Record }
 
@@ -251,6 +251,44 @@ pub proof fn same_states_are_possible(arranged: Arranged, dog_id: Int, dog: Size
   prove every world: List<State> {
     if deduction.fits(evidence, world) and world.get(dog) == state {
       facts.is_possible(colors, records, trait_id, dog_id, state)
+    }
+  } by {
+    genes = genes_of(positions, world)
+    world_fits_records(arranged, Set(), world, genes)
+  }
+}
+
+pub proof fn same_pairs_are_possible(
+  arranged: Arranged,
+  sire_id: Int,
+  dam_id: Int,
+  mates: Mates,
+  pair: Pair,
+) {
+  require arranged.is_faithful()
+  require arranged.positions.get(sire_id) == mates.sire, arranged.positions.get(dam_id) == mates.dam
+
+  claim deduction.is_possible_pair(arranged.evidence, mates, pair) == facts.is_possible_pair(
+    arranged.colors, arranged.records, arranged.trait_id, sire_id, dam_id, pair,
+  )
+
+  Arranged { colors, records, positions, trait_id, evidence } = arranged
+  prove every genes: Genes {
+    if facts.fit(colors, records, trait_id, genes)
+        and genes.of(sire_id) == pair.sire
+        and genes.of(dam_id) == pair.dam {
+      deduction.is_possible_pair(evidence, mates, pair)
+    }
+  } by {
+    world = world_of(positions, evidence.parents.size, genes)
+    genes_fit_evidence(arranged, world, genes)
+  }
+
+  prove every world: List<State> {
+    if deduction.fits(evidence, world)
+        and world.get(mates.sire) == pair.sire
+        and world.get(mates.dam) == pair.dam {
+      facts.is_possible_pair(colors, records, trait_id, sire_id, dam_id, pair)
     }
   } by {
     genes = genes_of(positions, world)

@@ -1,7 +1,7 @@
 // What the stored records mean, in the specification's words. Only claims use these, so they judge
 // the code that builds the evidence without sharing any of it.
 import ./access { Color }
-import ./genetics { State, can_inherit }
+import ./genetics { Pair, State, can_inherit }
 import ./records { Kind, Record }
 
 // One way for things to be: each dog's true state for one trait, by the dog's id.
@@ -67,6 +67,21 @@ pub spec fn is_possible(
 ) -> Bool {
   any genes: Genes {
     fit(colors, records, trait_id, genes) and genes.of(dog_id) == state
+  }
+}
+
+pub spec fn is_possible_pair(
+  colors: [Color],
+  records: [Record],
+  trait_id: Int,
+  sire_id: Int,
+  dam_id: Int,
+  pair: Pair,
+) -> Bool {
+  any genes: Genes {
+    fit(colors, records, trait_id, genes)
+      and genes.of(sire_id) == pair.sire
+      and genes.of(dam_id) == pair.dam
   }
 }
 

@@ -49,7 +49,7 @@ spec fn TraitReport.leaves_only(self, state: State) -> Bool {
 }
 
 // Either may be the parent.
-spec fn are_parent_and_puppy(records: [Record], one: Int, other: Int) -> Bool {
+pub spec fn are_parent_and_puppy(records: [Record], one: Int, other: Int) -> Bool {
   any link in records {
     (link.parent_id == one and link.dog_id == other)
       or (link.parent_id == other and link.dog_id == one)
