@@ -1,4 +1,6 @@
 // What a breeder is told about a litter that she's planning. None of it is stored.
+part litters
+
 import json { Json }
 import server/db { Tx }
 import server/http { Anyone }
@@ -8,7 +10,7 @@ import ./arrangement { Arranged }
 import ./deduction { Evidence, Mates, Parents }
 import ./facts { Genes }
 import ./family { Family }
-import ./genetics { Pair, can_inherit }
+import ./genetics { Pair, State, can_inherit }
 import ./odds { Chances, Outlook }
 import ./reasoning
 import ./records { Record }
