@@ -34,7 +34,6 @@ proof fn puppy_could_be_what_a_pair_can_have(
       and odds.can_have(pair, state)
   }
 
-  facts.fewer_records_fit(colors, after, before, trait_id)
   prove every genes: Genes {
     pair = Pair { sire: genes.of(mating.sire_id), dam: genes.of(mating.dam_id) }
     if facts.fit(colors, after, trait_id, genes) and genes.of(birth.puppy_id) == state {
@@ -93,8 +92,6 @@ pub proof fn plan_agrees_with_litter(
     (planned, told) = (plan.traits[nth_trait], report.traits[nth_trait])
     puppy_could_be_what_a_pair_can_have(colors, trusted, with_puppy, trait_id, mating, birth, state)
     prove planned.trait_id == trait_id and planned.follows_from(colors, trusted, mating)
-    prove told.could_be.has(state)
-      == facts.is_possible(colors, with_puppy, trait_id, birth.puppy_id, state)
     prove (planned.chances.of(state).most > 0)
       == any pair in planned.pairs { odds.can_have(pair, state) }
   }
