@@ -1,6 +1,6 @@
 # Puppy Carrier Deductions
 
-An HTTP service on Postgres that says which hidden traits a puppy could carry. Breeders record parents and coat colors, and laboratories add test results. The service reasons down from parents and up from puppies and mates, and calls each dog `clear`, `carrier`, `affected` or `undetermined`, with its reasons. It also lists the records that contradict each other. No conclusion is stored, so a withdrawn record stops counting at once.
+An HTTP service on Postgres that says which hidden traits a puppy could carry. Breeders record parents and coat colors, and laboratories add test results. The service reasons down from parents and up from puppies and mates, and calls each dog `clear`, `carrier`, `affected` or `undetermined`, with its reasons. It also lists the records that contradict each other, and gives the odds for a litter before it's bred. No conclusion is stored, so a withdrawn record stops counting at once.
 
 Traits on the sex chromosomes aren't supported: every dog is taken to have two copies of every gene, one from each parent.
 
@@ -45,10 +45,43 @@ Records that contradict each other are set aside, and no verdict rests on them. 
 
 The summary adds "Some records are in dispute, and weren't used." if the trait has a warning, or if `set_aside` has a parent record or one about the trait. It then repeats the warnings, except for those about puppies.
 
+## Planning a mating
+Anyone can ask about a sire and a dam, related or not, and nothing is stored. Say that Ann thinks of mating Pip with a carrier:
+
+    post "$ANN" /dogs '{"name": "Zoe", "sex": "female"}'
+    post "$LAB" /dogs/4/tests '{"trait_id": 1, "result": "carrier"}'
+
+    curl -s '127.0.0.1:8080/matings?sire_id=3&dam_id=4'
+
+The reply has the `sire`, the `dam`, the records in either's `set_aside`, and `traits`, with this for PRA:
+
+    {"trait_id": 1, "name": "PRA",
+     "pairs": [{"sire": "clear", "dam": "carrier"}, {"sire": "carrier", "dam": "carrier"}],
+     "chances": {"clear": {"least": 25, "most": 50}, "carrier": {"least": 50, "most": 50}, "affected": {"least": 0, "most": 25}},
+     "outlook": "unknown", "test_next": [3],
+     "reasoning": [
+       {"dog_id": 1, "text": "Rex is clear, since a test by Genelab says so.", "record_ids": [3]},
+       {"dog_id": 3, "text": "Pip isn't affected, since his sire Rex is clear, and can only pass on a normal copy.", "record_ids": [1]},
+       {"dog_id": 4, "text": "Zoe is a carrier, since a test by Genelab says so.", "record_ids": [4]}],
+     "warnings": [],
+     "summary": "Each puppy of Pip and Zoe has a 0% to 25% chance of being affected. Test Pip next."}
+
+**The chances are for a new puppy.** One that's already born may have records or puppies of its own, so ask for its report.
+
+- `pairs` has the states that the two could be in together, by the records that aren't set aside.
+- `chances` has the least and the most over those pairs, in percent. Nothing is assumed about how common a trait is.
+- `outlook` is `safe` if no pair can have an affected puppy, `at_risk` if every pair can, and otherwise `unknown`.
+- `test_next` is empty unless the outlook is unknown. Then it has each dog whose test alone would settle it, or both if neither's would.
+- `reasoning` has the sire's own and then the dam's, without repeats. It then explains each pair that's ruled out only together, as in "Sam and Ivy can't both be clear, since their puppy Pip has a copy of the trait, which must have come from one of them."
+- `warnings` has the sire's own and then the dam's, with one for each record. If either's own summary says that some records are in dispute, so does this one, and it repeats the warnings about the two themselves.
+
+A missing or malformed id gets 400, with its `field`. Otherwise an id that no dog has gets 422 with `code` "unknown_parent", and after that, a female sire or a male dam gets 422 with "wrong_sex".
+
 ## Routes
 | Route | Who | Body, or what it gives |
 |-|-|-|
 | `GET /dogs/:id/traits` | anyone | A verdict and warnings for each trait. `set_aside` has the disputed records that name the dog, or are about its ancestors |
+| `GET /matings?sire_id=…&dam_id=…` | anyone | A new puppy's chances for each trait, and which parent to test |
 | `GET /dogs/:id/contradictions` | anyone | The contradictions in which a record names this dog |
 | `GET /contradictions` | any account | Those that involve the caller's dogs or records |
 | `GET /dogs`, `/dogs/:id` | anyone | The list takes `?name=` and `?breeder_id=` |
@@ -83,11 +116,18 @@ These are proved for every pedigree, however large or inbred, from the rows that
 - A trait has one warning for each record set aside that says something of it, and is about the dog, or a parent or a puppy of its. It has no others, and each has its record's id and dog. The warnings' words, and the summary, are only tested.
 - A report never lists a state that one of the dog's own records rules out, unless it warns of that record. Nor does it say that the dog could be clear while a record says that a parent or a puppy of its is affected, unless it warns of that record, or `set_aside` has the link between them.
 
+These are proved in the same way of a mating, in src/matings.stet, src/odds.stet and src/litters.stet:
+- A pair is listed exactly when some way of giving every dog its genes fits all the records that aren't set aside, and puts the two in those states.
+- The chances, the outlook and `test_next` are what those pairs make them, by the rules above. So a mating is safe exactly when those records rule out an affected puppy.
+- If all the records are true, the true pair is listed, and a mating that could have an affected puppy is never called safe.
+- A safe mating has a parent of which no record says that it has a copy, or that a parent or a puppy of its has two. That includes the records that are set aside.
+- The report on a new puppy with only these two parents on record lists exactly the states whose `most` is above 0, so long as recording them changes nothing about what's set aside. That it changes nothing is only tested.
+
 Two more are proved only of the evidence on one trait, in src/hearsay.stet and src/deduction.stet:
 - At least one contradiction is found exactly when nothing fits the evidence.
 - A dog with an unknown parent is never called clear without a clear result of its own.
 
-The proofs are about the reports that are returned, and don't show that one never fails. They don't cover the SQL that reads the rows, or writing the report as JSON.
+The proofs are about the reports and plans that are returned, and don't show that one never fails. They don't cover the SQL that reads the rows, or writing the report as JSON.
 
 These are checked as the service runs:
 - Whichever route or program writes a record, the database refuses a second sire, dam or coat, a link that would make a dog its own ancestor, a parent of the wrong sex, a test that isn't in a laboratory's name, and any other record that isn't in a breeder's. It doesn't look again at records that were stored before it had these checks.
@@ -98,10 +138,11 @@ The rest is only tested:
 - Which records a contradiction names, and who is shown it. The proofs say that enough are set aside, but not that each deserved it. So the lists are compared with the model's own, and on thousands of random families, each record that's named has to disagree with some of the others, more records never hide a contradiction, and no report rules out what a record about its dog says.
 - That the records which a verdict cites are enough to reach it, and the wording of the reasons.
 - The wording of the warnings, and how a summary ends. They're compared with the model's on hundreds of random families.
+- A mating's `set_aside`, warnings, summary and refusals, and the order of its pairs. That its reasoning begins with each dog's own, and cites enough to reach its pairs. All but the refusals are tried on random families.
 - Who may write and withdraw what, that a replaced token saves nothing more, and that public replies don't depend on anyone's token.
 - That each route refuses a new name with a control character, a line break or a direction control. The database doesn't check names, so an import has to.
 - That the database refuses a loop and a second sire even when writers race.
 
-Each report reads all of the dog's relatives. With 50 traits and one test for each dog, that took half a second for a family of 50,000 dogs (test/whole_breed.py), and about five seconds for 300,000. A server works on four at once, and one that waits 20 seconds for its turn gets 503.
+Each report reads all of the dog's relatives. With 50 traits and one test for each dog, that took half a second for a family of 50,000 dogs (test/whole_breed.py), and about five seconds for 300,000. A server works on four at once, and one that waits 20 seconds for its turn gets 503. A mating reads the relatives of both dogs, and takes its turn among the reports, under the same limits. It took one to two seconds for 50,000 dogs.
 
 A report has 512 MB, and five seconds of CPU time when the server is busy. So a family of a million records worked, but with 2.5 million, as when 50,000 dogs are each tested for 50 traits, every report got 507. With 300,000 dogs, one of a crowd's reports got 500. Nothing limits the reasoning's length: 25 untested generations below clear founders, with 50 traits, made a reply of 211 MB. Nor does anything limit the warnings: a stud with 5,000 puppies, each with a disputed coat that shows 50 traits, made one of 32 MB.
