@@ -12,13 +12,15 @@ None.
 6. Only a laboratory records a test, and only a dog's breeder records its parents and looks. Only a record's author, or staff, can withdraw it.
 7. A dog has at most one sire and one dam, and is never its own ancestor.
 8. Once a token has been replaced, no write that's sent with it is saved, even one that had begun.
-9. A standing test, coat or observation of a dog, its parent or its puppy is never left out in silence: it's either used or warned of. When only the link is in dispute, there's no warning, and the relative's result counts as used, in its own report.
+9. A standing test, coat or observation of a dog, its parent or its puppy is never left out in silence: under each trait that it says something of, it's either used or warned of. When only the link is in dispute, there's no warning, and the relative's result counts as used, in its own report.
 10. Only a record that's in dispute is warned of, and no verdict rests on it.
 11. A new dog, account, trait or color never has a name with a control character (U+0000 to U+001F, U+007F to U+009F), a line or paragraph separator (U+2028, U+2029) or a direction control (U+202A to U+202E, U+2066 to U+2069). A request for one gets 400, with `field` "name".
 12. A mating is called safe only when the evidence rules out an affected puppy.
 13. A mating lists a pair of states exactly when it fits the standing records that aren't set aside, and the records that its reasoning cites are enough to reach its pairs.
 14. The plan agrees with the litter: a new puppy with only these two parents on record could be in exactly the states whose `most` is above 0.
 15. Planning a mating stores nothing.
+16. A reply about one trait never shows a test, observation or coat that says nothing of that trait.
+17. Asking about one trait changes nothing in its entry. Without `trait_id`, a reply has every trait, and all of its `set_aside`.
 
 ## Other rules
 - A record that contradicts another is accepted, since it may be the true one.
@@ -37,6 +39,7 @@ None.
 - A name that's already stored stays as it is, whatever its characters, and is still listed, found and reported.
 - The reasoning and the warnings give the name of each breeder or laboratory whose test, coat or observation they cite.
 - In a mating's reasoning, a sentence is a repeat only if its dog, its words and its records are all the same. So two tests by one laboratory are both cited, as in the dog's own report, and so are two dogs with one name.
-- A mating's id is malformed if it isn't a whole number that fits in 64 bits. So 0 and -1 are ids that no dog has.
+- A mating's id, or a `trait_id` in a query, is malformed if it's empty, is given twice or isn't a whole number that fits in 64 bits. So 0 and -1 are ids that no dog or trait has.
+- A contradiction about another trait still counts in a reply about one trait (rule 5). A parent record that it sets aside isn't used, and is in `set_aside`. So is a coat, if it also says something of the trait that was asked about. The reply doesn't show what they contradict, which the lists of contradictions do.
 - Pedigrees and results are public. There are no quotas, and no limits on rate.
 - A page of contradictions may end before its `limit`, once it cites 5,000 records.
