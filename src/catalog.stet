@@ -29,7 +29,7 @@ fn add_trait(staff: Staff, edit tx: Tx, new: NewTrait) -> Created<Trait> {
   Created(added else fail error.conflict("A trait has that name already.", code: "name_taken"))
 }
 
-// The trait that a request's body names.
+// The trait that a request names.
 pub fn named_trait(edit tx: Tx, id: Int) -> Trait {
   tx.find<Trait>(access.traits(), id)
     else fail error.new(422, "No trait has that id.", code: "unknown_trait")

@@ -96,6 +96,12 @@ pub spec fn speaks_of(colors: [Color], record: Record, trait_id: Int) -> Bool {
   any state: State { not allows(colors, record, trait_id, state) }
 }
 
+// If only one trait is asked about, this isn't a test, observation or coat that says nothing of it.
+pub spec fn bears_on(colors: [Color], record: Record, only_trait: Int?) -> Bool {
+  trait_id = only_trait else return true
+  record.kind is :sire | :dam or speaks_of(colors, record, trait_id)
+}
+
 // The record says that its dog has two copies.
 pub spec fn says_affected(colors: [Color], record: Record, trait_id: Int) -> Bool {
   not allows(colors, record, trait_id, :clear) and not allows(colors, record, trait_id, :carrier)

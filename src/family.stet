@@ -8,6 +8,7 @@ import server/db { Tx }
 import server/http
 import ./access { Author, Color, Dog, Trait }
 import ./arrangement { Arranged, Positions, are_findings_of, are_links_of, is_found }
+import ./catalog
 import ./deduction { Evidence, Finding, Link, Parents }
 import ./doubt
 import ./facts
@@ -19,17 +20,25 @@ import ./records { Record }
 pub data Rows {
   dogs: List<Dog>,
   records: List<Record>,
-  traits: List<Trait>,
+  traits: List<Trait>,  // Those to tell of. Records about the others can still set some aside.
   colors: List<Color>,
   authors: List<Author>,
-} where every record in records { record.withdrawn_at is none }
+  only_trait: Int? = none,
+}
+  where (every record in records { record.withdrawn_at is none })
+    and (only_trait is none or (traits is [only] and only_trait == only.id.value))
 
 pub fn Rows.color(self, id: Int) -> read Color {
   @colors.first_where(color => color.id.value == id) else panic("a foreign key keeps each color")
 }
 
 // The families of these dogs, with the records that haven't been withdrawn.
-fn read(edit tx: Tx, dog_ids: [Int]) -> Rows {
+fn read(edit tx: Tx, dog_ids: [Int], only_trait: Int?) -> Rows {
+  traits: List<Trait> = match only_trait {
+    some(id) => [catalog.named_trait(edit tx, id)]
+    none => tx.all<Trait>("select * from {access.traits()} order by id")
+  }
+
   standing = access.standing_records()
   ids = tx.all<Int>("""
     with recursive family (id) as (
@@ -49,9 +58,10 @@ fn read(edit tx: Tx, dog_ids: [Int]) -> Rows {
   Rows {
     dogs: tx.all<Dog>("select * from {access.dogs()} where id = any({ids}) order by id"),
     records: found,
-    traits: tx.all<Trait>("select * from {access.traits()} order by id"),
+    traits,
     colors: tx.all<Color>("select * from {access.colors()}"),
     authors: tx.all<Author>("select * from {access.authors()} where id = any({author_ids})"),
+    only_trait,
   }
 }
 
@@ -65,21 +75,28 @@ pub const max_at_once = 4
 pub const route_options = http.Options { cpu: 5s, memory: 512 << 20, slow: :finish }
 
 // Reads the families of the dogs that `choose` returns, as they are at one moment, for `work`.
+// An unknown `only_trait` is refused, unless `choose` refuses first.
 pub fn study<R: Copy + Owned>(
   request: http.Request,
   choose: fn(edit Tx) -> List<Int> fails error.Error,
   work: pure fn(Family) -> R,
+  only_trait: Int? = none,
 ) -> R {
   semaphore.with_permit(Turns, 20s, () => {
-    rows = db.snapshot(tx => read(edit tx, choose(edit tx)))
+    rows = db.snapshot(tx => read(edit tx, choose(edit tx), only_trait))
     request.compute(() => work(Family(rows)))
   }) catch tasks.CancelReason(_) {
     fail error.with_retry_after(error.unavailable("Too many reports are waiting."), 10s)
   }
 }
 
-pub fn study_dog<R: Copy + Owned>(request: http.Request, id: Int, work: pure fn(Family) -> R) -> R {
-  study(request, tx => [error.found(tx.find<Dog>(access.dogs(), id)).id.value], work)
+pub fn study_dog<R: Copy + Owned>(
+  request: http.Request,
+  id: Int,
+  work: pure fn(Family) -> R,
+  only_trait: Int? = none,
+) -> R {
+  study(request, tx => [error.found(tx.find<Dog>(access.dogs(), id)).id.value], work, only_trait)
 }
 
 type FindingsByTrait = Map<Int, List<(Size, Finding)>>
@@ -233,6 +250,14 @@ pub fn Family.range_in(self, record: Record, trait_id: Int) -> Range? {
 
   (_, range) = try ranges_in(@rows, record).first_where(((id, _)) => id == trait_id)
   range
+}
+
+// Whether a reply may show this record. A parent record bears on every trait.
+pub fn Family.is_relevant(self, record: Record) -> Bool {
+  claim result == facts.bears_on(@rows.colors, record, @rows.only_trait)
+
+  trait_id = @rows.only_trait else return true
+  record.parent_id is not none or @range_in(record, trait_id) is not none
 }
 
 pub type Kin = itself | sire | dam | puppy

@@ -1,4 +1,5 @@
 // The inputs that several routes read.
+import server/http
 import server/owned
 
 // A name to search for. One that's already stored needn't be a `Name`.
@@ -22,3 +23,7 @@ table disturbs_a_line(char: Char) -> Bool {
 
 // Reads a list's `after` and `limit` from the query string.
 pub type Paging = owned.Wanted<100>
+
+// Reads the one trait that's asked about, if any. An empty `trait_id` is malformed.
+pub data Focus { trait_id: Int? = none }
+pub Focus is http.Query { null_is_none = false }

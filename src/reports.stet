@@ -10,6 +10,7 @@ import ./deduction { Evidence, Parents, Verdict }
 import ./facts { Genes }
 import ./family { Family }
 import ./genetics { State }
+import ./inputs { Focus }
 import ./records { Record }
 import ./reasoning
 import ./wording { Sentence }
@@ -30,8 +31,8 @@ pub data TraitReport {
 
 pub data Report is Json { dog: Dog, traits: List<TraitReport>, set_aside: List<Record> }
 
-fn show_report(_: Anyone, request: http.Request, id: Int) -> Report {
-  family.study_dog(request, id, relatives => report_on(relatives, id))
+fn show_report(_: Anyone, request: http.Request, id: Int, focus: Focus) -> Report {
+  family.study_dog(request, id, relatives => report_on(relatives, id), only_trait: focus.trait_id)
 }
 
 // It lists just the states that these records leave open, and gives a verdict if only one is left.
@@ -141,9 +142,9 @@ proof fn warned_report_hides_nothing(
   require told.follows_from(colors, facts.without(records, disputed), dog_id)
   require told.warns_of_just(colors, close_among(records, disputed, dog_id))
   require every record in records {
-    if disputed.has(record.id) and (record.dog_id == dog_id or record.parent_id == dog_id) {
-      set_aside.has(record)
-    }
+    is_own_link =
+      record.parent_id is some(parent_id) and (record.dog_id == dog_id or parent_id == dog_id)
+    if disputed.has(record.id) and is_own_link { set_aside.has(record) }
   }
 
   claim told.hides_nothing(colors, records, set_aside, dog_id)
@@ -176,12 +177,14 @@ pub fn report_on(relatives: Family, dog_id: Int) -> Report {
     told.hides_nothing(rows.colors, rows.records, result.set_aside, dog_id)
   }
 
-  // `set_aside` has just those of the disputed records that are near the dog.
+  // `set_aside` has just those of the disputed records that are near the dog, and bear on what
+  // was asked.
   claim every record: Record {
     result.set_aside.has(record)
       == (rows.records.has(record)
         and relatives.disputed_records().has(record.id)
-        and is_near(relatives, dog_id, record))
+        and is_near(relatives, dog_id, record)
+        and facts.bears_on(rows.colors, record, rows.only_trait))
   }
 
   dog = relatives.position_of(dog_id)
@@ -330,13 +333,16 @@ spec fn is_near(relatives: Family, dog_id: Int, record: Record) -> Bool {
 
 fn disputed_near(relatives: Family, dog_id: Int, disputed: Set<Int>) -> List<Record> {
   claim result == relatives.rows.records.filter(
-    record => disputed.has(record.id) and is_near(relatives, dog_id, record)
+    record => disputed.has(record.id)
+      and is_near(relatives, dog_id, record)
+      and facts.bears_on(relatives.rows.colors, record, relatives.rows.only_trait)
   )
 
   line = line_of(relatives, relatives.position_of(dog_id))
   relatives.rows.records.filter(
     record => disputed.has(record.id)
       and (line[relatives.position_of(record.dog_id)] or record.parent_id == dog_id)
+      and relatives.is_relevant(record)
   )
 }
 

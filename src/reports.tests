@@ -263,3 +263,145 @@ test "a sire's undisputed result gets no warning when only his link is set aside
     expect warned(dogs.pip).is_empty() and summary(dogs.pip).ends_with(notice)
   })
 }
+
+// ## One trait
+
+const brown = 2
+const yellow = 3
+
+// The entry has to be the one that the whole report has.
+fn report_for(dog: Int, trait_id: Int) -> Report {
+  (one, whole) = (anonymous().get("/dogs/{dog}/traits?trait_id={trait_id}"), report(dog))
+  expect one.int_at("traits.size") == 1 and whole.int_at("traits.size") == 3
+  expect one.json_at("traits.0") == whole.json_at("traits.{trait_id - 1}")
+  expect one.json_at("dog") == whole.json_at("dog")
+  json.decode<Report>(one.body)
+}
+
+fn Report.set_aside_ids(self) -> List<Int> { @set_aside.map(record => record.id) }
+
+test "a family can ask about one trait" {
+  with_server(() => {
+    (dogs, colors) = (add_litter(), add_labrador_colors())
+    for parent in [dogs.rex, dogs.bea] { _ = dogs.tested(parent, :clear) }
+    of_pra = report_for(dogs.pip, dogs.pra)
+    expect of_pra.set_aside.is_empty() and of_pra.traits[0].verdict == :clear
+    expect of_pra.traits[0].reasoning.last()?.text
+      == "Pip is clear, since his sire Rex and his dam Bea are both clear."
+
+    of_yellow = report_for(dogs.pip, yellow).traits[0]
+    expect of_yellow.verdict == :undetermined and of_yellow.could_be.size == 3
+    expect of_yellow.reasoning.is_empty()
+
+    pip_coat = created_id(record_coat(dogs.ann, dogs.pip, colors.chocolate))
+    rex_coat = created_id(record_coat(dogs.ann, dogs.rex, colors.black))
+    (of_brown, sire_link) = (report_for(dogs.rex, brown).traits[0], 1)
+    expect of_brown.verdict == :carrier
+    expect of_brown.reasoning.flat_map(step => step.record_ids) == [pip_coat, sire_link, rex_coat]
+  })
+}
+
+test "a report on one trait leaves out the disputed tests of another" {
+  with_server(() => {
+    (dogs, _) = (add_litter(), add_labrador_colors())
+    zoe = add_dog(dogs.ann, "Zoe", :female)
+    _ = dogs.tested(zoe, :carrier)
+    before = report_for(zoe, dogs.pra)
+    tests =
+      [State.clear, :carrier].map(found => created_id(report_test(dogs.lab, zoe, brown, found)))
+    expect report_for(zoe, dogs.pra) == before and before.set_aside.is_empty()
+
+    of_brown = report_for(zoe, brown)
+    expect of_brown.set_aside_ids() == tests and of_brown.traits[0].warnings.size == 2
+    expect set_aside(zoe) == tests
+  })
+}
+
+test "a report on one trait leaves out a disputed coat or observation that says nothing of it" {
+  with_server(() => {
+    (dogs, colors) = (add_litter(), add_labrador_colors())
+    sam = add_dog(dogs.ann, "Sam", :male)
+    coat = created_id(record_coat(dogs.ann, sam, colors.yellow))
+    tested = created_id(report_test(dogs.lab, sam, yellow, :clear))
+    expect report_for(sam, yellow).set_aside_ids() == [coat, tested]
+
+    of_brown = report_for(sam, brown)
+    expect of_brown.set_aside.is_empty() and of_brown.traits[0].warnings.is_empty()
+    expect not of_brown.traits[0].summary.contains("in dispute")
+
+    seen = created_id(observe(dogs.ann, sam, yellow, shows: true))
+    expect report_for(sam, yellow).set_aside_ids() == [coat, tested, seen]
+    expect report_for(sam, brown) == of_brown
+  })
+}
+
+test "a report on one trait has that trait's dispute, until it ends" {
+  with_server(() => {
+    (dogs, _) = (add_litter(), add_labrador_colors())
+    (rex_test, _) = (dogs.tested(dogs.rex, :clear), dogs.tested(dogs.bea, :clear))
+    tot = add_dog(dogs.ann, "Tot", :male)
+    link = created_id(name_parent(dogs.ann, tot, "sire", dogs.rex))
+    tot_test = dogs.tested(tot, :affected)
+    of_tot = report_for(tot, dogs.pra)
+    expect of_tot.traits[0].verdict == :undetermined
+    expect of_tot.set_aside_ids() == [rex_test, link, tot_test]
+
+    of_pip = report_for(dogs.pip, dogs.pra).traits[0]
+    expect of_pip.could_be == [State.clear, :carrier]
+    expect of_pip.warnings.map(warning => warning.text)
+      == ["In dispute: Pip's sire Rex is clear, since a test by Genelab says so."]
+
+    expect dogs.lab.delete("/records/{tot_test}").status() == 204
+    expect report_for(dogs.pip, dogs.pra).traits[0].verdict == :clear
+  })
+}
+
+test "a puppy isn't called clear of one trait by a sire whom another trait puts in doubt" {
+  with_server(() => {
+    (dogs, _) = (add_litter(), add_labrador_colors())
+    for parent in [dogs.rex, dogs.bea] { _ = dogs.tested(parent, :clear) }
+    _ = created_id(report_test(dogs.lab, dogs.rex, brown, :clear))
+    _ = created_id(report_test(dogs.lab, dogs.pip, brown, :affected))
+    (of_pra, sire_link) = (report_for(dogs.pip, dogs.pra), 1)
+    expect of_pra.traits[0].could_be == [State.clear, :carrier]
+    expect of_pra.set_aside_ids() == [sire_link] and of_pra.traits[0].summary.ends_with(notice)
+  })
+}
+
+test "a coat that one trait puts in dispute isn't used when another is asked about" {
+  with_server(() => {
+    (dogs, colors) = (add_litter(), add_labrador_colors())
+    coat = created_id(record_coat(dogs.ann, dogs.rex, colors.chocolate))
+    _ = created_id(report_test(dogs.lab, dogs.rex, yellow, :affected))
+    of_brown = report_for(dogs.rex, brown)
+    expect of_brown.traits[0].could_be.size == 3 and of_brown.traits[0].warnings.size == 1
+    expect of_brown.set_aside_ids() == [coat]
+  })
+}
+
+test "a report is refused for a malformed trait_id, then for an unknown dog, and then an unknown trait" {
+  with_server(() => {
+    dogs = add_litter()
+    for query in scenes.malformed_trait_ids {
+      for dog in [dogs.pip, 99] {
+        reply = anonymous().get("/dogs/{dog}/traits?{query}")
+        expect reply.status() == 400 and reply.text_at("field") == "trait_id"
+      }
+    }
+
+    for trait_id in [0, -1, 2, Int.max_value()] {
+      reply = anonymous().get("/dogs/{dogs.pip}/traits?trait_id={trait_id}")
+      expect reply.status() == 422 and reply.text_at("code") == "unknown_trait"
+      expect anonymous().get("/dogs/99/traits?trait_id={trait_id}").status() == 404
+    }
+  })
+}
+
+test "without a trait_id, a report ignores whatever is in the query" {
+  with_server(() => {
+    dogs = add_litter()
+    for query in ["", "a=1&a=2", "a=%zz", "a=%ff", "%ff=1", "%=", "&&=&", "a=%00", "trait_ids=x"] {
+      expect anonymous().get("/dogs/{dogs.pip}/traits?{query}").body == report(dogs.pip).body
+    }
+  })
+}

@@ -104,3 +104,8 @@ pub fn add_labrador_colors() -> Labradors {
     yellow: created_id(add_color("yellow", shows: [yellow], lacks: [])),
   }
 }
+
+pub const malformed_trait_ids: List<Text> = [
+  "trait_id=x", "trait_id=", "trait_id", "trait_id=1&trait_id=2", "trait_id=1&trait_id=1",
+  "trait_id=&trait_id=1", "trait_id=1.5", "trait_id=9223372036854775808", "trait_id=%ff",
+]
