@@ -11,6 +11,7 @@ import ./deduction { Evidence, Mates, Parents }
 import ./facts { Genes }
 import ./family { Family }
 import ./genetics { Pair, State, can_inherit }
+import ./inputs { Focus }
 import ./odds { Chances, Outlook }
 import ./reasoning
 import ./records { Record }
@@ -35,11 +36,12 @@ data TraitPlan {
 
 data Plan is Json { sire: Dog, dam: Dog, set_aside: List<Record>, traits: List<TraitPlan> }
 
-fn show_plan(_: Anyone, request: http.Request, mating: Mating) -> Plan {
+fn show_plan(_: Anyone, request: http.Request, mating: Mating, focus: Focus) -> Plan {
   family.study(
     request,
     tx => checked_ids(edit tx, mating),
     relatives => plan_for(relatives, mating),
+    only_trait: focus.trait_id,
   )
 }
 

@@ -319,6 +319,82 @@ test "a mating is refused for a bad id, then for an unknown dog, and then for a 
   })
 }
 
+// ## One trait
+
+fn ask_for(sire: Int, dam: Int, trait_query: Str) -> Reply {
+  anonymous().get("/matings?sire_id={sire}&dam_id={dam}&{trait_query}")
+}
+
+// All but `set_aside` has to be as it is in the whole plan.
+fn plan_only(sire: Int, dam: Int, nth_trait: Int) -> Plan {
+  one = json.decode<Plan>(ask_for(sire, dam, "trait_id={nth_trait + 1}").body)
+  whole = json.decode<Plan>(ask(sire, dam).body)
+  expect one == Plan { ..whole, traits: [whole.traits[nth_trait]], set_aside: one.set_aside }
+  one
+}
+
+test "a breeder can ask about one trait, and isn't shown the disputed tests of another" {
+  with_server(() => {
+    kennel = open_kennel()
+    (max, zoe) = (kennel.add("Max", :male, :carrier), kennel.add("Zoe", :female, :carrier))
+    before = plan_only(max, zoe, pra)
+    expect before.traits[0].outlook == :at_risk
+    expect before.traits[0].summary
+      == "Each puppy of Max and Zoe has a 25% chance of being affected."
+    expect plan_only(kennel.add("Rex", :male, :clear), zoe, pra).traits[0].outlook == :safe
+
+    tests = [State.clear, :carrier].map(
+      found => created_id(scenes.report_test(kennel.lab, zoe, brown + 1, found))
+    )
+    expect plan_only(max, zoe, pra) == before and before.set_aside.is_empty()
+
+    of_brown = plan_only(max, zoe, brown)
+    expect of_brown.set_aside.map(record => record.id) == tests
+    expect of_brown.traits[0].warnings.size == 2 and set_aside(max, zoe) == tests
+  })
+}
+
+test "a mating isn't called safe for one trait by a descent that another trait puts in doubt" {
+  with_server(() => {
+    kennel = open_kennel()
+    (rex, bea) = (kennel.add("Rex", :male, :clear), kennel.add("Bea", :female, :clear))
+    (pip, zoe) = (kennel.add("Pip", :male), kennel.add("Zoe", :female, :carrier))
+    links = kennel.name_parents(pip, rex, bea)
+    expect plan_only(pip, zoe, pra).traits[0].outlook == :safe
+
+    _ = created_id(scenes.report_test(kennel.lab, rex, brown + 1, :clear))
+    _ = created_id(scenes.record_coat(kennel.ann, pip, kennel.colors.chocolate))
+    of_pra = plan_only(pip, zoe, pra)
+    expect of_pra.traits[0].outlook == :unknown and of_pra.traits[0].summary.ends_with(notice)
+    expect of_pra.set_aside.map(record => record.id) == [links[0]]
+  })
+}
+
+test "a malformed trait_id is refused before a mating's dogs are, and an unknown one after" {
+  with_server(() => {
+    kennel = open_kennel()
+    (rex, bea) = (kennel.add("Rex", :male), kennel.add("Bea", :female))
+    refusals: List<(Int, Int, Text)> = [
+      (rex, bea, "unknown_trait"),
+      (rex, 99, "unknown_parent"),
+      (bea, rex, "wrong_sex"),
+    ]
+    for (sire, dam, code) in refusals {
+      for query in scenes.malformed_trait_ids {
+        reply = ask_for(sire, dam, query)
+        expect reply.status() == 400 and reply.text_at("field") == "trait_id"
+      }
+
+      reply = ask_for(sire, dam, "trait_id=0")
+      expect reply.status() == 422 and reply.text_at("code") == code
+    }
+
+    for query in ["trait_id=0", "trait_id=x"] {
+      expect anonymous().get("/matings?{query}&sire_id={rex}").text_at("field") == "dam_id"
+    }
+  })
+}
+
 // ## Random families
 // The model's dogs count up from 0, and their ids from 1.
 
