@@ -185,12 +185,32 @@ fn expect_contradictions_to_match(people: People, standing: [Entry]) {
   }
 }
 
+// A reply about one gene has the same entry as the whole reply, and shows no record that's beside
+// the point. `path` ends where a field of the query can begin.
+fn expect_each_gene_alone_to_match(standing: [Entry], path: Str, whole: json.Doc) {
+  for gene in Gene.all {
+    reply = anonymous().get("{path}trait_id={Int(gene) + 1}")
+    one = json.parse(reply.body)
+    told = one.at("traits").item(0)
+    expect reply.int_at("traits.size") == 1
+    expect told.json() == whole.at("traits").item(Int(gene)).json()
+    expect ids_in(one.at("set_aside"))
+      == model.to_the_point(standing, ids_in(whole.at("set_aside")), gene)
+
+    sentences =
+      told.at("reasoning").decode<List<Sentence>>() + told.at("warnings").decode<List<Sentence>>()
+    cited = sentences.flat_map(sentence => sentence.record_ids)
+    expect model.to_the_point(standing, cited, gene) == cited
+  }
+}
+
 fn expect_reports_to_match(standing: [Entry]) {
   trusted = model.undisputed(standing)
   worlds = Gene.all.map(gene => model.worlds(trusted, gene))
   for dog in 0..dog_count {
     report = json.parse(anonymous().get("/dogs/{dog + 1}/traits").body)
     expect ids_in(report.at("set_aside")) == model.set_aside_near(standing, dog)
+    expect_each_gene_alone_to_match(standing, "/dogs/{dog + 1}/traits?", report)
     for gene in Gene.all {
       told = report.at("traits").item(Int(gene))
       states = model.states_of(dog, worlds[Int(gene)])
@@ -218,7 +238,9 @@ fn expect_reports_to_match(standing: [Entry]) {
 }
 
 fn expect_mating_to_match(standing: [Entry], sire: Int, dam: Int) {
-  plan = json.parse(anonymous().get("/matings?sire_id={sire + 1}&dam_id={dam + 1}").body)
+  path = "/matings?sire_id={sire + 1}&dam_id={dam + 1}"
+  plan = json.parse(anonymous().get(path).body)
+  expect_each_gene_alone_to_match(standing, "{path}&", plan)
   near = model.set_aside_near(standing, sire) + model.set_aside_near(standing, dam)
   expect ids_in(plan.at("set_aside")) == Set.of(near).keys().sorted()
   for gene in Gene.all {

@@ -170,6 +170,13 @@ fn ruled_out_by(entry: Entry, gene: Gene) -> List<Int> {
   [0, 1, 2].filter(copies => not is_true(entry.fact, gene, copies))
 }
 
+// What's left of these ids when only this gene is asked about.
+pub fn to_the_point(entries: [Entry], ids: [Int], gene: Gene) -> List<Int> {
+  silent =
+    entries.filter(entry => entry.fact is not :parent(_) and ruled_out_by(entry, gene).is_empty())
+  ids.filter(id => silent.all(entry => entry.id != id))
+}
+
 fn has_parent(entries: [Entry], dog: Int, parent: Int) -> Bool {
   entries.any(entry => entry.dog == dog and entry.fact == :parent(parent))
 }
