@@ -169,5 +169,14 @@ pub Migrations is db.Schema {
           when (new.withdrawn_at is null) execute function refuse_unsound_record()
         """,
     ).ignorable(),
+    // For `family.records_needed`, whose condition has to match. Most results are clear, so it's
+    // small.
+    db.step(
+      "index_records_of_a_copy",
+      """
+        create index concurrently if not exists record_of_a_copy on record (dog_id, trait_id)
+          where withdrawn_at is null and (result <> 'clear' or shows)
+        """,
+    ),
   ]
 }

@@ -3,6 +3,7 @@
 import error
 import graph
 import semaphore
+import sql
 import tasks
 import server/db { Tx }
 import server/http
@@ -32,6 +33,20 @@ pub fn Rows.color(self, id: Int) -> read Color {
   @colors.first_where(color => color.id.value == id) else panic("a foreign key keeps each color")
 }
 
+// The standing records that a reply about these dogs needs. Another trait matters only through the
+// parent records and coats that it puts in dispute. If no color shows it, and no record says that
+// one of them has a copy, they could all be clear. So its tests and observations needn't be read.
+fn records_needed(dog_ids: [Int], only_trait: Int?) -> sql.Rows<access.Records> {
+  standing = access.standing_records().where("dog_id = any({dog_ids})")
+  asked = only_trait else return standing
+  standing.where("""
+    trait_id is null or trait_id in (
+      select {asked}::bigint
+      union select unnest(shows) from {access.colors()}
+      union select trait_id from {standing} where result <> 'clear' or shows)
+    """)
+}
+
 // The families of these dogs, with the records that haven't been withdrawn.
 fn read(edit tx: Tx, dog_ids: [Int], only_trait: Int?) -> Rows {
   traits: List<Trait> = match only_trait {
@@ -51,7 +66,7 @@ fn read(edit tx: Tx, dog_ids: [Int], only_trait: Int?) -> Rows {
     select id from family where id is not null
     """)
 
-  found = tx.all<Record>("select * from {standing} where dog_id = any({ids}) order by id")
+  found = tx.all<Record>("select * from {records_needed(ids, only_trait)} order by id")
   author_ids = Set.of(found.map(record => record.author_id)).keys()
 
   // allow(slow-guard): no proof can see that the query left out the withdrawn records.
