@@ -39,11 +39,13 @@ pub fn Rows.color(self, id: Int) -> read Color {
 fn records_needed(dog_ids: [Int], only_trait: Int?) -> sql.Rows<access.Records> {
   standing = access.standing_records().where("dog_id = any({dog_ids})")
   asked = only_trait else return standing
+
+  // Without `distinct`, Postgres may expect too many ids to hash, and search them for each record.
   standing.where("""
     trait_id is null or trait_id in (
       select {asked}::bigint
       union select unnest(shows) from {access.colors()}
-      union select trait_id from {standing} where result <> 'clear' or shows)
+      union select distinct trait_id from {standing} where result <> 'clear' or shows)
     """)
 }
 

@@ -176,6 +176,46 @@ def check_many_contradictions(breeder):
     assert following["items"][0]["dog_id"] == first + len(page["items"])
 
 
+def whole_paths(sire, dam):
+    return [f"/dogs/{dam}/traits?", mating_path(sire, dam) + "&"]
+
+
+def check_one_trait(sire, dam):
+    """A reply about trait 1 has that trait's entry of the whole reply, and only the records set
+    aside that bear on it. No coat is in dispute yet."""
+    for path in whole_paths(sire, dam):
+        whole = ok("GET", path)
+        kept = [record for record in whole["set_aside"] if record.get("trait_id", 1) == 1]
+        assert ok("GET", path + "trait_id=1") == {**whole, "traits": whole["traits"][:1], "set_aside": kept}
+
+
+def time_to_get(path):
+    began = time.time()
+    ok("GET", path)
+    return time.time() - began
+
+
+def check_a_panel(breeder):
+    """A dam's puppies are all tested for every trait, and a few of the traits have carriers. Asking
+    about one should be about three times quicker. The limit leaves room for a busy machine."""
+    dam = ok("POST", "/dogs", {"name": "Eve", "sex": "female"}, breeder)["id"]
+    run_sql(f"""
+        set default_transaction_isolation = serializable;
+        insert into dog (breeder_id, name, sex) select 2, 'Kit', 'male' from generate_series(1, 2000);
+        analyze dog;
+        insert into record (dog_id, author_id, kind, parent_id) select id, 2, 'dam', {dam} from dog where name = 'Kit';
+        insert into record (dog_id, author_id, kind, trait_id, result)
+          select dog.id, 3, 'test', trait.id, case when trait.id % 20 + dog.id % 2 = 0 then 'carrier' else 'clear' end
+          from dog, trait where dog.name = 'Kit' order by dog.id;
+        analyze record""")
+    check_one_trait(dam + 1, dam)
+    for path in whole_paths(dam + 1, dam):
+        tries = [(time_to_get(path), time_to_get(path + "trait_id=1")) for _ in range(5)]
+        every, one = map(min, zip(*tries))
+        print(f"with a panel, every trait took {every:.3f} s, and one took {one:.3f} s")
+        assert one * 1.3 < every
+
+
 def check_a_disputed_stud():
     """A clear stud has thousands of puppies whose coat shows every trait. Each is warned of under
     each trait, and his summaries stay short."""
@@ -231,9 +271,12 @@ try:
     add_breed()
     check_answers(breeder, lab)
     check_a_mating()
+    check_one_trait(DOGS - 1, DOGS)
     check_a_puppy_is_quick(breeder)
     check_a_crowd(breeder)
     check_many_contradictions(breeder)
+    check_one_trait(DOGS - 1, DOGS)
+    check_a_panel(breeder)
     check_a_disputed_stud()
     check_a_closed_colony(breeder)
 finally:
