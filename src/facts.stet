@@ -102,6 +102,15 @@ pub spec fn bears_on(colors: [Color], record: Record, only_trait: Int?) -> Bool 
   record.kind is :sire | :dam or speaks_of(colors, record, trait_id)
 }
 
+// The harm that `bears_on` guards against, judged by a record's fields: it names another trait, or
+// a color that neither shows nor lacks this one.
+pub spec fn is_beside_the_point(colors: [Color], record: Record, trait_id: Int) -> Bool {
+  (record.trait_id is some(named) and named != trait_id)
+    or (coat_in(colors, record) is some(color)
+      and not color.shows.has(trait_id)
+      and not color.lacks.has(trait_id))
+}
+
 // The record says that its dog has two copies.
 pub spec fn says_affected(colors: [Color], record: Record, trait_id: Int) -> Bool {
   not allows(colors, record, trait_id, :clear) and not allows(colors, record, trait_id, :carrier)

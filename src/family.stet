@@ -13,7 +13,7 @@ import ./catalog
 import ./deduction { Evidence, Finding, Link, Parents }
 import ./doubt
 import ./facts
-import ./genetics { Range }
+import ./genetics { Range, State }
 import ./hearsay
 import ./reasoning
 import ./records { Record }
@@ -408,5 +408,22 @@ proof fn nothing_is_said(family: Family, trait_id: Int) {
       family.positions[record.dog_id],
       Finding { range, record: record.id },
     )
+  }
+}
+
+// Why `records_needed` can leave a trait's records out: with them or without, it disputes nothing.
+pub proof fn trait_without_a_copy_disputes_nothing(family: Family, trait_id: Int) {
+  spec rows = family.rows
+
+  require every color in rows.colors { not color.shows.has(trait_id) }
+  require every record in rows.records {
+    if record.trait_id == trait_id { record.result == :clear or record.shows == false }
+  }
+
+  claim if family.disputed_about(trait_id) returns disputed { disputed.is_empty() }
+
+  if family.parents_without(Set()) returns parents {
+    all_clear = arrangement.genes_of(family.positions, parents.map(_ => State.clear))
+    prove facts.fit(rows.colors, rows.records, trait_id, all_clear)
   }
 }

@@ -61,10 +61,26 @@ fn Mating.among(self, relatives: Family) -> Mates {
 // The disputed records that each dog's own report has, and those that either lists as set aside.
 data Disputes { sire: LeftOut, dam: LeftOut, set_aside: List<Record> }
 
+// The table's primary key sees to this.
+spec fn have_own_ids(records: [Record]) -> Bool {
+  every one in records {
+    every other in records { one.id != other.id or one == other }
+  }
+}
+
 fn Disputes.new(relatives: Family, mating: Mating, disputed: Set<Int>) -> Disputes {
+  spec rows = relatives.rows
+  claim if have_own_ids(rows.records) {
+    every record in result.set_aside { facts.bears_on(rows.colors, record, rows.only_trait) }
+  }
+
   sire = LeftOut(relatives, mating.sire_id, disputed)
   dam = LeftOut(relatives, mating.dam_id, disputed)
   listed = Set.of((sire.set_aside + dam.set_aside).map(record => record.id))
+  prove every record in sire.set_aside + dam.set_aside {
+    rows.records.has(record) and facts.bears_on(rows.colors, record, rows.only_trait)
+  }
+
   Disputes { sire, dam, set_aside: relatives.rows.records.filter(record => listed.has(record.id)) }
 }
 
@@ -167,6 +183,16 @@ fn plan_for(relatives: Family, mating: Mating) -> Plan {
   }
 
   claim every told in result.traits { told.does_no_harm(rows.colors, rows.records, mating) }
+
+  claim if rows.only_trait is some(asked) {
+    result.traits.size == 1
+      and result.traits[0].trait_id == asked
+      and if have_own_ids(rows.records) {
+        every record in result.set_aside {
+          not facts.is_beside_the_point(rows.colors, record, asked)
+        }
+      }
+  }
 
   mates = mating.among(relatives)
   disputed = relatives.disputed_records()

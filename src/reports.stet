@@ -187,6 +187,14 @@ pub fn report_on(relatives: Family, dog_id: Int) -> Report {
         and facts.bears_on(rows.colors, record, rows.only_trait))
   }
 
+  claim if rows.only_trait is some(asked) {
+    result.traits.size == 1
+      and result.traits[0].trait_id == asked
+      and every record in result.set_aside {
+        not facts.is_beside_the_point(rows.colors, record, asked)
+      }
+  }
+
   dog = relatives.position_of(dog_id)
   disputed = relatives.disputed_records()
   parents = relatives.parents_without(disputed)
