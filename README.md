@@ -77,11 +77,23 @@ The reply has the `sire`, the `dam`, the records in either's `set_aside`, and `t
 
 A missing or malformed id gets 400, with its `field`. Otherwise an id that no dog has gets 422 with `code` "unknown_parent", and after that, a female sire or a male dam gets 422 with "wrong_sex".
 
+## Asking about one trait
+A report and a mating each take an optional `trait_id`. For PRA alone:
+
+    curl -s '127.0.0.1:8080/dogs/3/traits?trait_id=1'
+    curl -s '127.0.0.1:8080/matings?sire_id=3&dam_id=4&trait_id=1'
+
+The reply keeps its form. `traits` has only that trait's entry, just as it is in the whole reply. `set_aside` leaves out the tests, observations and coats that say nothing of the trait. A coat says something of the traits that its color shows or lacks.
+
+A parent record or a coat that another trait has put in dispute is still set aside. So a puppy isn't called clear of PRA by a sire whom its coat rules out. The lists of contradictions say why such a record is in dispute.
+
+A `trait_id` that's empty, given twice or not a 64-bit whole number gets 400, with `field` "trait_id". One that no trait has gets 422 with `code` "unknown_trait", if there's no other reason to refuse.
+
 ## Routes
 | Route | Who | Body, or what it gives |
 |-|-|-|
-| `GET /dogs/:id/traits` | anyone | A verdict and warnings for each trait. `set_aside` has the disputed records that name the dog, or are about its ancestors |
-| `GET /matings?sire_id=…&dam_id=…` | anyone | A new puppy's chances for each trait, and which parent to test |
+| `GET /dogs/:id/traits` | anyone | A verdict and warnings for each trait. `set_aside` has the disputed records that name the dog, or are about its ancestors. It takes `?trait_id=` |
+| `GET /matings?sire_id=…&dam_id=…` | anyone | A new puppy's chances for each trait, and which parent to test. It takes `&trait_id=` |
 | `GET /dogs/:id/contradictions` | anyone | The contradictions in which a record names this dog |
 | `GET /contradictions` | any account | Those that involve the caller's dogs or records |
 | `GET /dogs`, `/dogs/:id` | anyone | The list takes `?name=` and `?breeder_id=` |
@@ -112,7 +124,7 @@ These are proved for every pedigree, however large or inbred, from the rows that
 - Nothing is set aside while all of a family's records could be true. If they are true, a report never rules out a dog's true state.
 - A dog is never called clear while a record says that it has a copy, or that a parent or a puppy of its has two. Two parents are never both called clear while a record says that their puppy has a copy. That includes the records that are set aside.
 - Once a test is withdrawn, a state is listed as possible again, unless some other standing records rule it out, and agree with each other.
-- `set_aside` has exactly those of the records set aside that name the dog, or are about its ancestors.
+- `set_aside` has exactly those of the records set aside that name the dog, or are about its ancestors. If one trait is asked about, it leaves out just the tests, observations and coats that say nothing of it.
 - A trait has one warning for each record set aside that says something of it, and is about the dog, or a parent or a puppy of its. It has no others, and each has its record's id and dog. The warnings' words, and the summary, are only tested.
 - A report never lists a state that one of the dog's own records rules out, unless it warns of that record. Nor does it say that the dog could be clear while a record says that a parent or a puppy of its is affected, unless it warns of that record, or `set_aside` has the link between them.
 
@@ -122,6 +134,10 @@ These are proved in the same way of a mating, in src/matings.stet, src/odds.stet
 - If all the records are true, the true pair is listed, and a mating that could have an affected puppy is never called safe.
 - A safe mating has a parent of which no record says that it has a copy, or that a parent or a puppy of its has two. That includes the records that are set aside.
 - The report on a new puppy with only these two parents on record lists exactly the states whose `most` is above 0, so long as recording them changes nothing about what's set aside. That it changes nothing is only tested.
+
+All of those hold when one trait is asked about, of the rows that are read for it. These are proved too:
+- Such a report or plan has just that trait's entry, and its `set_aside` has no test, observation or coat that says nothing of the trait. For a plan, that takes it as given that no two records share an id.
+- A trait puts nothing in dispute if no color shows it, and no record in the family says that a dog has a copy of it. So its tests and observations aren't read when another trait is asked about. That the query leaves out no others is only tested.
 
 Two more are proved only of the evidence on one trait, in src/hearsay.stet and src/deduction.stet:
 - At least one contradiction is found exactly when nothing fits the evidence.
@@ -138,11 +154,14 @@ The rest is only tested:
 - Which records a contradiction names, and who is shown it. The proofs say that enough are set aside, but not that each deserved it. So the lists are compared with the model's own, and on thousands of random families, each record that's named has to disagree with some of the others, more records never hide a contradiction, and no report rules out what a record about its dog says.
 - That the records which a verdict cites are enough to reach it, and the wording of the reasons.
 - The wording of the warnings, and how a summary ends. They're compared with the model's on hundreds of random families.
-- A mating's `set_aside`, warnings, summary and refusals, and the order of its pairs. That its reasoning begins with each dog's own, and cites enough to reach its pairs. All but the refusals are tried on random families.
+- That a reply about one trait has the same entry as the whole reply, that its reasoning and a mating's warnings cite nothing that's silent on the trait, and how a bad `trait_id` is refused.
+- Which disputed records a mating's `set_aside` has, its warnings, summary and refusals, and the order of its pairs. That its reasoning begins with each dog's own, and cites enough to reach its pairs. All but the refusals are tried on random families.
 - Who may write and withdraw what, that a replaced token saves nothing more, and that public replies don't depend on anyone's token.
 - That each route refuses a new name with a control character, a line break or a direction control. The database doesn't check names, so an import has to.
 - That the database refuses a loop and a second sire even when writers race.
 
 Each report reads all of the dog's relatives. With 50 traits and one test for each dog, that took half a second for a family of 50,000 dogs (test/whole_breed.py), and about five seconds for 300,000. A server works on four at once, and one that waits 20 seconds for its turn gets 503. A mating reads the relatives of both dogs, and takes its turn among the reports, under the same limits. It took one to two seconds for 50,000 dogs.
 
-A report has 512 MB, and five seconds of CPU time when the server is busy. So a family of a million records worked, but with 2.5 million, as when 50,000 dogs are each tested for 50 traits, every report got 507. With 300,000 dogs, one of a crowd's reports got 500. Nothing limits the reasoning's length: 25 untested generations below clear founders, with 50 traits, made a reply of 211 MB. Nor does anything limit the warnings: a stud with 5,000 puppies, each with a disputed coat that shows 50 traits, made one of 32 MB.
+Asking about one trait saves working out the others, and reading those that no color shows and no relative is recorded to have a copy of. With 200 traits, a report of 9 MB in 60 ms became 45 KB in 15 ms. With 600,000 tests and carriers of a tenth of the traits, 460 ms became 130. The rest have to be read, since they may put a parent in doubt. So with carriers of all 200, one trait took as long as the whole reply, or up to 15% longer.
+
+A report has 512 MB, and five seconds of CPU time when the server is busy. So a family of a million records worked, but with 2.5 million, as when 50,000 dogs are each tested for 50 traits, every whole report got 507. One about a single trait took a second, with carriers of five of the others. With 300,000 dogs, one of a crowd's reports got 500. Nothing limits the reasoning's length: 25 untested generations below clear founders, with 50 traits, made a reply of 211 MB. Nor does anything limit the warnings: a stud with 5,000 puppies, each with a disputed coat that shows 50 traits, made one of 32 MB.
