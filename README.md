@@ -71,7 +71,7 @@ The reply has the `sire`, the `dam`, the records in either's `set_aside`, and `t
 - `pairs` has the states that the two could be in together, by the records that aren't set aside.
 - `chances` has the least and the most over those pairs, in percent. Nothing is assumed about how common a trait is.
 - `outlook` is `safe` if no pair can have an affected puppy, `at_risk` if every pair can, and otherwise `unknown`.
-- `test_next` is empty unless the outlook is unknown. Then it has each dog whose test alone would settle it, or both if neither's would.
+- `test_next` is empty unless the outlook is unknown. Then it has each dog whose state, once known, would settle it, or both if neither's would. A new test may not help while the dog's records are in dispute, since it can be set aside too. Have the wrong record withdrawn first.
 - `reasoning` has the sire's own and then the dam's, without repeats. It then explains each pair that's ruled out only together, as in "Sam and Ivy can't both be clear, since their puppy Pip has a copy of the trait, which must have come from one of them."
 - `warnings` has the sire's own and then the dam's, with one for each record. If either's own summary says that some records are in dispute, so does this one, and it repeats the warnings about the two themselves.
 
@@ -117,33 +117,41 @@ A color leaves out any trait that it hides. For Labradors, black lacks brown and
 A list has `items`, and a `next` to pass as `?after=` if there are more. It takes a `?limit=` of up to 100. A write that's sent again with the same `Idempotency-Key` header is done only once.
 
 ## What's proved, and what's tested
-These are proved for every pedigree, however large or inbred, from the rows that are read for a family to the report that's made of them. src/facts.stet says what each kind of record means: each puppy takes exactly one copy from each parent, and an unknown parent could have any. The claims are in src/reports.stet, src/across_reports.stet and src/family.stet.
-- A state is listed as possible exactly when some way of giving every dog its genes fits all the records that aren't set aside, and puts the dog in that state. So nothing is ruled out wrongly, nothing that follows is missed, and no verdict rests on a record that's set aside.
-- A dog is called clear, carrier or affected exactly when that state is possible and the other two aren't.
-- The records that aren't set aside always agree with each other, so a contradiction never leaves a dog with no state.
-- Nothing is set aside while all of a family's records could be true. If they are true, a report never rules out a dog's true state.
-- A dog is never called clear while a record says that it has a copy, or that a parent or a puppy of its has two. Two parents are never both called clear while a record says that their puppy has a copy. That includes the records that are set aside.
-- Once a test is withdrawn, a state is listed as possible again, unless some other standing records rule it out, and agree with each other.
-- `set_aside` has exactly those of the records set aside that name the dog, or are about its ancestors. If one trait is asked about, it leaves out just the tests, observations and coats that say nothing of it.
-- A trait has one warning for each record set aside that says something of it, and is about the dog, or a parent or a puppy of its. It has no others, and each has its record's id and dog. The warnings' words, and the summary, are only tested.
-- A report never lists a state that one of the dog's own records rules out, unless it warns of that record. Nor does it say that the dog could be clear while a record says that a parent or a puppy of its is affected, unless it warns of that record, or `set_aside` has the link between them.
+The proofs hold for every pedigree, however large or inbred. They take it that each puppy has exactly one copy from each parent, and that an unknown parent could have any. Below, a record is *in use* if it's neither withdrawn nor set aside. A state *fits* some records if every dog can be given genes that agree with them, with this dog in that state.
 
-These are proved in the same way of a mating, in src/matings.stet, src/odds.stet and src/litters.stet:
-- A pair is listed exactly when some way of giving every dog its genes fits all the records that aren't set aside, and puts the two in those states.
-- The chances, the outlook and `test_next` are what those pairs make them, by the rules above. So a mating is safe exactly when those records rule out an affected puppy.
+The proofs all have these gaps:
+- They start from the rows that are read for a family, and end at the report or plan. The SQL and the JSON are only tested.
+- They cover no sentences. The summary, the reasoning and the words of a warning are only tested.
+- Once a family has a contradiction, they show that enough records are set aside. That no others are is only tested.
+- They don't show that a request gets an answer. A very large one fails, as the end of this page says.
+
+Proved of a dog's report (src/reports.stet, src/across_reports.stet and src/family.stet, with what each record means in src/facts.stet):
+- A state is listed as possible exactly when it fits the records in use. So nothing that follows from them is missed, and no verdict rests on a record that's set aside.
+- A dog is called clear, carrier or affected exactly when that's the only state that's possible.
+- The records in use always agree, so a contradiction never leaves a dog with no state.
+- If all of a family's records could be true, none is set aside. If they are true, a report never rules out a dog's true state.
+- A dog is never called clear while a record says that it has a copy, or that a parent or a puppy of its is affected. Two parents are never both called clear while a record says that their puppy has a copy. This counts the records that are set aside, but doesn't reach to further relatives.
+- Withdrawing a test brings back every state that it ruled out, unless other records that agree with each other still rule that state out.
+- `set_aside` has exactly the records that are set aside and that name the dog or are about its ancestors. So it can be empty though a dispute about a mate has changed the answer.
+- A trait has one warning, with the right record and dog, for each record that's set aside, says something of the trait, and is about the dog, or a parent or a puppy of its. It has no others.
+- If a report lists a state that one of the dog's own records rules out, it warns of that record.
+- If a report says that a dog could be clear while a record says that its parent or puppy is affected, it either warns of that record or has the link between the two in `set_aside`.
+
+Proved of a mating (src/matings.stet, src/odds.stet and src/litters.stet):
+- A pair of states is listed exactly when the two fit the records in use together.
+- The chances, the outlook and `test_next` follow from those pairs, as "Planning a mating" says. So a mating is safe exactly when the records in use rule out an affected puppy. It isn't promised that a test of a dog in `test_next` will settle anything.
 - If all the records are true, the true pair is listed, and a mating that could have an affected puppy is never called safe.
-- A safe mating has a parent of which no record says that it has a copy, or that a parent or a puppy of its has two. That includes the records that are set aside.
-- The report on a new puppy with only these two parents on record lists exactly the states whose `most` is above 0, so long as recording them changes nothing about what's set aside. That it changes nothing is only tested.
+- In a safe mating, for at least one of the two dogs, no record says that it has a copy, or that a parent or a puppy of its is affected. This counts the records that are set aside.
+- The report on a new puppy with only these two parents on record lists exactly the states whose `most` is above 0. This assumes that recording the puppy changes nothing about what's set aside, which is only tested.
 
-All of those hold when one trait is asked about, of the rows that are read for it. These are proved too:
-- Such a report or plan has just that trait's entry, and its `set_aside` has no test, observation or coat that says nothing of the trait. For a plan, that takes it as given that no two records share an id.
-- A trait puts nothing in dispute if no color shows it, and no record in the family says that a dog has a copy of it. So its tests and observations aren't read when another trait is asked about. That the query leaves out no others is only tested.
+Proved when one trait is asked about:
+- All of the above, except that `set_aside` leaves out the tests, observations and coats that say nothing of the trait.
+- The reply has just that trait's entry, and its `set_aside` has no such record. For a mating, this assumes that no two records share an id, which the database ensures.
+- A trait has no contradictions if no color shows it, and no record in the family says that a dog has a copy. That's why its tests and observations can go unread when another trait is asked about.
 
-Two more are proved only of the evidence on one trait, in src/hearsay.stet and src/deduction.stet:
-- At least one contradiction is found exactly when nothing fits the evidence.
-- A dog with an unknown parent is never called clear without a clear result of its own.
-
-The proofs are about the reports and plans that are returned, and don't show that one never fails. They don't cover the SQL that reads the rows, or writing the report as JSON.
+Proved only of an inner step, which looks at one trait (src/hearsay.stet and src/deduction.stet):
+- It finds a contradiction exactly when the records can't all be true. That the lists of contradictions then show it is only tested.
+- It never calls a dog with an unknown parent clear without a clear result of its own.
 
 These are checked as the service runs:
 - Whichever route or program writes a record, the database refuses a second sire, dam or coat, a link that would make a dog its own ancestor, a parent of the wrong sex, a test that isn't in a laboratory's name, and any other record that isn't in a breeder's. It doesn't look again at records that were stored before it had these checks.
@@ -151,7 +159,7 @@ These are checked as the service runs:
 
 The rest is only tested:
 - That the queries find a whole family and all of its standing records, and that the replies say what the reports do. The running server is compared with a model that tries every assignment of genes, through random records and withdrawals.
-- Which records a contradiction names, and who is shown it. The proofs say that enough are set aside, but not that each deserved it. So the lists are compared with the model's own, and on thousands of random families, each record that's named has to disagree with some of the others, more records never hide a contradiction, and no report rules out what a record about its dog says.
+- Which records a contradiction names, and who is shown it. The lists are compared with the model's own. On thousands of random families, each record that's named has to disagree with some of the others, more records never hide a contradiction, and no report rules out what a record about its dog says.
 - That the records which a verdict cites are enough to reach it, and the wording of the reasons.
 - The wording of the warnings, and how a summary ends. They're compared with the model's on hundreds of random families.
 - That a reply about one trait has the same entry as the whole reply, that its reasoning and a mating's warnings cite nothing that's silent on the trait, and how a bad `trait_id` is refused.
