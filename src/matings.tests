@@ -220,6 +220,29 @@ test "a sentence that both dogs' reports have is given once, but namesakes each 
   })
 }
 
+test "a dog's own reasoning tells of her carrier dam, in her report and in a mating" {
+  with_server(() => {
+    kennel = open_kennel()
+    (max, ivy) = (kennel.add("Max", :male, :clear), kennel.add("Ivy", :female, :carrier))
+    (rex, joy) = (kennel.add("Rex", :male, :carrier), kennel.add("Joy", :female))
+    _ = kennel.name_parents(joy, max, ivy)
+
+    hers = json.decode<reports.Report>(anonymous().get("/dogs/{joy}/traits").body).traits[pra]
+    expect hers.summary == "Joy could be clear or a carrier. The dam, Ivy, is a carrier."
+    expect texts(hers.reasoning) == [
+      "Max is clear, since a test by Genelab says so.",
+      "Joy isn't affected, since her sire Max is clear, and can only pass on a normal copy.",
+      "Ivy is a carrier, since a test by Genelab says so.",
+    ]
+
+    told = plan(rex, joy)
+    expect texts(told.reasoning)
+      == ["Rex is a carrier, since a test by Genelab says so."] + texts(hers.reasoning)
+    expect told.summary
+      == "Each puppy of Rex and Joy has a 0% to 25% chance of being affected. Test Joy next."
+  })
+}
+
 test "coats narrow a litter's chances" {
   with_server(() => {
     kennel = open_kennel()

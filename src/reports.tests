@@ -145,6 +145,45 @@ test "a family is told what follows from a mate, and from inbreeding" {
   })
 }
 
+test "a family is told that a puppy's parents are carriers, until a test is withdrawn" {
+  with_server(() => {
+    dogs = add_litter()
+    (_, bea_test) = (dogs.tested(dogs.rex, :carrier), dogs.tested(dogs.bea, :carrier))
+    expect verdict(dogs.pip) == "undetermined"
+    expect told(dogs.pip) == [
+      "Rex is a carrier, since a test by Genelab says so.",
+      "Bea is a carrier, since a test by Genelab says so.",
+      "Pip could be clear or a carrier or affected. The sire, Rex, is a carrier. The dam, Bea, is a carrier.",
+    ]
+
+    expect dogs.lab.delete("/records/{bea_test}").status() == 204
+    expect told(dogs.pip) == [
+      "Rex is a carrier, since a test by Genelab says so.",
+      "Pip could be clear or a carrier or affected. The sire, Rex, is a carrier. The dam, Bea, isn't known to be clear.",
+    ]
+  })
+}
+
+test "a family is told what an affected littermate says of a puppy's untested parents" {
+  with_server(() => {
+    dogs = add_litter()
+    (sam, una) = (add_dog(dogs.ann, "Sam", :male), add_dog(dogs.ann, "Una", :female))
+    (kit, dot) = (add_dog(dogs.ann, "Kit", :male), add_dog(dogs.ann, "Dot", :female))
+    for puppy in [kit, dot] {
+      _ = created_id(name_parent(dogs.ann, puppy, "sire", sam))
+      _ = created_id(name_parent(dogs.ann, puppy, "dam", una))
+    }
+
+    _ = dogs.tested(kit, :affected)
+    expect told(dot) == [
+      "Kit is affected, since a test by Genelab says so.",
+      "Sam isn't clear, since his puppy Kit is affected, and so took a copy of the trait from each parent.",
+      "Una isn't clear, since her puppy Kit is affected, and so took a copy of the trait from each parent.",
+      "Dot could be clear or a carrier or affected. The sire, Sam, is a carrier or affected. The dam, Una, is a carrier or affected.",
+    ]
+  })
+}
+
 // ## Warnings
 
 const notice: Str = "Some records are in dispute, and weren't used."
