@@ -164,6 +164,37 @@ pub fn set_aside_near(entries: [Entry], dog: Int) -> List<Int> {
   near.filter(entry => not trusted.has(entry)).map(entry => entry.id)
 }
 
+// ## Summaries
+
+// The sentences that a summary begins with, about the dog's states and its parents.
+pub fn summary_opening(entries: [Entry], dog: Int, gene: Gene) -> List<Text> {
+  trusted = undisputed(entries)
+  among = worlds(trusted, gene)
+  own = in_words(states_of(dog, among))
+  if not own.contains(" or ") {
+    return ["Dog {dog} is {own}: the evidence rules out both other states."]
+  }
+
+  var said: List<Text> = ["Dog {dog} could be {own}."]
+  if not own.contains("clear") { return said }
+
+  for sex, role in ["sire", "dam"] {
+    link = links_of(trusted, dog).first_where(link => parent_in(link) % 2 == sex) else {
+      said.push("There's no undisputed {role} on record, and an unknown parent could have any copy.")
+      continue
+    }
+
+    states = states_of(parent_in(link), among)
+    if states == ["clear"] { continue }
+    is_what: Text = if states.has("clear") { "isn't known to be clear" } else { "is {in_words(states)}" }
+    said.push("The {role}, Dog {parent_in(link)}, {is_what}.")
+  }
+
+  said
+}
+
+fn in_words(states: [Text]) -> Text { states.join(" or ").replace("carrier", "a carrier") }
+
 // ## Warnings
 
 fn ruled_out_by(entry: Entry, gene: Gene) -> List<Int> {

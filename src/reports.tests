@@ -184,6 +184,45 @@ test "a family is told what an affected littermate says of a puppy's untested pa
   })
 }
 
+// The steps that lead to the dog's own states, from these entries.
+fn own_steps(trusted: [model.Entry], dog: Int, trait_id: Int) -> List<Sentence> {
+  relatives = Family(kennels.rows_of(trusted))
+  findings = relatives.findings_without(Set(), trait_id)
+  evidence = Evidence { parents: relatives.parents, findings }
+  wording.sentences(relatives, reasoning.explain(evidence, relatives.position_of(dog + 1)))
+}
+
+test "what a report says of a parent agrees with that parent's own, and gives its reasons" {
+  set_time_limit(2m)
+  var rng = random.new(9), phrases = Map<Text, Int>()
+  for _ in 0..1_000 {
+    entries = kennels.random_entries(edit rng)
+    (trusted, dog) = (model.undisputed(entries), rng.below(model.dog_count))
+    relatives = Family(kennels.rows_of(trusted))
+    for nth, each in report_on(relatives, dog + 1).traits {
+      expect each.summary == model.summary_opening(entries, dog, model.Gene.all[nth]).join(" ")
+
+      var reasons = own_steps(trusted, dog, each.trait_id)
+      for role in ["sire", "dam"] {
+        (_, rest) = each.summary.cut_text("The {role}, Dog ")
+        (number, said) = (rest else continue).cut_text(", ")
+        (phrase, _) = (said else "").cut('.')
+        its_own = report_on(relatives, (number.to_int() else panic("it's a dog")) + 1).traits[nth]
+        expect its_own.verdict != :clear
+        expect (phrase == "is a carrier") == (its_own.verdict == :carrier)
+        expect (phrase == "isn't known to be clear") == its_own.could_be.has(:clear)
+        phrases.increment(phrase)
+        if its_own.could_be.has(:clear) { continue }
+        for sentence in its_own.reasoning { reasons.push_unique(sentence) }
+      }
+
+      expect each.reasoning == reasons
+    }
+  }
+
+  expect phrases.size == 3 and phrases.all((_, count) => count >= 10)
+}
+
 // ## Warnings
 
 const notice: Str = "Some records are in dispute, and weren't used."
