@@ -21,6 +21,7 @@ None.
 15. Planning a mating stores nothing.
 16. A reply about one trait never shows a test, observation or coat that says nothing of that trait.
 17. Asking about one trait changes nothing in its entry. Without `trait_id`, a reply has every trait, and all of its `set_aside`.
+18. What a summary says of a parent agrees with that parent's own report.
 
 ## Other rules
 - A record that contradicts another is accepted, since it may be the true one.

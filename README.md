@@ -41,6 +41,8 @@ A family needs no account for that last request. Its reply has this for PRA:
        {"dog_id": 3, "text": "Pip isn't affected, since his sire Rex is clear, and can only pass on a normal copy.", "record_ids": [1]}],
      "warnings": []}
 
+If a dog may or may not be clear, its summary names each parent that isn't known to be. Where the parent's own report rules out clear, it says "The dam, Bea, is a carrier." or "The dam, Bea, is a carrier or affected." That parent's own reasoning then follows the dog's, the sire's first, without repeats.
+
 Records that contradict each other are set aside, and no verdict rests on them. A trait's `warnings` has each such test, coat or observation that says something of the trait, and is about the dog, or a parent or a puppy of its. They're in order of id and have the form of the reasoning, as in "In dispute: Pip's sire Rex is clear, since a test by Genelab says so."
 
 The summary adds "Some records are in dispute, and weren't used." if the trait has a warning, or if `set_aside` has a parent record or one about the trait. It then repeats the warnings, except for those about puppies.

@@ -205,6 +205,23 @@ pub spec fn is_certain(evidence: Evidence, dog: Int, state: State) -> Bool {
   every other: State { is_possible(evidence, dog, other) == (other == state) }
 }
 
+// The parents that can't be clear, the sire first, if the dog's `states` leave it open whether it
+// took a copy from them.
+pub fn carrying_parents(evidence: Evidence, dog: Size, states: [State]) -> List<Size> {
+  claim every parent: Size {
+    result.has(parent)
+      == (states.has(:clear)
+        and states.size > 1
+        and (any link in evidence.parents[dog].links() { link.parent == parent })
+        and not is_possible(evidence, parent, :clear))
+  }
+
+  if not states.has(:clear) or states.size == 1 { return [] }
+
+  parents = evidence.parents[dog].links().map(link => link.parent)
+  parents.filter(parent => not could_be(evidence, parent, :clear))
+}
+
 // ## Two dogs together
 
 pub data Mates { sire: Size, dam: Size }

@@ -43,6 +43,14 @@ fn Trail.exclude(edit self, ranges: [Range], mates: Mates, pair: Pair) -> Exclus
   :descent(younger, elder, [link] + @explain_lines(ranges, link.parent, [elder.dog], pure))
 }
 
+// The reasoning in the dog's own report, given its state in each of the pairs that are left.
+fn explain_mate(evidence: Evidence, dog: Size, in_pairs: [State]) -> List<Step> {
+  proved require any world: List<State> { deduction.fits(evidence, world) }
+
+  states = State.all.filter(state => in_pairs.has(state))
+  explain_with_parents(evidence, dog, deduction.carrying_parents(evidence, dog, states))
+}
+
 // The exclusions come last, since they need some of the steps.
 pub data Grounds { steps: List<Step>, exclusions: List<Exclusion> }
 
@@ -59,6 +67,7 @@ pub fn explain_pairs(evidence: Evidence, mates: Mates, pairs: [Pair]) -> Grounds
   ranges = deduction.pass_down(evidence).ranges
   var trail = Trail { evidence }
   exclusions = only_together.map(pair => trail.exclude(ranges, mates, pair))
-  steps = explain(evidence, mates.sire) + explain(evidence, mates.dam) + trail.steps
-  Grounds { steps: Set.of(steps).keys(), exclusions }
+  his = explain_mate(evidence, mates.sire, pairs.map(pair => pair.sire))
+  hers = explain_mate(evidence, mates.dam, pairs.map(pair => pair.dam))
+  Grounds { steps: Set.of(his + hers + trail.steps).keys(), exclusions }
 }

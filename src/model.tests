@@ -180,13 +180,20 @@ pub fn summary_opening(entries: [Entry], dog: Int, gene: Gene) -> List<Text> {
 
   for sex, role in ["sire", "dam"] {
     link = links_of(trusted, dog).first_where(link => parent_in(link) % 2 == sex) else {
-      said.push("There's no undisputed {role} on record, and an unknown parent could have any copy.")
+      said.push(
+        "There's no undisputed {role} on record, and an unknown parent could have any copy."
+      )
       continue
     }
 
     states = states_of(parent_in(link), among)
     if states == ["clear"] { continue }
-    is_what: Text = if states.has("clear") { "isn't known to be clear" } else { "is {in_words(states)}" }
+    is_what: Text = if states.has("clear") {
+      "isn't known to be clear"
+    } else {
+      "is {in_words(states)}"
+    }
+
     said.push("The {role}, Dog {parent_in(link)}, {is_what}.")
   }
 

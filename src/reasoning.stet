@@ -254,3 +254,12 @@ pub fn explain(evidence: Evidence, dog: Size) -> List<Step> {
 
   take trail.steps
 }
+
+// The reasoning in a dog's report: its own steps, and then those of its `carrying_parents`.
+pub fn explain_with_parents(evidence: Evidence, dog: Size, carrying: [Size]) -> List<Step> {
+  proved require any world: List<State> { deduction.fits(evidence, world) }
+
+  own = explain(evidence, dog)
+  if carrying.is_empty() { return own }
+  Set.of(own + carrying.flat_map(parent => explain(evidence, parent))).keys()
+}

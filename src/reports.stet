@@ -273,6 +273,7 @@ fn report_on_trait(
   proof arrangement.agreement_carries_over(arranged)
 
   warnings = left_out.warnings(relatives, dog, trait_id)
+  carrying = deduction.carrying_parents(evidence, dog, conclusion.could_be)
 
   // The summary leaves out the warnings about puppies, since a stud may have hundreds.
   TraitReport {
@@ -280,14 +281,17 @@ fn report_on_trait(
     name: about.name,
     verdict: conclusion.verdict,
     could_be: conclusion.could_be,
-    summary: wording.summary(relatives, evidence, dog, conclusion) + wording.caveat(
+    summary: wording.summary(relatives, evidence, dog, conclusion, carrying) + wording.caveat(
       relatives,
       trait_id,
       left_out.set_aside,
       warnings,
       id => relatives.kin_of(dog, id) != :puppy,
     ),
-    reasoning: wording.sentences(relatives, reasoning.explain(evidence, dog)),
+    reasoning: wording.sentences(
+      relatives,
+      reasoning.explain_with_parents(evidence, dog, carrying),
+    ),
     warnings,
   }
 }

@@ -23,6 +23,8 @@ fn as_noun(state: State) -> Str {
   if state == :carrier { "a carrier" } else { state.name }
 }
 
+fn one_of(states: [State]) -> Text { states.map(state => as_noun(state)).join(" or ") }
+
 fn they(dog: Dog) -> Str {
   if dog.sex == :male { "he" } else { "she" }
 }
@@ -108,25 +110,43 @@ pub fn warning(relatives: Family, dog: Size, trait_id: Int, record: Record) -> S
 
 // Says what keeps a dog from being clear by its ancestry, on one side. `link` is none if that
 // parent is unknown or in dispute.
-fn gap(relatives: Family, role: Str, link: Link?, ranges: [Range]) -> Text {
-  known = link
+fn gap(
+  relatives: Family,
+  evidence: Evidence,
+  role: Str,
+  link: Link?,
+  ranges: [Range],
+  carrying: [Size],
+) -> Text {
+  parent = link?.parent
     else return " There's no undisputed {role} on record, and an unknown parent could have any copy."
-  if ranges[known.parent] == :clear { return "" }
-  " The {role}, {relatives.dog(known.parent).name}, isn't known to be clear."
+  if ranges[parent] == :clear { return "" }
+
+  who = "The {role}, {relatives.dog(parent).name},"
+  if not carrying.has(parent) { return " {who} isn't known to be clear." }
+  " {who} is {one_of(deduction.conclude(evidence, parent).could_be)}."
 }
 
-pub fn summary(relatives: Family, evidence: Evidence, dog: Size, conclusion: Conclusion) -> Text {
-  name = relatives.dog(dog).name
-  states = conclusion.could_be.map(state => as_noun(state))
+// `carrying` is from `carrying_parents`.
+pub fn summary(
+  relatives: Family,
+  evidence: Evidence,
+  dog: Size,
+  conclusion: Conclusion,
+  carrying: [Size],
+) -> Text {
+  (name, states) = (relatives.dog(dog).name, one_of(conclusion.could_be))
   if conclusion.verdict != :undetermined {
-    return "{name} is {states[0]}: the evidence rules out both other states."
+    return "{name} is {states}: the evidence rules out both other states."
   }
 
-  open = "{name} could be {states.join(" or ")}."
+  open = "{name} could be {states}."
   if not conclusion.could_be.has(:clear) { return open }
 
   (parents, ranges) = (evidence.parents[dog], deduction.pass_down(evidence).ranges)
-  open + gap(relatives, "sire", parents.sire, ranges) + gap(relatives, "dam", parents.dam, ranges)
+  open
+    + gap(relatives, evidence, "sire", parents.sire, ranges, carrying)
+    + gap(relatives, evidence, "dam", parents.dam, ranges, carrying)
 }
 
 // What a summary adds about the records that weren't used. It repeats the warnings about the dogs
