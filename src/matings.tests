@@ -227,7 +227,7 @@ test "a dog's own reasoning tells of her carrier dam, in her report and in a mat
     (rex, joy) = (kennel.add("Rex", :male, :carrier), kennel.add("Joy", :female))
     _ = kennel.name_parents(joy, max, ivy)
 
-    hers = json.decode<reports.Report>(anonymous().get("/dogs/{joy}/traits").body).traits[pra]
+    hers = report_of(joy)
     expect hers.summary == "Joy could be clear or a carrier. The dam, Ivy, is a carrier."
     expect texts(hers.reasoning) == [
       "Max is clear, since a test by Genelab says so.",
@@ -309,6 +309,40 @@ test "a record that both dogs' reports warn of is warned of once, in the sire's 
     expect texts(told.warnings) == warnings
     expect told.summary.ends_with("{notice} {warnings.join(" ")}")
     expect set_aside(tom, joy) == records
+  })
+}
+
+fn report_of(dog: Int) -> reports.TraitReport {
+  json.decode<reports.Report>(anonymous().get("/dogs/{dog}/traits").body).traits[pra]
+}
+
+test "a breeder is told of the affected grandpuppy that puts a stud's own test in dispute" {
+  with_server(() => {
+    kennel = open_kennel()
+    (abe, fay) = (kennel.add("Abe", :male, :clear), kennel.add("Fay", :female, :clear))
+    (tom, eve) = (kennel.add("Tom", :male, :clear), kennel.add("Eve", :female, :clear))
+    (ned, tot) = (kennel.add("Ned", :male), kennel.add("Tot", :male))
+    _ = kennel.name_parents(tom, abe, fay)
+    _ = kennel.name_parents(ned, tom, eve)
+    _ = created_id(scenes.name_parent(kennel.ann, tot, "sire", ned))
+    tested = kennel.tested(tot, :affected)
+
+    his = report_of(tom)
+    of_tom = "In dispute: Tom is clear, since a test by Genelab says so."
+    of_tot = "In dispute: Tom's descendant Tot is affected, since a test by Genelab says so."
+    expect his.verdict == :clear and texts(his.warnings) == [of_tom, of_tot]
+    expect his.warnings[1].dog_id == tot and his.warnings[1].record_ids == [tested]
+    expect his.summary
+      == "Tom is clear: the evidence rules out both other states. {notice} {of_tom}"
+
+    told = plan(tom, kennel.add("Ivy", :female, :carrier))
+    expect told.outlook == :safe and told.warnings == his.warnings
+    expect told.summary == "No puppy of Tom and Ivy can be affected. {notice} {of_tom}"
+    expect texts(report_of(abe).warnings)
+      == ["In dispute: Abe's puppy Tom is clear, since a test by Genelab says so."]
+
+    expect kennel.lab.delete("/records/{tested}").status() == 204
+    expect report_of(tom).warnings.is_empty()
   })
 }
 
