@@ -222,12 +222,14 @@ fn has_parent(entries: [Entry], dog: Int, parent: Int) -> Bool {
 // The entries that a dog's report warns of, under this gene.
 pub fn warned_of(entries: [Entry], dog: Int, gene: Gene) -> List<Entry> {
   trusted = undisputed(entries)
-  entries.filter(
-    entry => not trusted.has(entry)
-      and not ruled_out_by(entry, gene).is_empty()
-      and (entry.dog == dog
-        or has_parent(entries, dog, entry.dog)
-        or has_parent(entries, entry.dog, dog))
+  unused =
+    entries.filter(entry => not trusted.has(entry) and not ruled_out_by(entry, gene).is_empty())
+  has_own = unused.any(entry => entry.dog == dog)
+  unused.filter(
+    entry => entry.dog == dog
+      or has_parent(entries, dog, entry.dog)
+      or has_parent(entries, entry.dog, dog)
+      or (has_own and descends_from(entries, entry.dog, dog))
   )
 }
 
@@ -236,8 +238,10 @@ pub fn warning_text(entries: [Entry], dog: Int, gene: Gene, entry: Entry) -> Tex
   (name, is_male) = ("Dog {entry.dog}", entry.dog % 2 == 0)
   kin = if has_parent(entries, dog, entry.dog) {
     if is_male { "sire" } else { "dam" }
-  } else {
+  } else if has_parent(entries, entry.dog, dog) {
     "puppy"
+  } else {
+    "descendant"
   }
 
   is_what = match ruled_out_by(entry, gene) {
@@ -268,7 +272,7 @@ pub fn summary_ending(entries: [Entry], dog: Int, gene: Gene) -> List<Text> {
     )
   if not has_notice { return [] }
 
-  shown = warned.filter(entry => not has_parent(entries, entry.dog, dog))
+  shown = warned.filter(entry => entry.dog == dog or has_parent(entries, dog, entry.dog))
   ["Some records are in dispute, and weren't used."]
     + shown.map(entry => warning_text(entries, dog, gene, entry))
 }

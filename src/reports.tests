@@ -305,7 +305,7 @@ test "a coat that's in dispute is warned of under each trait that it says someth
 
 test "each report words its warnings, and ends its summary, as the model does" {
   set_time_limit(2m)
-  var rng = random.new(5), of_puppies = 0, bare_notices = 0
+  var rng = random.new(5), of_puppies = 0, of_descendants = 0, bare_notices = 0
   for _ in 0..400 {
     entries = kennels.random_entries(edit rng)
     (relatives, dog) = (Family(kennels.rows_of(entries)), rng.below(model.dog_count))
@@ -321,11 +321,37 @@ test "each report words its warnings, and ends its summary, as the model does" {
       (opening, ending) = (calm.traits[nth].summary, model.summary_ending(entries, dog, gene))
       expect not opening.contains(notice) and each.summary == ([opening] + ending).join(" ")
       of_puppies += texts.count(text => text.contains("puppy"))
+      of_descendants += texts.count(text => text.contains("descendant"))
       if texts.is_empty() and not ending.is_empty() { bare_notices += 1 }
     }
   }
 
-  expect of_puppies >= 50 and bare_notices >= 20
+  expect of_puppies >= 50 and of_descendants >= 10 and bare_notices >= 20
+}
+
+// This knows nothing of which relatives a report looks at.
+test "a dog whose own record is contradicted is warned of what contradicts it, however far down" {
+  set_time_limit(2m)
+  var rng = random.new(10), far_ones = 0
+  for _ in 0..2_000 {
+    entries = kennels.random_entries(edit rng)
+    relatives = Family(kennels.rows_of(entries))
+    for dispute in model.disputes(entries) {
+      found = dispute.named.filter(entry => entry.fact is not :parent(_))
+      against = found.filter(entry => entry.dog == dispute.dog)
+      for own in found {
+        warnings = report_on(relatives, own.dog + 1).traits[Int(dispute.gene)].warnings
+        for entry in against {
+          expect warnings.count(warning => warning.record_ids == [entry.id]) == 1
+        }
+
+        is_near = entries.any(entry => entry.dog == dispute.dog and entry.names(own.dog))
+        if not is_near { far_ones += 1 }
+      }
+    }
+  }
+
+  expect far_ones >= 50
 }
 
 test "a sire's undisputed result gets no warning when only his link is set aside, but a notice" {
