@@ -12,7 +12,7 @@ None.
 6. Only a laboratory records a test, and only a dog's breeder records its parents and looks. Only a record's author, or staff, can withdraw it.
 7. A dog has at most one sire and one dam, and is never its own ancestor.
 8. Once a token has been replaced, no write that's sent with it is saved, even one that had begun.
-9. A standing test, coat or observation of a dog, its parent or its puppy is never left out in silence: under each trait that it says something of, it's either used or warned of. When only the link is in dispute, there's no warning, and the relative's result counts as used, in its own report.
+9. A standing test, coat or observation of a dog, its parent or its puppy is never left out in silence: under each trait that it says something of, it's either used or warned of. When only the link is in dispute, there's no warning, and the relative's result counts as used, in its own report. Under a trait that warns of one of the dog's own records, the same goes for all of its descendants.
 10. Only a record that's in dispute is warned of, and no verdict rests on it.
 11. A new dog, account, trait or color never has a name with a control character (U+0000 to U+001F, U+007F to U+009F), a line or paragraph separator (U+2028, U+2029) or a direction control (U+202A to U+202E, U+2066 to U+2069). A request for one gets 400, with `field` "name".
 12. A mating is called safe only when the evidence rules out an affected puppy.
@@ -30,7 +30,7 @@ None.
 - A contradiction is listed at the dog whose own records disagree with each other or with its parents. It names the records that disagree, back to the nearest ancestors with a record of their own. For a parent, it names both its own records and its descent, so that neither can still call it clear.
 - A record that's contradicted still counts against other records, since it may be the true one. So one wrong record can be in a contradiction at its dog, and in more at that dog's descendants.
 - Setting a record aside can leave a relative undetermined, and withdrawing a wrong one can bring a verdict back.
-- Any standing parent record makes two dogs parent and puppy for a warning, even one that's set aside.
+- Any standing parent record makes two dogs parent and puppy for a warning, and counts for descent, even one that's set aside.
 - A laboratory may test anyone's dog, and a dog may have any number of tests and observations. A newer one doesn't replace an older one.
 - A breeder may name any dog as a parent, and its owner needn't agree.
 - To change a dog's sire, dam or coat, withdraw the one on record first. A sire has to be male, and a dam female.

@@ -43,9 +43,9 @@ A family needs no account for that last request. Its reply has this for PRA:
 
 If a dog may or may not be clear, its summary names each parent that isn't known to be. Where the parent's own report rules out clear, it says "The dam, Bea, is a carrier." or "The dam, Bea, is a carrier or affected." That parent's own reasoning then follows the dog's, the sire's first, without repeats.
 
-Records that contradict each other are set aside, and no verdict rests on them. A trait's `warnings` has each such test, coat or observation that says something of the trait, and is about the dog, or a parent or a puppy of its. They're in order of id and have the form of the reasoning, as in "In dispute: Pip's sire Rex is clear, since a test by Genelab says so."
+Records that contradict each other are set aside, and no verdict rests on them. A trait's `warnings` has each such test, coat or observation that says something of the trait, and is about the dog, or a parent or a puppy of its. If one is about the dog itself, it also has those about its further descendants, as in "In dispute: Tom's descendant Tot is affected, since a test by Genelab says so." They're in order of id and have the form of the reasoning, as in "In dispute: Pip's sire Rex is clear, since a test by Genelab says so."
 
-The summary adds "Some records are in dispute, and weren't used." if the trait has a warning, or if `set_aside` has a parent record or one about the trait. It then repeats the warnings, except for those about puppies.
+The summary adds "Some records are in dispute, and weren't used." if the trait has a warning, or if `set_aside` has a parent record or one about the trait. It then repeats the warnings, except for those about puppies and further descendants.
 
 ## Planning a mating
 Anyone can ask about a sire and a dam, related or not, and nothing is stored. Say that Ann thinks of mating Pip with a carrier:
@@ -135,7 +135,7 @@ Proved of a dog's report (src/reports.stet, src/across_reports.stet and src/fami
 - A dog is never called clear while a record says that it has a copy, or that a parent or a puppy of its is affected. Two parents are never both called clear while a record says that their puppy has a copy. This counts the records that are set aside, but doesn't reach to further relatives.
 - Withdrawing a test brings back every state that it ruled out, unless other records that agree with each other still rule that state out.
 - `set_aside` has exactly the records that are set aside and that name the dog or are about its ancestors. So it can be empty though a dispute about a mate has changed the answer.
-- A trait has one warning, with the right record and dog, for each record that's set aside, says something of the trait, and is about the dog, or a parent or a puppy of its. It has no others.
+- A trait has one warning, with the right record and dog, for each record that's set aside, says something of the trait, and is about the dog, or a parent or a puppy of its. If one of those is about the dog itself, it also has one for each such record about a further descendant. It has no others.
 - If a report lists a state that one of the dog's own records rules out, it warns of that record.
 - If a report says that a dog could be clear while a record says that its parent or puppy is affected, it either warns of that record or has the link between the two in `set_aside`.
 

@@ -84,10 +84,10 @@ fn Disputes.new(relatives: Family, mating: Mating, disputed: Set<Int>) -> Disput
   Disputes { sire, dam, set_aside: relatives.rows.records.filter(record => listed.has(record.id)) }
 }
 
-fn Disputes.warnings(self, relatives: Family, mates: Mates, trait_id: Int) -> List<Sentence> {
-  his = @sire.warnings(relatives, mates.sire, trait_id)
+fn Disputes.warnings(self, relatives: Family, mating: Mating, trait_id: Int) -> List<Sentence> {
+  his = @sire.warnings(relatives, mating.sire_id, trait_id)
   warned_of = Set.of(his.map(warning => warning.record_ids))
-  hers = @dam.warnings(relatives, mates.dam, trait_id)
+  hers = @dam.warnings(relatives, mating.dam_id, trait_id)
   his + hers.filter(warning => not warned_of.has(warning.record_ids))
 }
 
@@ -251,7 +251,7 @@ fn plan_trait(
   // So `explain_pairs` is never given evidence that contradicts itself.
   proof arrangement.agreement_carries_over(arranged)
 
-  warnings = disputes.warnings(relatives, mates, trait_id)
+  warnings = disputes.warnings(relatives, mating, trait_id)
   summary = wording.mating_summary(relatives, mates, pairs) + wording.caveat(
     relatives,
     trait_id,

@@ -90,12 +90,55 @@ proof fn exact_report_does_no_harm(
   facts.fewer_records_fit(colors, records, facts.without(records, disputed), told.trait_id)
 }
 
-// The disputed records that are about the dog, or a parent or a puppy of its.
+// The record is about the dog, or a parent or a puppy of its.
+spec fn is_close(records: [Record], dog_id: Int, record: Record) -> Bool {
+  record.dog_id == dog_id or are_parent_and_puppy(records, dog_id, record.dog_id)
+}
+
 spec fn close_among(records: [Record], disputed: Set<Int>, dog_id: Int) -> [Record] {
+  records.filter(record => disputed.has(record.id) and is_close(records, dog_id, record))
+}
+
+// `dog` is the ancestor itself, or one of its descendants.
+spec fn descends_from(parents: [Parents], dog: Int, ancestor: Int) -> Bool {
+  decreases max(dog, 0)
+
+  own = parents.get(dog) else return false
+  dog == ancestor
+    or (own.sire is some(sire)
+      and sire.parent < dog
+      and descends_from(parents, sire.parent, ancestor))
+    or (own.dam is some(dam) and dam.parent < dog and descends_from(parents, dam.parent, ancestor))
+}
+
+spec fn is_descendant(relatives: Family, dog_id: Int, other_id: Int) -> Bool {
+  dog = relatives.positions.get(dog_id) else return false
+  other = relatives.positions.get(other_id) else return false
+  descends_from(relatives.parents, other, dog)
+}
+
+spec fn close_or_below(relatives: Family, disputed: Set<Int>, dog_id: Int) -> [Record] {
+  records = relatives.rows.records
   records.filter(
     record => disputed.has(record.id)
-      and (record.dog_id == dog_id or are_parent_and_puppy(records, dog_id, record.dog_id))
+      and (is_close(records, dog_id, record) or is_descendant(relatives, dog_id, record.dog_id))
   )
+}
+
+// Warnings reach past the dog's puppies only if one of its own records is warned of.
+spec fn in_reach(relatives: Family, disputed: Set<Int>, dog_id: Int, trait_id: Int) -> [Record] {
+  rows = relatives.rows
+  is_doubted = any record in rows.records {
+    disputed.has(record.id)
+      and record.dog_id == dog_id
+      and facts.speaks_of(rows.colors, record, trait_id)
+  }
+
+  if is_doubted {
+    close_or_below(relatives, disputed, dog_id)
+  } else {
+    close_among(rows.records, disputed, dog_id)
+  }
 }
 
 // It has one warning for each of these records that speaks of its trait, in order, and no others.
@@ -131,6 +174,43 @@ spec fn TraitReport.hides_nothing(
   }
 }
 
+spec fn TraitReport.warns_of_each(self, colors: [Color], records: [Record]) -> Bool {
+  every record in records {
+    if facts.speaks_of(colors, record, @trait_id) { @warns_of(record) }
+  }
+}
+
+proof fn close_records_are_warned_of(
+  told: TraitReport,
+  relatives: Family,
+  disputed: Set<Int>,
+  dog_id: Int,
+) {
+  spec rows = relatives.rows
+  spec reached = in_reach(relatives, disputed, dog_id, told.trait_id)
+
+  require told.warns_of_just(rows.colors, reached)
+
+  claim told.warns_of_each(rows.colors, close_among(rows.records, disputed, dog_id))
+
+  prove told.warns_of_each(rows.colors, reached)
+  prove every record in close_among(rows.records, disputed, dog_id) { reached.has(record) }
+}
+
+// `set_aside` has each disputed parent record that names the dog.
+spec fn has_own_links(
+  set_aside: [Record],
+  records: [Record],
+  disputed: Set<Int>,
+  dog_id: Int,
+) -> Bool {
+  every record in records {
+    is_own_link =
+      record.parent_id is some(parent_id) and (record.dog_id == dog_id or parent_id == dog_id)
+    if disputed.has(record.id) and is_own_link { set_aside.has(record) }
+  }
+}
+
 proof fn warned_report_hides_nothing(
   told: TraitReport,
   colors: [Color],
@@ -140,12 +220,8 @@ proof fn warned_report_hides_nothing(
   dog_id: Int,
 ) {
   require told.follows_from(colors, facts.without(records, disputed), dog_id)
-  require told.warns_of_just(colors, close_among(records, disputed, dog_id))
-  require every record in records {
-    is_own_link =
-      record.parent_id is some(parent_id) and (record.dog_id == dog_id or parent_id == dog_id)
-    if disputed.has(record.id) and is_own_link { set_aside.has(record) }
-  }
+  require told.warns_of_each(colors, close_among(records, disputed, dog_id))
+  require has_own_links(set_aside, records, disputed, dog_id)
 
   claim told.hides_nothing(colors, records, set_aside, dog_id)
 }
@@ -170,7 +246,10 @@ pub fn report_on(relatives: Family, dog_id: Int) -> Report {
   claim every told in result.traits { told.does_no_harm(rows.colors, rows.records, dog_id) }
 
   claim every told in result.traits {
-    told.warns_of_just(rows.colors, close_among(rows.records, relatives.disputed_records(), dog_id))
+    told.warns_of_just(
+      rows.colors,
+      in_reach(relatives, relatives.disputed_records(), dog_id, told.trait_id),
+    )
   }
 
   claim every told in result.traits {
@@ -209,6 +288,7 @@ pub fn report_on(relatives: Family, dog_id: Int) -> Report {
   prove every told in traits {
     told.hides_nothing(rows.colors, rows.records, left_out.set_aside, dog_id)
   } by {
+    close_records_are_warned_of(told, relatives, disputed, dog_id)
     warned_report_hides_nothing(
       told, rows.colors, rows.records, disputed, left_out.set_aside, dog_id,
     )
@@ -218,17 +298,38 @@ pub fn report_on(relatives: Family, dog_id: Int) -> Report {
 }
 
 // The disputed records that a dog's report lists, and those that it may warn of.
-pub data LeftOut { set_aside: List<Record>, close: List<Record> }
+pub data LeftOut { set_aside: List<Record>, close: List<Record>, close_or_below: List<Record> }
 
 pub fn LeftOut.new(relatives: Family, dog_id: Int, disputed: Set<Int>) -> LeftOut {
+  spec rows = relatives.rows
+  claim result.close == close_among(rows.records, disputed, dog_id)
+  claim result.close_or_below == close_or_below(relatives, disputed, dog_id)
+  claim every record: Record {
+    result.set_aside.has(record)
+      == (rows.records.has(record)
+        and disputed.has(record.id)
+        and is_near(relatives, dog_id, record)
+        and facts.bears_on(rows.colors, record, rows.only_trait))
+  }
+
+  claim has_own_links(result.set_aside, rows.records, disputed, dog_id)
+
   LeftOut {
     set_aside: disputed_near(relatives, dog_id, disputed),
     close: disputed_close(relatives, dog_id, disputed),
+    close_or_below: disputed_close_or_below(relatives, dog_id, disputed),
   }
 }
 
-pub fn LeftOut.warnings(self, relatives: Family, dog: Size, trait_id: Int) -> List<Sentence> {
-  @close
+// Whether one of the dog's own records about this trait is in dispute.
+pub fn LeftOut.doubts_own(self, relatives: Family, dog_id: Int, trait_id: Int) -> Bool {
+  @close.any(record => record.dog_id == dog_id and relatives.range_in(record, trait_id) is not none)
+}
+
+pub fn LeftOut.warnings(self, relatives: Family, dog_id: Int, trait_id: Int) -> List<Sentence> {
+  dog = relatives.position_of(dog_id)
+  records = if @doubts_own(relatives, dog_id, trait_id) { @close_or_below[..] } else { @close[..] }
+  records
     .filter(record => relatives.range_in(record, trait_id) is not none)
     .map(record => wording.warning(relatives, dog, trait_id, record))
 }
@@ -246,9 +347,11 @@ fn report_on_trait(
   proved require arrangement.are_distinct(relatives.positions, parents.size)
   proved require arrangement.are_links_of(trusted, relatives.positions, parents)
   proved require facts.agree(colors, trusted, about.id.value)
+  proved require left_out.close == close_among(relatives.rows.records, disputed, dog_id)
+  proved require left_out.close_or_below == close_or_below(relatives, disputed, dog_id)
   claim result.trait_id == about.id.value and result.name == about.name
   claim result.follows_from(colors, trusted, dog_id)
-  claim result.warns_of_just(colors, left_out.close)
+  claim result.warns_of_just(colors, in_reach(relatives, disputed, dog_id, about.id.value))
 
   (dog, trait_id) = (relatives.position_of(dog_id), about.id.value)
   findings = relatives.findings_without(disputed, trait_id)
@@ -272,10 +375,10 @@ fn report_on_trait(
   // So `explain` is never given evidence that contradicts itself.
   proof arrangement.agreement_carries_over(arranged)
 
-  warnings = left_out.warnings(relatives, dog, trait_id)
+  warnings = left_out.warnings(relatives, dog_id, trait_id)
   carrying = deduction.carrying_parents(evidence, dog, conclusion.could_be)
 
-  // The summary leaves out the warnings about puppies, since a stud may have hundreds.
+  // The summary leaves out the warnings about descendants, since a stud may have hundreds.
   TraitReport {
     trait_id,
     name: about.name,
@@ -286,7 +389,7 @@ fn report_on_trait(
       trait_id,
       left_out.set_aside,
       warnings,
-      id => relatives.kin_of(dog, id) != :puppy,
+      id => relatives.kin_of(dog, id) is some(:itself | :sire | :dam),
     ),
     reasoning: wording.sentences(
       relatives,
@@ -364,11 +467,47 @@ fn disputed_close(relatives: Family, dog_id: Int, disputed: Set<Int>) -> List<Re
   dog = relatives.position_of(dog_id)
   prove every record in relatives.rows.records {
     (relatives.kin_of(dog, record.dog_id) is not none)
-      == (record.dog_id == dog_id
-        or are_parent_and_puppy(relatives.rows.records, dog_id, record.dog_id))
+      == is_close(relatives.rows.records, dog_id, record)
   }
 
   relatives.rows.records.filter(
     record => disputed.has(record.id) and relatives.kin_of(dog, record.dog_id) is not none
+  )
+}
+
+// For each position, whether it's the dog's or a descendant's.
+fn progeny_of(relatives: Family, dog: Size) -> List<Bool> {
+  claim result.size == relatives.parents.size
+  claim every other, is_in in result { is_in == descends_from(relatives.parents, other, dog) }
+
+  var progeny = List<Bool>()
+  for each, own in relatives.parents {
+    invariant progeny.size == each
+    invariant every other, is_in in progeny {
+      is_in == descends_from(relatives.parents, other, dog)
+    }
+
+    is_by_sire = own.sire is some(sire) and progeny[sire.parent]
+    is_by_dam = own.dam is some(dam) and progeny[dam.parent]
+    progeny.push(each == dog or is_by_sire or is_by_dam)
+  }
+
+  progeny
+}
+
+fn disputed_close_or_below(relatives: Family, dog_id: Int, disputed: Set<Int>) -> List<Record> {
+  claim result == close_or_below(relatives, disputed, dog_id)
+
+  dog = relatives.position_of(dog_id)
+  prove every record in relatives.rows.records {
+    (relatives.kin_of(dog, record.dog_id) is not none)
+      == is_close(relatives.rows.records, dog_id, record)
+  }
+
+  progeny = progeny_of(relatives, dog)
+  relatives.rows.records.filter(
+    record => disputed.has(record.id)
+      and (progeny[relatives.position_of(record.dog_id)]
+        or relatives.kin_of(dog, record.dog_id) is not none)
   )
 }

@@ -93,13 +93,19 @@ pub fn sentences(relatives: Family, steps: [Step]) -> List<Sentence> {
   })
 }
 
-// Warns, in this dog's report, of a disputed record that's about its kin and speaks of the trait.
+// Warns, in this dog's report, of a disputed record that speaks of the trait. It has to be about
+// the dog, a parent or a descendant.
 pub fn warning(relatives: Family, dog: Size, trait_id: Int, record: Record) -> Sentence {
   claim result.dog_id == record.dog_id and result.record_ids == [record.id]
 
-  kin = relatives.kin_of(dog, record.dog_id) else panic("it's about the dog, a parent or a puppy")
+  kin = relatives.kin_of(dog, record.dog_id)
   range = relatives.range_in(record, trait_id) else panic("it speaks of the trait")
-  whose = if kin == :itself { "" } else { "{relatives.dog(dog).name}'s {kin.name} " }
+  whose = if kin == :itself {
+    ""
+  } else {
+    "{relatives.dog(dog).name}'s {kin?.name else "descendant"} "
+  }
+
   step = Step { dog: relatives.position_of(record.dog_id), range, reason: :recorded(record.id) }
   Sentence {
     dog_id: record.dog_id,
