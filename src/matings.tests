@@ -291,6 +291,30 @@ test "a mating is no longer safe once the sire's clear test is in dispute" {
   })
 }
 
+test "a breeder is told that a new test may not count while the dog's own records disagree" {
+  with_server(() => {
+    kennel = open_kennel()
+    (rex, max) = (kennel.add("Rex", :male, :carrier), kennel.add("Max", :male, :clear))
+    zoe = kennel.add("Zoe", :female)
+    (clear, _) = (kennel.tested(zoe, :clear), kennel.tested(zoe, :carrier))
+    ending = "{notice} In dispute: Zoe is clear, since a test by Genelab says so. "
+      + "In dispute: Zoe is a carrier, since a test by Genelab says so."
+
+    told = plan(rex, zoe)
+    expect told.outlook == :unknown and told.test_next == [zoe]
+    expect told.summary
+      == "Each puppy of Rex and Zoe has a 0% to 50% chance of being affected. Test Zoe next. "
+        + "A new test of Zoe may not count until the wrong record is withdrawn. {ending}"
+
+    with_max = plan(max, zoe)
+    expect with_max.outlook == :safe
+    expect with_max.summary == "No puppy of Max and Zoe can be affected. {ending}"
+
+    expect kennel.lab.delete("/records/{clear}").status() == 204
+    expect plan(rex, zoe).summary == "Each puppy of Rex and Zoe has a 25% chance of being affected."
+  })
+}
+
 test "a record that both dogs' reports warn of is warned of once, in the sire's words" {
   with_server(() => {
     kennel = open_kennel()
