@@ -485,7 +485,7 @@ fn plan_among(rows: Rows, sire: Int, dam: Int) -> Plan {
 
 test "each plan agrees with the model, and with the report on a new puppy" {
   set_time_limit(2m)
-  var rng = random.new(6), linked = 0, warned = 0
+  var rng = random.new(6), linked = 0, warned = 0, cautioned = [0, 0, 0]
   for _ in 0..600 {
     // Some have few findings, which leaves more to be ruled out only together.
     is_thin = rng.below(2) == 0
@@ -525,10 +525,11 @@ test "each plan agrees with the model, and with the report on a new puppy" {
       }
 
       if not told.warnings.is_empty() { warned += 1 }
+      if told.outlook == :unknown { cautioned[told.summary.count("A new test of")] += 1 }
     }
   }
 
-  expect linked >= 50 and warned >= 50
+  expect linked >= 50 and warned >= 50 and cautioned.all(count => count >= 20)
 }
 
 // Which of two families the dog is in. Their ids are mixed together.

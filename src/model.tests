@@ -348,6 +348,12 @@ pub fn mating_summary(entries: [Entry], sire: Int, dam: Int, gene: Gene) -> Text
     else => {}
   }
 
+  for dog in to_test(sire, dam, among) {
+    if warned_of(entries, dog, gene).any(entry => entry.dog == dog) {
+      said.push("A new test of Dog {dog} may not count until the wrong record is withdrawn.")
+    }
+  }
+
   if [sire, dam].any(dog => not summary_ending(entries, dog, gene).is_empty()) {
     said.push("Some records are in dispute, and weren't used.")
     for (entry, text) in mating_warnings(entries, sire, dam, gene) {
