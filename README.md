@@ -73,7 +73,7 @@ The reply has the `sire`, the `dam`, the records in either's `set_aside`, and `t
 - `pairs` has the states that the two could be in together, by the records that aren't set aside.
 - `chances` has the least and the most over those pairs, in percent. Nothing is assumed about how common a trait is.
 - `outlook` is `safe` if no pair can have an affected puppy, `at_risk` if every pair can, and otherwise `unknown`.
-- `test_next` is empty unless the outlook is unknown. Then it has each dog whose state, once known, would settle it, or both if neither's would. A new test may not help while the dog's records are in dispute, since it can be set aside too. Have the wrong record withdrawn first.
+- `test_next` is empty unless the outlook is unknown. Then it has each dog whose state, once known, would settle it, or both if neither's would. A new test can be set aside too while the dog's own records are in dispute. So for each of these dogs whose report warns of one of its own, the summary adds "A new test of Zoe may not count until the wrong record is withdrawn."
 - `reasoning` has the sire's own and then the dam's, without repeats. It then explains each pair that's ruled out only together, as in "Sam and Ivy can't both be clear, since their puppy Pip has a copy of the trait, which must have come from one of them."
 - `warnings` has the sire's own and then the dam's, with one for each record. If either's own summary says that some records are in dispute, so does this one, and it repeats the warnings about the two themselves.
 

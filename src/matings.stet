@@ -252,7 +252,7 @@ fn plan_trait(
   proof arrangement.agreement_carries_over(arranged)
 
   warnings = disputes.warnings(relatives, mating, trait_id)
-  summary = wording.mating_summary(relatives, mates, pairs) + wording.caveat(
+  summary = wording.mating_summary(relatives, mates, pairs, warnings) + wording.caveat(
     relatives,
     trait_id,
     disputes.set_aside,

@@ -283,7 +283,8 @@ test "a mating is no longer safe once the sire's clear test is in dispute" {
     expect texts(told.warnings)
       == [of_max, "In dispute: Max's puppy Tot is affected, since a test by Genelab says so."]
     expect told.summary
-      == "Each puppy of Max and Bea has a 0% to 50% chance of being affected. Test Max next. {notice} {of_max}"
+      == "Each puppy of Max and Bea has a 0% to 50% chance of being affected. Test Max next. "
+        + "A new test of Max may not count until the wrong record is withdrawn. {notice} {of_max}"
     expect set_aside(max, bea) == [tested, link]
 
     of_brown = plan(max, bea, brown)

@@ -322,7 +322,7 @@ pub fn LeftOut.new(relatives: Family, dog_id: Int, disputed: Set<Int>) -> LeftOu
 }
 
 // Whether one of the dog's own records about this trait is in dispute.
-pub fn LeftOut.doubts_own(self, relatives: Family, dog_id: Int, trait_id: Int) -> Bool {
+fn LeftOut.doubts_own(self, relatives: Family, dog_id: Int, trait_id: Int) -> Bool {
   @close.any(record => record.dog_id == dog_id and relatives.range_in(record, trait_id) is not none)
 }
 

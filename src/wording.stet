@@ -247,14 +247,32 @@ pub fn mating_sentences(relatives: Family, mates: Mates, grounds: Grounds) -> Li
     + grounds.exclusions.map(each => ruling_out(relatives, mates, each))
 }
 
-pub fn mating_summary(relatives: Family, mates: Mates, pairs: [Pair]) -> Text {
+pub fn mating_summary(
+  relatives: Family,
+  mates: Mates,
+  pairs: [Pair],
+  warnings: [Sentence],
+) -> Text {
   both = names_of(relatives, mates)
   if odds.outlook(pairs) == :safe { return "No puppy of {both} can be affected." }
 
   risk = odds.chances(pairs).affected
   chance = if risk.least == risk.most { "{risk.most}%" } else { "{risk.least}% to {risk.most}%" }
   to_test = odds.test_next(pairs)
-    .map(mate => relatives.dog(if mate == :sire { mates.sire } else { mates.dam }).name)
-  advice = if to_test.is_empty() { "" } else { " Test {to_test.join(" or ")} next." }
-  "Each puppy of {both} has a {chance} chance of being affected.{advice}"
+    .map(mate => relatives.dog(if mate == :sire { mates.sire } else { mates.dam }))
+  "Each puppy of {both} has a {chance} chance of being affected.{advice(to_test, warnings)}"
+}
+
+// A new test of a dog whose own record is warned of may only join that dispute.
+fn advice(to_test: [read Dog], warnings: [Sentence]) -> Text {
+  if to_test.is_empty() { return "" }
+
+  var text = " Test {to_test.map(dog => dog.name).join(" or ")} next."
+  for dog in to_test {
+    if warnings.any(each => each.dog_id == dog.id.value) {
+      text.add(" A new test of {dog.name} may not count until the wrong record is withdrawn.")
+    }
+  }
+
+  text
 }
