@@ -5,58 +5,15 @@ Every dog is related to every other, so each report has to read them all. The ro
 psql, since there are too many to send one at a time.
 """
 import json
-import os
-import subprocess
 import sys
 import time
-import urllib.error
-import urllib.request
 from concurrent.futures import ThreadPoolExecutor
+
+from serving import call, ok, run_sql, server
 
 DOGS = int(sys.argv[1]) if len(sys.argv) > 1 else 50_000
 GENERATION = 2_000
 TRAITS = 50
-ADMIN = "the admin's token for this script"
-
-
-def call(method, path, body=None, token=None):
-    headers = {"content-type": "application/json"}
-    if token:
-        headers["authorization"] = f"Bearer {token}"
-    data = None if body is None else json.dumps(body).encode()
-    request = urllib.request.Request(os.environ["URL"] + path, data, headers, method=method)
-    try:
-        with urllib.request.urlopen(request, timeout=100) as reply:
-            return reply.status, json.loads(reply.read() or "null")
-    except urllib.error.HTTPError as refusal:
-        return refusal.code, refusal.read()
-
-
-def ok(method, path, body=None, token=None):
-    began = time.time()
-    status, reply = call(method, path, body, token)
-    print(f"{method} {path}: {status} in {time.time() - began:.2f} s", flush=True)
-    assert status < 300, reply
-    return reply
-
-
-def add_account(name, role):
-    account = ok("POST", "/accounts", {"name": name, "role": role}, ADMIN)
-    return ok("POST", f"/accounts/{account['id']}/token", token=ADMIN)["token"]
-
-
-def wait_until_up():
-    for _ in range(600):
-        try:
-            return urllib.request.urlopen(os.environ["URL"] + "/healthz").close()
-        except OSError:
-            time.sleep(0.1)
-    sys.exit("the server didn't start")
-
-
-def run_sql(statements):
-    subprocess.run(["psql", "-q", "-o", os.devnull, "-v", "ON_ERROR_STOP=1", os.environ["DATABASE_URL"]],
-                   input=statements, text=True, check=True)
 
 
 def add_breed():
@@ -264,10 +221,7 @@ def check_a_closed_colony(breeder):
         assert plan["pairs"] == [{"sire": one, "dam": other} for one in sire["could_be"] for other in dam["could_be"]]
 
 
-server = subprocess.Popen([os.environ["PROGRAM"]], env={**os.environ, "ADMIN_TOKEN": ADMIN})
-try:
-    wait_until_up()
-    breeder, lab = add_account("Ann", "breeder"), add_account("Genelab", "laboratory")
+with server() as (breeder, lab):
     add_breed()
     check_answers(breeder, lab)
     check_a_mating()
@@ -279,6 +233,3 @@ try:
     check_a_panel(breeder)
     check_a_disputed_stud()
     check_a_closed_colony(breeder)
-finally:
-    server.terminate()
-    server.wait()
