@@ -1,0 +1,87 @@
+#!/usr/bin/env python3
+"""Checks that replies stay quick when Postgres's statistics say little or nothing of a family.
+
+A statement takes no time in a Stet test, so only the built server can show a bad plan.
+"""
+import time
+from concurrent.futures import ThreadPoolExecutor
+
+from serving import ok, run_sql, server
+
+GENERATION = 2_000
+
+
+def add_dogs(first, last):
+    """Odd dogs are male."""
+    return f"""
+        insert into dog (id, breeder_id, name, sex)
+          select n, 2, 'dog ' || n, case n % 2 when 1 then 'male' else 'female' end
+          from generate_series({first}, {last}) n;"""
+
+
+def add_litter():
+    """Dogs 1 and 2, and their 28 puppies."""
+    return add_dogs(1, 30) + """
+        insert into record (dog_id, author_id, kind, parent_id)
+          select n, 2, kind, parent from generate_series(3, 30) n, (values ('sire', 1), ('dam', 2)) role (kind, parent);"""
+
+
+def add_breed(first, last):
+    """`first` has to be odd. Each dog's parents are drawn from the generation before."""
+    mate = f"{first} + ((n - {first}) / {GENERATION} - 1) * {GENERATION} + floor(random() * {GENERATION // 2}) * 2"
+    return add_dogs(first, last) + f"""
+        select setseed(0.5);
+        insert into record (dog_id, author_id, kind, parent_id)
+          select n, 2, kind, {mate} + side
+          from generate_series({first + GENERATION}, {last}) n, (values ('sire', 0), ('dam', 1)) role (kind, side)
+          order by n;"""
+
+
+def add_stud(first, last):
+    """`first` is the sire of all the rest."""
+    return add_dogs(first, last) + f"""
+        insert into record (dog_id, author_id, kind, parent_id)
+          select n, 2, 'sire', {first} from generate_series({first + 1}, {last}) n;"""
+
+
+def load(statements):
+    run_sql("set default_transaction_isolation = serializable;" + statements)
+
+
+def start_with(statements):
+    """Leaves only these rows, with statistics on them."""
+    load("truncate record, dog;" + statements + "analyze")
+
+
+def get_quickly(path, token=None):
+    """It should take a second or so. The limit leaves room for a busy machine."""
+    began = time.time()
+    reply = ok("GET", path, token=token)
+    assert time.time() - began < 10, path
+    return reply
+
+
+def expect_undetermined(dogs):
+    with ThreadPoolExecutor(len(dogs)) as crowd:
+        for report in crowd.map(lambda dog: get_quickly(f"/dogs/{dog}/traits"), dogs):
+            assert [each["verdict"] for each in report["traits"]] == ["undetermined"]
+
+
+def check_a_young_registry():
+    start_with(add_litter())
+    load(add_breed(31, 50_030))
+    expect_undetermined([50_030, 50_029, 50_028, 50_027, 3])
+
+
+def check_a_lone_stud():
+    start_with(add_stud(1, 20_001))
+    expect_undetermined([20_001])
+
+
+with server():
+    run_sql("""
+        alter table record set (autovacuum_enabled = false);
+        alter table dog set (autovacuum_enabled = false);
+        insert into trait (name, is_visible) values ('PRA', false)""")
+    check_a_young_registry()
+    check_a_lone_stud()
