@@ -50,7 +50,7 @@ def load(statements):
 
 def start_with(statements):
     """Leaves only these rows, with statistics on them."""
-    load("truncate record, dog;" + statements + "analyze")
+    load("truncate record, dog;" + statements + "analyze record, dog")
 
 
 def get_quickly(path, token=None):
@@ -78,10 +78,54 @@ def check_a_lone_stud():
     expect_undetermined([20_001])
 
 
-with server():
+def add_tests(dogs, count):
+    return f"""
+        insert into record (dog_id, author_id, kind, trait_id, result)
+          select n, 3, 'test', 1, 'carrier' from generate_series(1, {dogs}) n, generate_series(1, {count});"""
+
+
+# Each misleads Postgres in its own way about how many records match a dog, a parent or neither.
+BEGINNINGS = {
+    "one litter": add_litter(),
+    "one stud": add_stud(1, 30),
+    "no parents": add_dogs(1, 30) + add_tests(30, 10),
+    "one tested dog": add_dogs(1, 30) + add_tests(1, 300),
+    "nothing standing": add_litter() + add_tests(30, 10) + "update record set withdrawn_at = now();",
+}
+
+
+def ask_everything(sire, dam, accounts):
+    """Calls each route that reads a family."""
+    for path in [f"/dogs/{dam}/traits?", f"/matings?sire_id={sire}&dam_id={dam}&"]:
+        for query in ["", "trait_id=1"]:
+            assert len(get_quickly(path + query)["traits"]) == 1
+    assert get_quickly(f"/dogs/{dam}/contradictions")["items"] == []
+    for token in accounts:
+        assert get_quickly("/contradictions", token)["items"] == []
+
+
+def check_an_import(accounts):
+    """The server is used first, since Postgres may keep a statement's plan after five calls."""
+    for _ in range(6):
+        ask_everything(1, 2, accounts)
+    last = 30_030
+    load(add_breed(31, last) + add_tests(last, 2))
+    ask_everything(last - 1, last, accounts)
+
+
+with server() as accounts:
     run_sql("""
         alter table record set (autovacuum_enabled = false);
         alter table dog set (autovacuum_enabled = false);
         insert into trait (name, is_visible) values ('PRA', false)""")
+
+    print("with no statistics at all")
+    load(add_litter())
+    check_an_import(accounts)
+    for name, statements in BEGINNINGS.items():
+        print("with statistics on", name)
+        start_with(statements)
+        check_an_import(accounts)
+
     check_a_young_registry()
     check_a_lone_stud()
