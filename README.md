@@ -170,7 +170,7 @@ The rest is only tested:
 - That each route refuses a new name with a control character, a line break or a direction control. The database doesn't check names, so an import has to.
 - That the database refuses a loop and a second sire even when writers race.
 
-Each report reads all of the dog's relatives. With 50 traits and one test for each dog, that took half a second for a family of 50,000 dogs (test/whole_breed.py), and about five seconds for 300,000. A server works on four at once, and one that waits 20 seconds for its turn gets 503. A mating reads the relatives of both dogs, and takes its turn among the reports, under the same limits. It took one to two seconds for 50,000 dogs.
+Each report reads all of the dog's relatives. With 50 traits and one test for each dog, that took half a second for a family of 50,000 dogs (test/whole_breed.py), and about five seconds for 300,000. A server works on four at once, and one that waits 20 seconds for its turn gets 503. A mating reads the relatives of both dogs, and takes its turn among the reports, under the same limits. It took one to two seconds for 50,000 dogs. These times don't depend on Postgres's statistics, so an import needs no extra step (test/fresh_imports.py).
 
 Asking about one trait saves working out the others, and reading those that no color shows and no relative is recorded to have a copy of. With 200 traits, a report of 9 MB in 60 ms became 45 KB in 15 ms. With 600,000 tests and carriers of a tenth of the traits, 460 ms became 130. The rest have to be read, since they may put a parent in doubt. So with carriers of all 200, one trait took as long as the whole reply, or up to 15% longer.
 

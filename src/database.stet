@@ -178,5 +178,14 @@ pub Migrations is db.Schema {
           where withdrawn_at is null and (result <> 'clear' or shows)
         """,
     ),
+    // For `family.ids_in_families`, whose condition has to match. To use one_sire_and_dam, it would
+    // need one that also fits record_by_parent, all of which Postgres might then scan for each dog.
+    db.step(
+      "index_parents_by_dog",
+      """
+        create index concurrently if not exists parents_by_dog on record (dog_id)
+          where kind in ('sire', 'dam')
+        """,
+    ),
   ]
 }

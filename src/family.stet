@@ -36,16 +36,47 @@ pub fn Rows.color(self, id: Int) -> read Color {
 // The standing records that a reply about these dogs needs. Another trait matters only through the
 // parent records and coats that it puts in dispute. If no color shows it, and no record says that
 // one of them has a copy, they could all be clear. So its tests and observations needn't be read.
-fn records_needed(dog_ids: [Int], only_trait: Int?) -> sql.Rows<access.Records> {
+fn records_needed(edit tx: Tx, dog_ids: [Int], only_trait: Int?) -> sql.Rows<access.Records> {
   standing = access.standing_records().where("dog_id = any({dog_ids})")
   asked = only_trait else return standing
 
-  // Without `distinct`, Postgres may expect too many ids to hash, and search them for each record.
-  standing.where("""
-    trait_id is null or trait_id in (
-      select {asked}::bigint
-      union select unnest(shows) from {access.colors()}
-      union select distinct trait_id from {standing} where result <> 'clear' or shows)
+  trait_ids = tx.all<Int>("""
+    select id from (
+      select unnest(shows) as id from {access.colors()}
+      union select trait_id from {standing} where result <> 'clear' or shows) needed
+    where id is not null
+    """)
+  standing.where("trait_id is null or trait_id = {asked} or trait_id = any({trait_ids})")
+}
+
+// Postgres plans by statistics that an import leaves far behind, and may keep a plan that it made
+// for a few rows. So for the rest of the transaction, it has to use an index wherever it can, and
+// plan each statement for its own list of ids. That makes its estimates so high that it would
+// compile each statement too.
+fn plan_for_any_size(edit tx: Tx) {
+  _ = tx.one<Text>("""
+    select set_config('enable_seqscan', 'off', true)
+      || set_config('plan_cache_mode', 'force_custom_plan', true)
+      || set_config('jit', 'off', true)
+    """)
+}
+
+// Each lookup runs once for each dog, so it must never scan a whole index. Its conditions only fit
+// indexes that begin with the column that it looks up, and `offset 0` keeps the others out of it.
+fn ids_in_families(edit tx: Tx, dog_ids: [Int]) -> List<Int> {
+  records = access.records()
+  tx.all<Int>("""
+    with recursive family (id) as (
+      select unnest({dog_ids}::bigint[])
+      union
+      select relative.id from family, lateral (
+        select parent_id as id, withdrawn_at from {records}
+        where dog_id = family.id and kind in ('sire', 'dam')
+        union all
+        select dog_id, withdrawn_at from {records} where parent_id = family.id
+        offset 0) relative
+      where relative.withdrawn_at is null)
+    select id from family where id is not null
     """)
 }
 
@@ -56,19 +87,13 @@ fn read(edit tx: Tx, dog_ids: [Int], only_trait: Int?) -> Rows {
     none => tx.all<Trait>("select * from {access.traits()} order by id")
   }
 
-  standing = access.standing_records()
-  ids = tx.all<Int>("""
-    with recursive family (id) as (
-      select unnest({dog_ids}::bigint[])
-      union
-      select relative.id from family, lateral (
-        select parent_id as id from {standing} where dog_id = family.id and parent_id is not null
-        union all
-        select dog_id from {standing} where parent_id = family.id) relative)
-    select id from family where id is not null
-    """)
+  plan_for_any_size(edit tx)
+  ids = ids_in_families(edit tx, dog_ids)
+  needed = records_needed(edit tx, ids, only_trait)
 
-  found = tx.all<Record>("select * from {records_needed(ids, only_trait)} order by id")
+  // With `order by id`, Postgres may go through the whole table to save itself the sort.
+  var found = tx.all<Record>("select * from {needed}")
+  found.sort_by_int(record => record.id)
   author_ids = Set.of(found.map(record => record.author_id)).keys()
 
   // allow(slow-guard): no proof can see that the query left out the withdrawn records.
