@@ -1,0 +1,50 @@
+#!/usr/bin/env python3
+"""Checks an account's list of contradictions when its families are small, but together are more
+than one request has the memory for."""
+from serving import add_account, ok, run_sql, server
+
+FAMILIES = 2_000
+TRAITS = 200
+DOGS = 5 * FAMILIES
+
+
+def add_families():
+    """Family f of Bob's has the sire 5f + 1, the dam 5f + 2 and three puppies. The sire and the
+    first puppy carry two traits. Checking each of these records would take over a minute."""
+    run_sql(f"""
+        set default_transaction_isolation = serializable;
+        alter table record set (autovacuum_enabled = false), disable trigger sound_record,
+          drop constraint record_dog_id_fkey, drop constraint record_author_id_fkey, drop constraint record_trait_id_fkey;
+        insert into trait (name, is_visible) select 'trait ' || n, false from generate_series(1, {TRAITS}) n;
+        insert into dog (breeder_id, name, sex)
+          select 4, 'dog ' || n, case n % 5 when 2 then 'female' else 'male' end from generate_series(1, {DOGS}) n;
+        insert into record (dog_id, author_id, kind, parent_id)
+          select 5 * f + puppy, 4, kind, 5 * f + side
+          from generate_series(0, {FAMILIES - 1}) f, generate_series(3, 5) puppy, (values ('sire', 1), ('dam', 2)) role (kind, side);
+        insert into record (dog_id, author_id, kind, trait_id, result)
+          select n, 3, 'test', t,
+            case when n % 5 in (1, 3) and (t - 1) / 2 = (n - 1) / 5 % {TRAITS // 2} then 'carrier' else 'clear' end
+          from generate_series(1, {DOGS}) n, generate_series(1, {TRAITS}) t order by n, t""")
+
+
+def places(page):
+    return [(item["trait_id"], item["dog_id"]) for item in page["items"]]
+
+
+def check_one_contradiction(ann, bob, lab):
+    rex, tot = (ok("POST", "/dogs", {"name": name, "sex": "male"}, ann)["id"] for name in ["Rex", "Tot"])
+    ok("POST", f"/dogs/{tot}/parents", {"role": "sire", "parent_id": rex}, ann)
+    for dog, result in [(rex, "clear"), (tot, "affected")]:
+        ok("POST", f"/dogs/{dog}/tests", {"trait_id": 1, "result": result}, lab)
+
+    page = ok("GET", f"/dogs/{tot}/contradictions")
+    assert places(page) == [(1, tot)] and page.get("next") is None
+    for token, query in [(lab, ""), (lab, "?limit=1"), (ann, "")]:
+        assert ok("GET", "/contradictions" + query, token=token) == page
+    assert ok("GET", "/contradictions", token=bob) == {**page, "items": []}
+
+
+with server() as (ann, lab):
+    bob = add_account("Bob", "breeder")
+    add_families()
+    check_one_contradiction(ann, bob, lab)
