@@ -1,6 +1,8 @@
 #!/usr/bin/env python3
 """Checks an account's list of contradictions when its families are small, but together are more
 than one request has the memory for."""
+import random
+
 from serving import add_account, ok, run_sql, server
 
 FAMILIES = 2_000
@@ -42,9 +44,43 @@ def check_one_contradiction(ann, bob, lab):
     for token, query in [(lab, ""), (lab, "?limit=1"), (ann, "")]:
         assert ok("GET", "/contradictions" + query, token=token) == page
     assert ok("GET", "/contradictions", token=bob) == {**page, "items": []}
+    return places(page)
+
+
+def add_hard_cases():
+    """Every dam is made a carrier of every trait, so that no trait can be left unread. Ann's new
+    puppies join the families into groups of 40, in which she has only a few dogs. Then some of the
+    second puppies, whose tests are all clear, get one that disagrees. Returns where those are."""
+    rng = random.Random(1)
+    wrong = sorted({(rng.randint(1, TRAITS), 5 * rng.randrange(FAMILIES) + 4) for _ in range(250)})
+    first = DOGS + 100
+    run_sql(f"""
+        set default_transaction_isolation = serializable;
+        update record set result = 'carrier' where kind = 'test' and dog_id % 5 = 2 and dog_id < {DOGS};
+        insert into dog (id, breeder_id, name, sex) select {first} + f, 2, 'Kit', 'male' from generate_series(1, {FAMILIES - 1}) f;
+        insert into record (dog_id, author_id, kind, parent_id)
+          select {first} + f, 2, kind, 5 * f + side
+          from generate_series(1, {FAMILIES - 1}) f, (values ('sire', 1), ('dam', -3)) role (kind, side) where f % 40 > 0;
+        insert into record (trait_id, dog_id, author_id, kind, result)
+          select *, 3, 'test', 'carrier' from (values {", ".join(map(str, wrong))}) wrong""")
+    return wrong
+
+
+def check_pages(token, expected):
+    query = ""
+    for start in range(0, len(expected), 100):
+        page = ok("GET", "/contradictions" + query, token=token)
+        assert places(page) == expected[start:start + 100]
+        assert page["items"][-1] in ok("GET", f"/dogs/{page['items'][-1]['dog_id']}/contradictions")["items"]
+        query = f"?after={page.get('next')}"
+    assert page.get("next") is None
 
 
 with server() as (ann, lab):
     bob = add_account("Bob", "breeder")
     add_families()
-    check_one_contradiction(ann, bob, lab)
+    of_ann = check_one_contradiction(ann, bob, lab)
+    of_bob = add_hard_cases()
+    check_pages(ann, of_ann)
+    check_pages(lab, sorted(of_ann + of_bob))
+    check_pages(bob, of_bob)
