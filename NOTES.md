@@ -22,6 +22,7 @@ None.
 16. A reply about one trait never shows a test, observation or coat that says nothing of that trait.
 17. Asking about one trait changes nothing in its entry. Without `trait_id`, a reply has every trait, and all of its `set_aside`.
 18. What a summary says of a parent agrees with that parent's own report.
+19. An account's list has every contradiction that involves its dogs or records, once each, and no others.
 
 ## Other rules
 - A record that contradicts another is accepted, since it may be the true one.

@@ -175,3 +175,5 @@ Each report reads all of the dog's relatives. With 50 traits and one test for ea
 Asking about one trait saves working out the others, and reading those that no color shows and no relative is recorded to have a copy of. With 200 traits, a report of 9 MB in 60 ms became 45 KB in 15 ms. With 600,000 tests and carriers of a tenth of the traits, 460 ms became 130. The rest have to be read, since they may put a parent in doubt. So with carriers of all 200, one trait took as long as the whole reply, or up to 15% longer.
 
 A report has 512 MB, and five seconds of CPU time when the server is busy. So a family of a million records worked, but with 2.5 million, as when 50,000 dogs are each tested for 50 traits, every whole report got 507. One about a single trait took a second, with carriers of five of the others. With 300,000 dogs, one of a crowd's reports got 500. Nothing limits the reasoning's length: 25 untested generations below clear founders, with 50 traits, made a reply of 211 MB. Nor does anything limit the warnings: a stud with 5,000 puppies, each with a disputed coat that shows 50 traits, made one of 32 MB.
+
+An account's `GET /contradictions` takes one turn, and reads its families a few at a time, as they were at one moment. Each page goes through all of them. For 2,000 small families with 2 million records, that took three seconds (test/busy_laboratory.py). Two limits remain. A single family that's too large for a report's memory still makes the list get 507. And the list gets 504 after 30 seconds, including its wait for a turn: 10 million records took 16 seconds, and a million dogs took 24.

@@ -53,13 +53,18 @@ fn list_for_caller(
   wanted: Wanted,
 ) -> Page<Contradiction> {
   (id, after) = (caller.id.account_id, wanted.place())
-  family.study(
+  family.study_in_batches(
     request,
     tx => tx.all<Int>("""
       select id from {access.dogs()} where breeder_id = {id}
       union select dog_id from {access.standing_records()} where author_id = {id}
       """),
-    relatives => page_of(relatives, :account(id), after, wanted.limit),
+    Page<Contradiction> { items: [], next: none },
+    (relatives, so_far) => merged(
+      so_far,
+      page_of(relatives, :account(id), after, wanted.limit),
+      wanted.limit,
+    ),
   )
 }
 
@@ -88,6 +93,17 @@ fn Wanted.place(self) -> (Int, Int) {
 // One contradiction can cite a long line of ancestors, so a page also ends once it has this many.
 const records_in_a_full_page = 5_000
 
+fn is_full(items: [Contradiction], limit: PageSize) -> Bool {
+  items.size == limit or items.sum(item => item.records.size) >= records_in_a_full_page
+}
+
+// A full page that isn't the last.
+fn with_next(take items: List<Contradiction>) -> Page<Contradiction> {
+  last = items.last() else panic("a full page has an item")
+  next = "{last.trait_id}.{last.dog_id}"
+  Page { items, next }
+}
+
 fn page_of(
   relatives: Family,
   party: Party,
@@ -109,12 +125,7 @@ fn page_of(
         left,
         id => party.is_concerned_by(relatives, relatives.record(id)),
       ) else break
-      is_full =
-        items.size == limit or items.sum(item => item.records.size) >= records_in_a_full_page
-      if is_full and items.last() is some(last) {
-        next = "{last.trait_id}.{last.dog_id}"
-        return Page { items, next }
-      }
+      if is_full(items, limit) { return with_next(items) }
 
       steps = reasoning.explain_contradictions(evidence, survey, [left[at]])
       items.push(describe(relatives, each, relatives.dog(left[at]), steps))
@@ -123,4 +134,26 @@ fn page_of(
   }
 
   Page { items, next: none }
+}
+
+// The page for the families of two others together. If either has more, it's full, and so this one
+// ends no later.
+fn merged(
+  take one: Page<Contradiction>,
+  take other: Page<Contradiction>,
+  limit: PageSize,
+) -> Page<Contradiction> {
+  var both = take one.items, items = List<Contradiction>()
+  both.append(take other.items)
+  both.sort_by(item => (item.trait_id, item.dog_id))
+  for item in take both {
+    if is_full(items, limit) { return with_next(items) }
+    items.push(item)
+  }
+
+  if one.next is none and other.next is none {
+    Page { items, next: none }
+  } else {
+    with_next(items)
+  }
 }

@@ -94,3 +94,47 @@ test "each contradiction names just the records that the model does" {
 
   expect long_ones >= 50
 }
+
+// The start of a list that's in order, by the rule in NOTES.md.
+fn first_page(listed: [Contradiction], limit: Int) -> Page<Contradiction> {
+  var size = 0
+  while size < min(limit, listed.size) and listed[..size].sum(item => item.records.size) < 5_000 {
+    size += 1
+  }
+
+  if size == listed.size { return Page { items: listed, next: none } }
+  Page { items: listed[..size], next: "{listed[size - 1].trait_id}.{listed[size - 1].dog_id}" }
+}
+
+test "however the families are split into batches, their pages merge into the page for them all" {
+  set_time_limit(2m)
+  record = kennels.rows_of([model.Entry { id: 1, dog: 0, fact: :coat(:black) }]).records[0]
+  var rng = random.new(11), long_ones = 0
+  for _ in 0..500 {
+    var listed = List<Contradiction>(), batches = List.filled(3, List<Contradiction>())
+    for place in 0..12 {
+      if rng.below(3) == 0 { continue }
+      records = List.filled(if rng.below(5) == 0 { 2_500 } else { 1 }, record)
+      item = Contradiction {
+        trait_id: place / 4,
+        dog_id: place % 4,
+        summary: "",
+        records,
+        reasoning: [],
+      }
+
+      batches[rng.below(3)].push(item)
+      listed.push(item)
+    }
+
+    limit = PageSize(1 + rng.below(12))
+    var page = first_page([], limit)
+    for batch in batches { page = merged(page, first_page(batch, limit), limit) }
+
+    whole = first_page(listed, limit)
+    expect page.items == whole.items and page.next == whole.next
+    if page.next is not none and page.items.size < limit { long_ones += 1 }
+  }
+
+  expect long_ones >= 20
+}

@@ -80,15 +80,23 @@ fn ids_in_families(edit tx: Tx, dog_ids: [Int]) -> List<Int> {
     """)
 }
 
-// The families of these dogs, with the records that haven't been withdrawn.
-fn read(edit tx: Tx, dog_ids: [Int], only_trait: Int?) -> Rows {
-  traits: List<Trait> = match only_trait {
+fn traits_asked(edit tx: Tx, only_trait: Int?) -> List<Trait> {
+  match only_trait {
     some(id) => [catalog.named_trait(edit tx, id)]
     none => tx.all<Trait>("select * from {access.traits()} order by id")
   }
+}
 
+// The families of these dogs, with the records that haven't been withdrawn.
+fn read(edit tx: Tx, dog_ids: [Int], only_trait: Int?) -> Rows {
+  traits = traits_asked(edit tx, only_trait)
   plan_for_any_size(edit tx)
   ids = ids_in_families(edit tx, dog_ids)
+  read_whole(edit tx, ids, traits, only_trait)
+}
+
+// `ids` has to have every dog in each of its families.
+fn read_whole(edit tx: Tx, ids: [Int], take traits: List<Trait>, only_trait: Int?) -> Rows {
   needed = records_needed(edit tx, ids, only_trait)
 
   // With `order by id`, Postgres may go through the whole table to save itself the sort.
@@ -107,6 +115,45 @@ fn read(edit tx: Tx, dog_ids: [Int], only_trait: Int?) -> Rows {
   }
 }
 
+data Tally is sql.Row { dog_id: Int, records: Int, sire_id: Int?, dam_id: Int? }
+
+// Splits the families of these dogs into batches of at most `most` dogs and records. A family is
+// never split, so a larger one is a batch by itself.
+fn batches_of(edit tx: Tx, dog_ids: [Int], most: Int) -> List<List<Int>> {
+  plan_for_any_size(edit tx)
+  ids = ids_in_families(edit tx, dog_ids).sorted()
+  tallies = tx.all<Tally>("""
+    select dog_id, count(*) as records,
+      max(parent_id) filter (where kind = 'sire') as sire_id,
+      max(parent_id) filter (where kind = 'dam') as dam_id
+    from {access.standing_records()} where dog_id = any({ids}) group by dog_id
+    """)
+
+  var weights = List.filled(ids.size, 1), edges = List<(Int, Int)>()
+  for tally in tallies {
+    dog = ids.partition_point(id => id < tally.dog_id)
+    weights[dog] += tally.records
+    for parent_id in [tally.sire_id, tally.dam_id] {
+      if parent_id is some(known) { edges.push((dog, ids.partition_point(id => id < known))) }
+    }
+  }
+
+  pedigree = graph.Graph.from_edges(ids.size, edges) else panic("each is one of the ids")
+  var batches = List<List<Int>>(), room = 0
+  for members in pedigree.connected_components().to_lists() {
+    weight = members.sum(dog => weights[dog])
+    if weight > room {
+      batches.push([])
+      room = most
+    }
+
+    batches[batches.size - 1].extend(members.map(dog => ids[dog]))
+    room -= weight
+  }
+
+  batches
+}
+
 // A family can be a whole breed. So only a few are worked on at once, which bounds the memory that
 // they take, and leaves the database's other connections for the rest of the routes.
 pub locked port Turns = semaphore.Semaphore
@@ -116,6 +163,12 @@ pub const max_at_once = 4
 // For the routes that call `study`.
 pub const route_options = http.Options { cpu: 5s, memory: 512 << 20, slow: :finish }
 
+fn in_turn<R>(work: fn() -> R fails error.Error) -> R {
+  semaphore.with_permit(Turns, 20s, work) catch tasks.CancelReason(_) {
+    fail error.with_retry_after(error.unavailable("Too many reports are waiting."), 10s)
+  }
+}
+
 // Reads the families of the dogs that `choose` returns, as they are at one moment, for `work`.
 // An unknown `only_trait` is refused, unless `choose` refuses first.
 pub fn study<R: Copy + Owned>(
@@ -124,12 +177,33 @@ pub fn study<R: Copy + Owned>(
   work: pure fn(Family) -> R,
   only_trait: Int? = none,
 ) -> R {
-  semaphore.with_permit(Turns, 20s, () => {
+  in_turn(() => {
     rows = db.snapshot(tx => read(edit tx, choose(edit tx), only_trait))
     request.compute(() => work(Family(rows)))
-  }) catch tasks.CancelReason(_) {
-    fail error.with_retry_after(error.unavailable("Too many reports are waiting."), 10s)
-  }
+  })
+}
+
+// This many take about a tenth of a request's memory.
+const rows_in_a_batch = 100_000
+
+// Like `study`, for dogs in any number of families. `work` is given a few whole families at a time,
+// all as they were at one moment, and what it has made of those before.
+pub fn study_in_batches<R: Copy + Owned>(
+  request: http.Request,
+  choose: fn(edit Tx) -> List<Int> fails error.Error,
+  take start: R,
+  work: pure fn(Family, R) -> R,
+) -> R {
+  var made = start
+  in_turn(() => db.long_snapshot(edit made, (tx, so_far) => {
+    traits = traits_asked(edit tx, none)
+    for ids in batches_of(edit tx, choose(edit tx), rows_in_a_batch) {
+      rows = read_whole(edit tx, ids, traits, none)
+      so_far = request.compute(() => work(Family(rows), so_far))
+    }
+  }))
+
+  made
 }
 
 pub fn study_dog<R: Copy + Owned>(

@@ -33,6 +33,31 @@ test "another trait's records are read only while one in the family says that a 
   })
 }
 
+fn batches(dogs: [Int], most: Int) -> Text {
+  with db.Pool = db.new_pool(), Db = test_db.of_scene() {
+    "{db.snapshot(tx => batches_of(edit tx, dogs, most))}"
+  }
+}
+
+test "a batch has whole families, and no more rows than it may unless it has only one" {
+  with_server(() => {
+    dogs = add_litter()  // Dogs 1 to 3 and their two links are five rows.
+    [sam, _, tot, kit] = ["Sam", "Max", "Tot", "Kit"].map(name => add_dog(dogs.ann, name, :male))
+      else panic("there are four")
+    _ = created_id(scenes.name_parent(dogs.ann, kit, "sire", sam))
+    _ = dogs.tested(sam, :clear)  // With Kit and the link, that's four.
+    withdrawn = created_id(scenes.name_parent(dogs.ann, tot, "sire", dogs.rex))
+    expect dogs.ann.delete("/records/{withdrawn}").status() == 204
+
+    asked = [tot, kit, dogs.bea, dogs.rex]
+    expect batches(asked, 10) == "[[1, 2, 3, 4, 7, 6]]"
+    expect batches(asked, 9) == "[[1, 2, 3, 4, 7], [6]]"
+    expect batches(asked, 8) == "[[1, 2, 3], [4, 7, 6]]"
+    expect batches(asked, 1) == "[[1, 2, 3], [4, 7], [6]]"
+    expect batches([dogs.bea], 10) == "[[1, 2, 3]]" and batches([], 10) == "[]"
+  })
+}
+
 type Found = tested(State) | seen(shows: Bool) | coat(color_id: Int)
 
 fn note(people: Litter, dog: Int, trait_id: Int, found: Found) {

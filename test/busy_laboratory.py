@@ -2,6 +2,7 @@
 """Checks an account's list of contradictions when its families are small, but together are more
 than one request has the memory for."""
 import random
+from concurrent.futures import ThreadPoolExecutor
 
 from serving import add_account, ok, run_sql, server
 
@@ -81,6 +82,5 @@ with server() as (ann, lab):
     add_families()
     of_ann = check_one_contradiction(ann, bob, lab)
     of_bob = add_hard_cases()
-    check_pages(ann, of_ann)
-    check_pages(lab, sorted(of_ann + of_bob))
-    check_pages(bob, of_bob)
+    with ThreadPoolExecutor(3) as crowd:
+        list(crowd.map(check_pages, [ann, bob, lab], [of_ann, of_bob, sorted(of_ann + of_bob)]))
