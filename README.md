@@ -154,6 +154,7 @@ Proved when one trait is asked about:
 Proved only of an inner step, which looks at one trait (src/hearsay.stet and src/deduction.stet):
 - It finds a contradiction exactly when the records can't all be true. That the lists of contradictions then show it is only tested.
 - It never calls a dog with an unknown parent clear without a clear result of its own.
+- For a dog that may or may not be clear, it picks out exactly the parents that can't be. What the summary then says of them is only tested.
 
 These are checked as the service runs:
 - Whichever route or program writes a record, the database refuses a second sire, dam or coat, a link that would make a dog its own ancestor, a parent of the wrong sex, a test that isn't in a laboratory's name, and any other record that isn't in a breeder's. It doesn't look again at records that were stored before it had these checks.
@@ -163,14 +164,15 @@ The rest is only tested:
 - That the queries find a whole family and all of its standing records, and that the replies say what the reports do. The running server is compared with a model that tries every assignment of genes, through random records and withdrawals.
 - Which records a contradiction names, and who is shown it. The lists are compared with the model's own. On thousands of random families, each record that's named has to disagree with some of the others, more records never hide a contradiction, and no report rules out what a record about its dog says.
 - That the records which a verdict cites are enough to reach it, and the wording of the reasons.
-- The wording of the warnings, and how a summary ends. They're compared with the model's on hundreds of random families.
+- The wording of the warnings and of a summary. They're compared with the model's on hundreds of random families. On those, what a report says of a parent has to agree with the parent's own, and a dog whose record is contradicted has to be warned of the descendant's that it's set against.
+- That an account's list is the same however its families are split up to be read, and that replies stay quick after an import.
 - That a reply about one trait has the same entry as the whole reply, that its reasoning and a mating's warnings cite nothing that's silent on the trait, and how a bad `trait_id` is refused.
 - Which disputed records a mating's `set_aside` has, its warnings, summary and refusals, and the order of its pairs. That its reasoning begins with each dog's own, and cites enough to reach its pairs. All but the refusals are tried on random families.
 - Who may write and withdraw what, that a replaced token saves nothing more, and that public replies don't depend on anyone's token.
 - That each route refuses a new name with a control character, a line break or a direction control. The database doesn't check names, so an import has to.
 - That the database refuses a loop and a second sire even when writers race.
 
-Each report reads all of the dog's relatives. With 50 traits and one test for each dog, that took half a second for a family of 50,000 dogs (test/whole_breed.py), and about five seconds for 300,000. A server works on four at once, and one that waits 20 seconds for its turn gets 503. A mating reads the relatives of both dogs, and takes its turn among the reports, under the same limits. It took one to two seconds for 50,000 dogs. These times don't depend on Postgres's statistics, so an import needs no extra step (test/fresh_imports.py).
+Each report reads all of the dog's relatives. With 50 traits and one test for each dog, that took under a second for a family of 50,000 dogs (test/whole_breed.py), and about five seconds for 300,000. A server works on four at once, and one that waits 20 seconds for its turn gets 503. A mating reads the relatives of both dogs, and takes its turn among the reports, under the same limits. It took one to two seconds for 50,000 dogs. These times don't depend on Postgres's statistics, so an import needs no extra step (test/fresh_imports.py).
 
 Asking about one trait saves working out the others, and reading those that no color shows and no relative is recorded to have a copy of. With 200 traits, a report of 9 MB in 60 ms became 45 KB in 15 ms. With 600,000 tests and carriers of a tenth of the traits, 460 ms became 130. The rest have to be read, since they may put a parent in doubt. So with carriers of all 200, one trait took as long as the whole reply, or up to 15% longer.
 
