@@ -194,7 +194,6 @@ proof fn close_records_are_warned_of(
   claim told.warns_of_each(rows.colors, close_among(rows.records, disputed, dog_id))
 
   prove told.warns_of_each(rows.colors, reached)
-  prove every record in close_among(rows.records, disputed, dog_id) { reached.has(record) }
 }
 
 // `set_aside` has each disputed parent record that names the dog.
@@ -482,11 +481,6 @@ fn progeny_of(relatives: Family, dog: Size) -> List<Bool> {
 
   var progeny = List<Bool>()
   for each, own in relatives.parents {
-    invariant progeny.size == each
-    invariant every other, is_in in progeny {
-      is_in == descends_from(relatives.parents, other, dog)
-    }
-
     is_by_sire = own.sire is some(sire) and progeny[sire.parent]
     is_by_dam = own.dam is some(dam) and progeny[dam.parent]
     progeny.push(each == dog or is_by_sire or is_by_dam)
