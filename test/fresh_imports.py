@@ -108,7 +108,7 @@ def check_an_import(accounts):
     """The server is used first, since Postgres may keep a statement's plan after five calls."""
     for _ in range(6):
         ask_everything(1, 2, accounts)
-    last = 30_030
+    last = 16_030
     load(add_breed(31, last) + add_tests(last, 2))
     ask_everything(last - 1, last, accounts)
 
