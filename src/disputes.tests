@@ -76,6 +76,29 @@ test "contradictions come a page at a time" {
   })
 }
 
+test "an account's contradictions are in order of trait, and a page has 1 to 100" {
+  with_server(() => {
+    (dogs, colors) = (add_litter(), scenes.add_labrador_colors())
+    (tot, una) = (add_dog(dogs.ann, "Tot", :male), add_dog(dogs.ann, "Una", :female))
+    for dog in [dogs.rex, dogs.bea] { _ = created_id(scenes.report_test(dogs.lab, dog, 2, :clear)) }
+    _ = created_id(name_parent(dogs.ann, tot, "sire", dogs.pip))
+    _ = created_id(scenes.record_coat(dogs.ann, tot, colors.chocolate))
+    _ = dogs.tested(una, :clear)
+    _ = dogs.tested(una, :carrier)
+
+    listed = dogs.ann.get("/contradictions")
+    items = json.parse(listed.body).at("items").decode<List<Contradiction>>()
+    expect items.map(item => (item.trait_id, item.dog_id)) == [(dogs.pra, una), (2, tot)]
+    expect dogs.lab.get("/contradictions").body == listed.body
+
+    of_admin = scenes.admin().get("/contradictions")
+    expect of_admin.status() == 200 and of_admin.json_at("items") == "[]"
+    for (limit, status) in [(0, 400), (100, 200), (101, 400)] {
+      expect dogs.ann.get("/contradictions?limit={limit}").status() == status
+    }
+  })
+}
+
 // The server's own comparison with the model is too slow to reach many of the rarer shapes.
 test "each contradiction names just the records that the model does" {
   set_time_limit(2m)

@@ -20,6 +20,20 @@ test "only staff hand out tokens, and a new token ends the last one" {
   })
 }
 
+test "a repeated request for a token ends the first, even with the same idempotency key" {
+  with_server(() => {
+    cy = scenes.created_id(admin().post("/accounts", `{"name": "Cy", "role": "breeder"}`))
+    retrying = admin().with_header("idempotency-key", "a token for Cy")
+    replies = List.filled_by(2, _ => retrying.post("/accounts/{cy}/token", ""))
+    expect replies.all(reply => reply.status() == 201)
+
+    (first, second) = (replies[0].text_at("token"), replies[1].text_at("token"))
+    expect first != second
+    expect scenes.with_token("Cy", first).get("/contradictions").status() == 401
+    expect scenes.with_token("Cy", second).get("/contradictions").status() == 200
+  })
+}
+
 test "the admin's token is only a setting, so it can't be replaced by a request" {
   with_server(() => {
     refused = admin().post("/accounts/1/token", "")

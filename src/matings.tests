@@ -220,6 +220,24 @@ test "a sentence that both dogs' reports have is given once, but namesakes each 
   })
 }
 
+test "each clear result is cited, but only the first carrier result that stands" {
+  with_server(() => {
+    kennel = open_kennel()
+    (rex, bea) = (kennel.add("Rex", :male), kennel.add("Bea", :female))
+    (first, second) = (kennel.tested(rex, :carrier), kennel.tested(rex, :carrier))
+    clear_tests = [kennel.tested(bea, :clear), kennel.tested(bea, :clear)]
+
+    (his, hers) = (report_of(rex).reasoning, report_of(bea).reasoning)
+    expect his.size == 1 and his[0].record_ids == [first]
+    expect hers.size == 2 and hers.flat_map(sentence => sentence.record_ids) == clear_tests
+    expect plan(rex, bea).reasoning == his + hers
+
+    expect kennel.lab.delete("/records/{first}").status() == 204
+    expect report_of(rex).verdict == :carrier
+    expect report_of(rex).reasoning.flat_map(sentence => sentence.record_ids) == [second]
+  })
+}
+
 test "a dog's own reasoning tells of her carrier dam, in her report and in a mating" {
   with_server(() => {
     kennel = open_kennel()
@@ -313,6 +331,23 @@ test "a breeder is told that a new test may not count while the dog's own record
 
     expect kennel.lab.delete("/records/{clear}").status() == 204
     expect plan(rex, zoe).summary == "Each puppy of Rex and Zoe has a 25% chance of being affected."
+  })
+}
+
+test "a dispute about a sire's earlier mate reopens his states, with no warning" {
+  with_server(() => {
+    kennel = open_kennel()
+    (max, una) = (kennel.add("Max", :male), kennel.add("Una", :female, :clear))
+    _ = kennel.name_parents(kennel.add("Pip", :male, :carrier), max, una)
+    ivy = kennel.add("Ivy", :female, :carrier)
+    expect report_of(max).could_be == [State.carrier, :affected]
+    expect plan(max, ivy).outlook == :at_risk
+
+    _ = kennel.tested(una, :carrier)
+    expect report_of(max).could_be == State.all and report_of(max).warnings.is_empty()
+    expect anonymous().get("/dogs/{max}/traits").json_at("set_aside") == "[]"
+    expect plan(max, ivy).summary
+      == "Each puppy of Max and Ivy has a 0% to 50% chance of being affected. Test Max next."
   })
 }
 

@@ -184,6 +184,23 @@ test "a family is told what an affected littermate says of a puppy's untested pa
   })
 }
 
+test "a puppy that can't be clear isn't told of its carrier dam" {
+  with_server(() => {
+    dogs = add_litter()
+    (sam, ivy) = (add_dog(dogs.ann, "Sam", :male), add_dog(dogs.ann, "Ivy", :female))
+    kit = add_dog(dogs.ann, "Kit", :male)
+    _ = dogs.tested(sam, :affected)
+    _ = dogs.tested(ivy, :carrier)
+    _ = created_id(name_parent(dogs.ann, kit, "sire", sam))
+    _ = created_id(name_parent(dogs.ann, kit, "dam", ivy))
+    expect told(kit) == [
+      "Sam is affected, since a test by Genelab says so.",
+      "Kit isn't clear, since his sire Sam is affected, and can only pass on a copy of the trait.",
+      "Kit could be a carrier or affected.",
+    ]
+  })
+}
+
 // The steps that lead to the dog's own states, from these entries.
 fn own_steps(trusted: [model.Entry], dog: Int, trait_id: Int) -> List<Sentence> {
   relatives = Family(kennels.rows_of(trusted))
@@ -300,6 +317,24 @@ test "a coat that's in dispute is warned of under each trait that it says someth
     expect warned(sam, 2)
       == ["In dispute: Sam isn't affected, since Ann recorded his coat as chocolate."]
     expect is_untroubled(sam, 0)
+  })
+}
+
+test "a grandpuppy's coat is warned of only under the trait that the dog's own test is about" {
+  with_server(() => {
+    (dogs, colors) = (add_litter(), add_labrador_colors())
+    (tom, eve) = (add_dog(dogs.ann, "Tom", :male), add_dog(dogs.ann, "Eve", :female))
+    (ned, tot) = (add_dog(dogs.ann, "Ned", :male), add_dog(dogs.ann, "Tot", :male))
+    for dog in [tom, eve] { _ = created_id(report_test(dogs.lab, dog, brown, :clear)) }
+    _ = created_id(name_parent(dogs.ann, ned, "sire", tom))
+    _ = created_id(name_parent(dogs.ann, ned, "dam", eve))
+    _ = created_id(name_parent(dogs.ann, tot, "sire", ned))
+    _ = created_id(record_coat(dogs.ann, tot, colors.chocolate))
+    expect warned(tom, 1) == [
+      "In dispute: Tom is clear, since a test by Genelab says so.",
+      "In dispute: Tom's descendant Tot is affected, since Ann recorded his coat as chocolate.",
+    ]
+    expect warned(tom, 2).is_empty() and summary(tom, 2).ends_with(notice)
   })
 }
 
