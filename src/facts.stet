@@ -89,6 +89,14 @@ pub spec fn without(records: [Record], set_aside: Set<Int>) -> [Record] {
   records.filter(record => not set_aside.has(record.id))
 }
 
+// Either may be the parent.
+pub spec fn are_parent_and_puppy(records: [Record], one: Int, other: Int) -> Bool {
+  any link in records {
+    (link.parent_id == one and link.dog_id == other)
+      or (link.parent_id == other and link.dog_id == one)
+  }
+}
+
 // ## Records that are set aside
 
 // The record rules out some state of this trait.

@@ -376,17 +376,6 @@ pub fn Family.is_relevant(self, record: Record) -> Bool {
   record.parent_id is not none or @range_in(record, trait_id) is not none
 }
 
-pub type Kin = itself | sire | dam | puppy
-
-// What the dog with `other_id` is to this one. A link counts even if it's set aside.
-pub fn Family.kin_of(self, dog: Size, other_id: Int) -> Kin? {
-  other = @position_of(other_id)
-  if other == dog { return :itself }
-  if @parents[dog].sire?.parent == other { return :sire }
-  if @parents[dog].dam?.parent == other { return :dam }
-  if @parents[other].links().any(link => link.parent == dog) { :puppy } else { none }
-}
-
 fn link_without(set_aside: Set<Int>, link: Link?) -> Link? {
   if set_aside.has((try link).record) { none } else { link }
 }

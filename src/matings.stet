@@ -12,10 +12,11 @@ import ./facts { Genes }
 import ./family { Family }
 import ./genetics { Pair, State, can_inherit }
 import ./inputs { Focus }
+import ./left_out { LeftOutOfMating, have_own_ids }
 import ./odds { Chances, Outlook }
 import ./reasoning
 import ./records { Record }
-import ./reports { LeftOut, are_parent_and_puppy }
+import ./reports
 import ./wording { Sentence }
 
 pub fn add_routes(edit router: http.Router<Bearer>) { router.read("GET /matings", show_plan) }
@@ -58,39 +59,6 @@ fn Mating.among(self, relatives: Family) -> Mates {
   Mates { sire: relatives.position_of(@sire_id), dam: relatives.position_of(@dam_id) }
 }
 
-// The disputed records that each dog's own report has, and those that either lists as set aside.
-data Disputes { sire: LeftOut, dam: LeftOut, set_aside: List<Record> }
-
-// The table's primary key sees to this.
-spec fn have_own_ids(records: [Record]) -> Bool {
-  every one in records {
-    every other in records { one.id != other.id or one == other }
-  }
-}
-
-fn Disputes.new(relatives: Family, mating: Mating, disputed: Set<Int>) -> Disputes {
-  spec rows = relatives.rows
-  claim if have_own_ids(rows.records) {
-    every record in result.set_aside { facts.bears_on(rows.colors, record, rows.only_trait) }
-  }
-
-  sire = LeftOut(relatives, mating.sire_id, disputed)
-  dam = LeftOut(relatives, mating.dam_id, disputed)
-  listed = Set.of((sire.set_aside + dam.set_aside).map(record => record.id))
-  prove every record in sire.set_aside + dam.set_aside {
-    rows.records.has(record) and facts.bears_on(rows.colors, record, rows.only_trait)
-  }
-
-  Disputes { sire, dam, set_aside: relatives.rows.records.filter(record => listed.has(record.id)) }
-}
-
-fn Disputes.warnings(self, relatives: Family, mating: Mating, trait_id: Int) -> List<Sentence> {
-  his = @sire.warnings(relatives, mating.sire_id, trait_id)
-  warned_of = Set.of(his.map(warning => warning.record_ids))
-  hers = @dam.warnings(relatives, mating.dam_id, trait_id)
-  his + hers.filter(warning => not warned_of.has(warning.record_ids))
-}
-
 // It lists just the pairs that these records leave open, and the rest follows from those.
 spec fn TraitPlan.follows_from(self, colors: [Color], records: [Record], mating: Mating) -> Bool {
   (every pair: Pair {
@@ -108,7 +76,7 @@ spec fn TraitPlan.follows_from(self, colors: [Color], records: [Record], mating:
 spec fn is_unblemished(colors: [Color], records: [Record], trait_id: Int, dog_id: Int) -> Bool {
   every record in records {
     (if record.dog_id == dog_id { facts.allows(colors, record, trait_id, :clear) })
-      and if are_parent_and_puppy(records, dog_id, record.dog_id) {
+      and if facts.are_parent_and_puppy(records, dog_id, record.dog_id) {
         not facts.says_affected(colors, record, trait_id)
       }
   }
@@ -197,9 +165,9 @@ fn plan_for(relatives: Family, mating: Mating) -> Plan {
   mates = mating.among(relatives)
   disputed = relatives.disputed_records()
   parents = relatives.parents_without(disputed)
-  disputes = Disputes(relatives, mating, disputed)
+  unused = LeftOutOfMating(relatives, mating.sire_id, mating.dam_id, disputed)
   traits = relatives.rows.traits.map(
-    each => plan_trait(relatives, disputed, parents, disputes, mating, each)
+    each => plan_trait(relatives, disputed, parents, unused, mating, each)
   )
   prove every told in traits { told.does_no_harm(rows.colors, rows.records, mating) } by {
     exact_plan_does_no_harm(told, rows.colors, rows.records, disputed, mating)
@@ -208,7 +176,7 @@ fn plan_for(relatives: Family, mating: Mating) -> Plan {
   Plan {
     sire: relatives.dog(mates.sire),
     dam: relatives.dog(mates.dam),
-    set_aside: take disputes.set_aside,
+    set_aside: take unused.set_aside,
     traits,
   }
 }
@@ -217,7 +185,7 @@ fn plan_trait(
   relatives: Family,
   disputed: Set<Int>,
   parents: [Parents],
-  disputes: Disputes,
+  unused: LeftOutOfMating,
   mating: Mating,
   about: Trait,
 ) -> TraitPlan {
@@ -251,14 +219,9 @@ fn plan_trait(
   // So `explain_pairs` is never given evidence that contradicts itself.
   proof arrangement.agreement_carries_over(arranged)
 
-  warnings = disputes.warnings(relatives, mating, trait_id)
-  summary = wording.mating_summary(relatives, mates, pairs, warnings) + wording.caveat(
-    relatives,
-    trait_id,
-    disputes.set_aside,
-    warnings,
-    id => id == mating.sire_id or id == mating.dam_id,
-  )
+  warnings = unused.warnings(relatives, trait_id)
+  summary = wording.mating_summary(relatives, mates, pairs, warnings)
+    + unused.caveat(relatives, trait_id, warnings)
   TraitPlan {
     trait_id,
     name: about.name,

@@ -4,6 +4,7 @@ import ./access { Dog }
 import ./deduction { Conclusion, Evidence, Link, Mates, Supposition }
 import ./family { Family }
 import ./genetics { Pair, Range, State }
+import ./kinship { Kin }
 import ./odds
 import ./reasoning { Exclusion, Grounds, Step }
 import ./records { Record }
@@ -93,19 +94,13 @@ pub fn sentences(relatives: Family, steps: [Step]) -> List<Sentence> {
   })
 }
 
-// Warns, in this dog's report, of a disputed record that speaks of the trait. It has to be about
-// the dog, a parent or a descendant.
-pub fn warning(relatives: Family, dog: Size, trait_id: Int, record: Record) -> Sentence {
+// Warns, in this dog's report, of a disputed record that speaks of the trait. `kin` is what the
+// record's dog is to this one.
+pub fn warning(relatives: Family, dog: Dog, kin: Kin, trait_id: Int, record: Record) -> Sentence {
   claim result.dog_id == record.dog_id and result.record_ids == [record.id]
 
-  kin = relatives.kin_of(dog, record.dog_id)
   range = relatives.range_in(record, trait_id) else panic("it speaks of the trait")
-  whose = if kin == :itself {
-    ""
-  } else {
-    "{relatives.dog(dog).name}'s {kin?.name else "descendant"} "
-  }
-
+  whose = if kin == :itself { "" } else { "{dog.name}'s {kin.name} " }
   step = Step { dog: relatives.position_of(record.dog_id), range, reason: :recorded(record.id) }
   Sentence {
     dog_id: record.dog_id,
