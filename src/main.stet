@@ -14,7 +14,7 @@ import ./access { Bearer, Role }
 import ./accounts
 import ./catalog
 import ./database
-import ./disputes
+import ./contradiction_lists
 import ./dogs
 import ./family
 import ./matings
@@ -28,7 +28,7 @@ fn add_routes(edit router: http.Router<Bearer>) {
   records.add_routes(edit router)
   router.with(family.route_options, group => {
     reports.add_routes(edit group)
-    disputes.add_routes(edit group)
+    contradiction_lists.add_routes(edit group)
     matings.add_routes(edit group)
   })
 

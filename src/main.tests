@@ -4,7 +4,7 @@ import tasks
 import server/scenarios { Reply, TestClient, anonymous, kill, start }
 import ./genetics { Pair, State }
 import ./kennels
-import ./model { Dispute, Entry, Fact, Gene, dog_count }
+import ./model { Contradiction, Entry, Fact, Gene, dog_count }
 import ./scenes { add_account, admin, with_server }
 import ./wording { Sentence }
 
@@ -170,32 +170,36 @@ fn ids_in(records: json.Node) -> List<Int> {
 
 // The reply lists just the model's contradictions that have a wanted entry, with just their
 // entries.
-fn expect_to_list(reply: Reply, disputes: [Dispute], is_wanted: fn(Entry) -> Bool) {
+fn expect_to_list(reply: Reply, contradictions: [Contradiction], is_wanted: fn(Entry) -> Bool) {
   page = json.parse(reply.body)
   var listed = List<(Int, Int, List<Int>)>()
   for item in page.at("items").items() {
     listed.push((item.at("trait_id").int(), item.at("dog_id").int(), ids_in(item.at("records"))))
   }
 
-  wanted = disputes.filter(dispute => dispute.named.any(entry => is_wanted(entry)))
+  wanted = contradictions.filter(each => each.named.any(entry => is_wanted(entry)))
   expect listed
     == wanted.map(each => (Int(each.gene) + 1, each.dog + 1, each.named.map(entry => entry.id)))
 }
 
 fn expect_contradictions_to_match(people: People, standing: [Entry]) {
-  disputes = model.disputes(standing)
-  for dispute in disputes { expect model.worlds(dispute.named, dispute.gene).is_empty() }
+  contradictions = model.contradictions(standing)
+  for each in contradictions { expect model.worlds(each.named, each.gene).is_empty() }
 
-  expect_to_list(people.lab.get("/contradictions"), disputes, entry => entry.fact is :tested(..))
+  expect_to_list(
+    people.lab.get("/contradictions"),
+    contradictions,
+    entry => entry.fact is :tested(..),
+  )
   for nth, breeder in people.breeders {
     dogs = List.filled_by(dog_count, dog => dog).filter(dog => kennel_of(dog) == nth)
     listed = breeder.get("/contradictions")
-    expect_to_list(listed, disputes, entry => dogs.any(dog => entry.names(dog)))
+    expect_to_list(listed, contradictions, entry => dogs.any(dog => entry.names(dog)))
   }
 
   for dog in 0..dog_count {
     listed = anonymous().get("/dogs/{dog + 1}/contradictions")
-    expect_to_list(listed, disputes, entry => entry.names(dog))
+    expect_to_list(listed, contradictions, entry => entry.names(dog))
   }
 }
 
@@ -223,7 +227,7 @@ fn expect_reports_to_match(standing: [Entry]) {
   worlds = Gene.all.map(gene => model.worlds(trusted, gene))
   for dog in 0..dog_count {
     report = json.parse(anonymous().get("/dogs/{dog + 1}/traits").body)
-    expect ids_in(report.at("set_aside")) == model.set_aside_near(standing, dog)
+    expect ids_in(report.at("set_aside")) == model.set_aside_for(standing, dog)
     expect_each_gene_alone_to_match(standing, "/dogs/{dog + 1}/traits?", report)
     for gene in Gene.all {
       told = report.at("traits").item(Int(gene))
@@ -255,8 +259,8 @@ fn expect_mating_to_match(standing: [Entry], sire: Int, dam: Int) {
   path = "/matings?sire_id={sire + 1}&dam_id={dam + 1}"
   plan = json.parse(anonymous().get(path).body)
   expect_each_gene_alone_to_match(standing, "{path}&", plan)
-  near = model.set_aside_near(standing, sire) + model.set_aside_near(standing, dam)
-  expect ids_in(plan.at("set_aside")) == Set.of(near).keys().sorted()
+  shown = model.set_aside_for(standing, sire) + model.set_aside_for(standing, dam)
+  expect ids_in(plan.at("set_aside")) == Set.of(shown).keys().sorted()
   for gene in Gene.all {
     told = plan.at("traits").item(Int(gene))
     expect told.at("pairs").decode<List<Pair>>().map(pair => (Int(pair.sire), Int(pair.dam)))

@@ -129,10 +129,10 @@ fn disagreeing(entries: [Entry], gene: Gene, dog: Int, pure: Int) -> List<Entry>
   })))
 }
 
-pub data Dispute { gene: Gene, dog: Int, named: List<Entry> }
+pub data Contradiction { gene: Gene, dog: Int, named: List<Entry> }
 
-pub fn disputes(entries: [Entry]) -> List<Dispute> {
-  var found = List<Dispute>()
+pub fn contradictions(entries: [Entry]) -> List<Contradiction> {
+  var found = List<Contradiction>()
   for gene in Gene.all {
     for dog in 0..dog_count {
       var named = List<Entry>()
@@ -145,7 +145,7 @@ pub fn disputes(entries: [Entry]) -> List<Dispute> {
       }
 
       if named.is_empty() { continue }
-      found.push(Dispute { gene, dog, named: entries.filter(entry => named.has(entry)) })
+      found.push(Contradiction { gene, dog, named: entries.filter(entry => named.has(entry)) })
     }
   }
 
@@ -153,15 +153,15 @@ pub fn disputes(entries: [Entry]) -> List<Dispute> {
 }
 
 pub fn undisputed(entries: [Entry]) -> List<Entry> {
-  named = disputes(entries).flat_map(dispute => dispute.named)
+  named = contradictions(entries).flat_map(each => each.named)
   entries.filter(entry => not named.has(entry))
 }
 
 // The ids that a dog's report lists as set aside.
-pub fn set_aside_near(entries: [Entry], dog: Int) -> List<Int> {
+pub fn set_aside_for(entries: [Entry], dog: Int) -> List<Int> {
   trusted = undisputed(entries)
-  near = entries.filter(entry => entry.names(dog) or descends_from(entries, dog, entry.dog))
-  near.filter(entry => not trusted.has(entry)).map(entry => entry.id)
+  shown = entries.filter(entry => entry.names(dog) or descends_from(entries, dog, entry.dog))
+  shown.filter(entry => not trusted.has(entry)).map(entry => entry.id)
 }
 
 // ## Summaries
@@ -264,7 +264,7 @@ pub fn warning_text(entries: [Entry], dog: Int, gene: Gene, entry: Entry) -> Tex
 
 // The sentences that a summary ends with, after those about the dog's states and its parents.
 pub fn summary_ending(entries: [Entry], dog: Int, gene: Gene) -> List<Text> {
-  (warned, set_aside) = (warned_of(entries, dog, gene), set_aside_near(entries, dog))
+  (warned, set_aside) = (warned_of(entries, dog, gene), set_aside_for(entries, dog))
   has_notice = not warned.is_empty()
     or entries.any(
       entry => set_aside.has(entry.id)

@@ -371,17 +371,17 @@ test "a dog whose own record is contradicted is warned of what contradicts it, h
   for _ in 0..2_000 {
     entries = kennels.random_entries(edit rng)
     relatives = Family(kennels.rows_of(entries))
-    for dispute in model.disputes(entries) {
-      found = dispute.named.filter(entry => entry.fact is not :parent(_))
-      against = found.filter(entry => entry.dog == dispute.dog)
+    for each in model.contradictions(entries) {
+      found = each.named.filter(entry => entry.fact is not :parent(_))
+      against = found.filter(entry => entry.dog == each.dog)
       for own in found {
-        warnings = report_on(relatives, own.dog + 1).traits[Int(dispute.gene)].warnings
+        warnings = report_on(relatives, own.dog + 1).traits[Int(each.gene)].warnings
         for entry in against {
           expect warnings.count(warning => warning.record_ids == [entry.id]) == 1
         }
 
-        is_near = entries.any(entry => entry.dog == dispute.dog and entry.names(own.dog))
-        if not is_near { far_ones += 1 }
+        is_self_or_parent = entries.any(entry => entry.dog == each.dog and entry.names(own.dog))
+        if not is_self_or_parent { far_ones += 1 }
       }
     }
   }

@@ -105,14 +105,16 @@ test "each contradiction names just the records that the model does" {
   var rng = random.new(4), long_ones = 0
   for _ in 0..1_500 {
     entries = kennels.random_entries(edit rng)
-    (relatives, disputes) = (Family(kennels.rows_of(entries)), model.disputes(entries))
+    (relatives, contradictions) = (Family(kennels.rows_of(entries)), model.contradictions(entries))
     listed = page_of(relatives, :account(kennels.author_id), (0, 0), 100).items
     expect listed.map(item => (item.trait_id, item.dog_id, item.records.map(record => record.id)))
-      == disputes.map(each => (Int(each.gene) + 1, each.dog + 1, each.named.map(entry => entry.id)))
+      == contradictions.map(
+        each => (Int(each.gene) + 1, each.dog + 1, each.named.map(entry => entry.id))
+      )
 
     disputed = relatives.disputed_records()
     expect entries.filter(entry => not disputed.has(entry.id)) == model.undisputed(entries)
-    long_ones += disputes.count(dispute => dispute.named.size >= 7)
+    long_ones += contradictions.count(each => each.named.size >= 7)
   }
 
   expect long_ones >= 50
