@@ -10,6 +10,7 @@ import ./family { Family }
 import ./hearsay
 import ./reasoning { Step }
 import ./records { Record }
+import ./turns
 import ./wording { Sentence }
 
 pub fn add_routes(edit router: http.Router<Bearer>) {
@@ -53,7 +54,7 @@ fn list_for_caller(
   wanted: Wanted,
 ) -> Page<Contradiction> {
   (id, after) = (caller.id.account_id, wanted.place())
-  family.study_in_batches(
+  turns.study_in_batches(
     request,
     tx => tx.all<Int>("""
       select id from {access.dogs()} where breeder_id = {id}
@@ -70,7 +71,7 @@ fn list_for_caller(
 
 fn list_for_dog(_: Anyone, request: http.Request, id: Int, wanted: Wanted) -> Page<Contradiction> {
   after = wanted.place()
-  family.study_dog(request, id, relatives => page_of(relatives, :dog(id), after, wanted.limit))
+  turns.study_dog(request, id, relatives => page_of(relatives, :dog(id), after, wanted.limit))
 }
 
 // ## Pages

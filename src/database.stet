@@ -169,8 +169,8 @@ pub Migrations is db.Schema {
           when (new.withdrawn_at is null) execute function refuse_unsound_record()
         """,
     ).ignorable(),
-    // For `family.records_needed`, whose condition has to match. Most results are clear, so it's
-    // small.
+    // For `family_rows.records_needed`, whose condition has to match. Most results are clear, so
+    // it's small.
     db.step(
       "index_records_of_a_copy",
       """
@@ -178,8 +178,9 @@ pub Migrations is db.Schema {
           where withdrawn_at is null and (result <> 'clear' or shows)
         """,
     ),
-    // For `family.ids_in_families`, whose condition has to match. To use one_sire_and_dam, it would
-    // need one that also fits record_by_parent, all of which Postgres might then scan for each dog.
+    // For `family_rows.ids_in_families`, whose condition has to match. To use one_sire_and_dam, it
+    // would need one that also fits record_by_parent, all of which Postgres might then scan for
+    // each dog.
     db.step(
       "index_parents_by_dog",
       """

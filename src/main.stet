@@ -16,17 +16,17 @@ import ./catalog
 import ./database
 import ./contradiction_lists
 import ./dogs
-import ./family
 import ./matings
 import ./records
 import ./reports
+import ./turns
 
 fn add_routes(edit router: http.Router<Bearer>) {
   accounts.add_routes(edit router)
   catalog.add_routes(edit router)
   dogs.add_routes(edit router)
   records.add_routes(edit router)
-  router.with(family.route_options, group => {
+  router.with(turns.route_options, group => {
     reports.add_routes(edit group)
     contradiction_lists.add_routes(edit group)
     matings.add_routes(edit group)
@@ -57,7 +57,7 @@ pub fn main() {
 
   // Up to four cores serve requests. They share what's created above, and the database's
   // connections. Each has its own copy of anything that's created inside this call.
-  with family.Turns = semaphore.Semaphore.new(family.max_at_once) {
+  with turns.Turns = semaphore.Semaphore.new(turns.max_at_once) {
     cores.each(config.core_count(port), _ => {
       with Db = opened {
         http.serve(

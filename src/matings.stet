@@ -17,6 +17,7 @@ import ./odds { Chances, Outlook }
 import ./reasoning
 import ./records { Record }
 import ./reports
+import ./turns
 import ./wording { Sentence }
 
 pub fn add_routes(edit router: http.Router<Bearer>) { router.read("GET /matings", show_plan) }
@@ -38,7 +39,7 @@ data TraitPlan {
 data Plan is Json { sire: Dog, dam: Dog, set_aside: List<Record>, traits: List<TraitPlan> }
 
 fn show_plan(_: Anyone, request: http.Request, mating: Mating, focus: Focus) -> Plan {
-  family.study(
+  turns.study(
     request,
     tx => checked_ids(edit tx, mating),
     relatives => plan_for(relatives, mating),

@@ -16,6 +16,7 @@ import ./left_out {
 }
 import ./records { Record }
 import ./reasoning
+import ./turns
 import ./wording { Sentence }
 
 pub fn add_routes(edit router: http.Router<Bearer>) {
@@ -35,7 +36,7 @@ pub data TraitReport {
 pub data Report is Json { dog: Dog, traits: List<TraitReport>, set_aside: List<Record> }
 
 fn show_report(_: Anyone, request: http.Request, id: Int, focus: Focus) -> Report {
-  family.study_dog(request, id, relatives => report_on(relatives, id), only_trait: focus.trait_id)
+  turns.study_dog(request, id, relatives => report_on(relatives, id), only_trait: focus.trait_id)
 }
 
 // It lists just the states that these records leave open, and gives a verdict if only one is left.
