@@ -205,21 +205,47 @@ pub spec fn is_certain(evidence: Evidence, dog: Int, state: State) -> Bool {
   every other: State { is_possible(evidence, dog, other) == (other == state) }
 }
 
-// The parents that can't be clear, the sire first, if the dog's `states` leave it open whether it
-// took a copy from them.
-pub fn carrying_parents(evidence: Evidence, dog: Size, states: [State]) -> List<Size> {
+// ## Why a dog isn't known to be clear
+
+// What keeps a dog from being clear by its descent, on one side.
+pub type Gap =
+  | unknown_parent
+  | maybe_clear(parent: Size)
+  // It can't be clear. It could be a carrier, since the dog could have had a normal copy from it.
+  | carrying(parent: Size, could_be_affected: Bool)
+
+// A side has none if that parent is clear.
+pub data Gaps { sire: Gap? = none, dam: Gap? = none }
+
+// The sire comes first.
+pub fn Gaps.carrying_parents(self) -> List<Size> {
+  [@sire, @dam].filter_map(gap => if gap is some(:carrying(parent, _)) { parent } else { none })
+}
+
+fn gap_at(evidence: Evidence, ranges: [Range], link: Link?) -> Gap? {
+  parent = link?.parent else return :unknown_parent
+  if not could_be(evidence, parent, :clear) {
+    return :carrying(parent, could_be(evidence, parent, :affected))
+  }
+
+  if ranges[parent] == :clear { none } else { :maybe_clear(parent) }
+}
+
+// There are none unless the dog's `states` leave it open whether it's clear. `ranges` is from a
+// pass down that supposes nothing.
+pub fn gaps_in_descent(evidence: Evidence, ranges: [Range], dog: Size, states: [State]) -> Gaps {
   claim every parent: Size {
-    result.has(parent)
+    result.carrying_parents().has(parent)
       == (states.has(:clear)
         and states.size > 1
         and (any link in evidence.parents[dog].links() { link.parent == parent })
         and not is_possible(evidence, parent, :clear))
   }
 
-  if not states.has(:clear) or states.size == 1 { return [] }
+  if not states.has(:clear) or states.size == 1 { return Gaps {} }
 
-  parents = evidence.parents[dog].links().map(link => link.parent)
-  parents.filter(parent => not could_be(evidence, parent, :clear))
+  parents = evidence.parents[dog]
+  Gaps { sire: gap_at(evidence, ranges, parents.sire), dam: gap_at(evidence, ranges, parents.dam) }
 }
 
 // ## Two dogs together

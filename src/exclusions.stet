@@ -43,14 +43,6 @@ fn Trail.exclude(edit self, ranges: [Range], mates: Mates, pair: Pair) -> Exclus
   :descent(younger, elder, [link] + @explain_lines(ranges, link.parent, [elder.dog], pure))
 }
 
-// The reasoning in the dog's own report, given its state in each of the pairs that are left.
-fn explain_mate(evidence: Evidence, dog: Size, in_pairs: [State]) -> List<Step> {
-  proved require any world: List<State> { deduction.fits(evidence, world) }
-
-  states = State.all.filter(state => in_pairs.has(state))
-  explain_with_parents(evidence, dog, deduction.carrying_parents(evidence, dog, states))
-}
-
 // The exclusions come last, since they need some of the steps.
 pub data Grounds { steps: List<Step>, exclusions: List<Exclusion> }
 
@@ -58,16 +50,15 @@ pub data Grounds { steps: List<Step>, exclusions: List<Exclusion> }
 pub fn explain_pairs(evidence: Evidence, mates: Mates, pairs: [Pair]) -> Grounds {
   proved require any world: List<State> { deduction.fits(evidence, world) }
 
-  only_together = genetics.all_pairs().filter(
-    pair => not pairs.has(pair)
-      and pairs.any(left => left.sire == pair.sire)
-      and pairs.any(left => left.dam == pair.dam)
-  )
+  his_states = State.all.filter(state => pairs.any(pair => pair.sire == state))
+  her_states = State.all.filter(state => pairs.any(pair => pair.dam == state))
+  only_together = genetics.all_pairs()
+    .filter(pair => his_states.has(pair.sire) and her_states.has(pair.dam) and not pairs.has(pair))
 
   ranges = deduction.pass_down(evidence).ranges
   var trail = Trail { evidence }
   exclusions = only_together.map(pair => trail.exclude(ranges, mates, pair))
-  his = explain_mate(evidence, mates.sire, pairs.map(pair => pair.sire))
-  hers = explain_mate(evidence, mates.dam, pairs.map(pair => pair.dam))
+  his = explain(evidence, mates.sire, his_states).steps
+  hers = explain(evidence, mates.dam, her_states).steps
   Grounds { steps: Set.of(his + hers + trail.steps).keys(), exclusions }
 }

@@ -1,7 +1,7 @@
 // Finds the steps that lead from records to what deduction.stet concludes.
 part contradictions, exclusions
 
-import ./deduction { Evidence, Link, Mates, Pass, Supposition }
+import ./deduction { Evidence, Gaps, Link, Mates, Pass, Supposition }
 import ./doubt { is_in_doubt, settles, settles_findings, settles_parents }
 import ./genetics { Pair, Range, State }
 import ./hearsay { Said, Survey, is_said }
@@ -237,29 +237,33 @@ fn Trail.explain_lines(
   links
 }
 
-// The steps that rule out each state that the dog can't be in.
-pub fn explain(evidence: Evidence, dog: Size) -> List<Step> {
+// The steps that rule out each state that the dog can't be in. `ranges` is from a pass down.
+pub fn own_steps(evidence: Evidence, ranges: [Range], dog: Size) -> List<Step> {
   proved require any world: List<State> { deduction.fits(evidence, world) }
 
-  pass = deduction.pass_down(evidence)
-  if not pass.contradicted.is_empty() { panic("contradicted records are set aside first") }
-
   var trail = Trail { evidence }
-  if pass.ranges[dog].is_pure() {
-    trail.explain_pure(dog, pass.ranges[dog])
+  if ranges[dog].is_pure() {
+    trail.explain_pure(dog, ranges[dog])
   } else {
-    trail.rule_out(pass.ranges, dog, :clear)
-    trail.rule_out(pass.ranges, dog, :affected)
+    trail.rule_out(ranges, dog, :clear)
+    trail.rule_out(ranges, dog, :affected)
   }
 
   take trail.steps
 }
 
-// The reasoning in a dog's report: its own steps, and then those of its `carrying_parents`.
-pub fn explain_with_parents(evidence: Evidence, dog: Size, carrying: [Size]) -> List<Step> {
+// `steps` has the dog's own, and then those of each carrying parent in `gaps`, without repeats.
+pub data Explanation { steps: List<Step>, gaps: Gaps }
+
+// The reasoning in the report on a dog that could be in just these states.
+pub fn explain(evidence: Evidence, dog: Size, states: [State]) -> Explanation {
   proved require any world: List<State> { deduction.fits(evidence, world) }
 
-  own = explain(evidence, dog)
-  if carrying.is_empty() { return own }
-  Set.of(own + carrying.flat_map(parent => explain(evidence, parent))).keys()
+  pass = deduction.pass_down(evidence)
+  if not pass.contradicted.is_empty() { panic("contradicted records are set aside first") }
+
+  own = own_steps(evidence, pass.ranges, dog)
+  gaps = deduction.gaps_in_descent(evidence, pass.ranges, dog, states)
+  theirs = gaps.carrying_parents().flat_map(parent => own_steps(evidence, pass.ranges, parent))
+  Explanation { steps: if theirs.is_empty() { own } else { Set.of(own + theirs).keys() }, gaps }
 }

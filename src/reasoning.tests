@@ -1,9 +1,13 @@
 import random
 import ./sketches { Dog, founder, puppy, sketch, sketch_with }
 
+fn steps_for(evidence: Evidence, dog: Size) -> List<Step> {
+  own_steps(evidence, deduction.pass_down(evidence).ranges, dog)
+}
+
 // Each step as its dog, what it concludes and the records that it cites.
 fn outline(dogs: [Dog], dog: Size) -> Text {
-  steps = explain(sketch(dogs).evidence(), dog)
+  steps = steps_for(sketch(dogs).evidence(), dog)
   steps.map(step => "{step.dog} {step.range.name} {step.records()}").join("; ")
 }
 
@@ -39,7 +43,7 @@ test "each step follows from the records cited so far, and together they reach t
     whole = sketch(dogs)
     for dog in 0..dogs.size {
       var cited = Set<Int>()
-      for step in explain(whole.evidence(), dog) {
+      for step in steps_for(whole.evidence(), dog) {
         cited.extend(step.records())
         so_far = sketch_with(dogs, record => cited.has(record))
         expect states_left(so_far.evidence(), step.dog).all(state => step.range.allows(state))

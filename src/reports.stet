@@ -195,20 +195,16 @@ fn report_on_trait(
   // So `explain` is never given evidence that contradicts itself.
   proof arrangement.agreement_carries_over(arranged)
 
+  explanation = reasoning.explain(evidence, dog, conclusion.could_be)
   warnings = unused.warnings(relatives, trait_id)
-  carrying = deduction.carrying_parents(evidence, dog, conclusion.could_be)
-
   TraitReport {
     trait_id,
     name: about.name,
     verdict: conclusion.verdict,
     could_be: conclusion.could_be,
-    summary: wording.summary(relatives, evidence, dog, conclusion, carrying)
+    summary: wording.summary(relatives, dog, conclusion, explanation.gaps)
       + unused.caveat(relatives, trait_id, warnings),
-    reasoning: wording.sentences(
-      relatives,
-      reasoning.explain_with_parents(evidence, dog, carrying),
-    ),
+    reasoning: wording.sentences(relatives, explanation.steps),
     warnings,
   }
 }

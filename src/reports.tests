@@ -206,7 +206,11 @@ fn own_steps(trusted: [model.Entry], dog: Int, trait_id: Int) -> List<Sentence> 
   relatives = Family(kennels.rows_of(trusted))
   findings = relatives.findings_without(Set(), trait_id)
   evidence = Evidence { parents: relatives.parents, findings }
-  wording.sentences(relatives, reasoning.explain(evidence, relatives.position_of(dog + 1)))
+  ranges = deduction.pass_down(evidence).ranges
+  wording.sentences(
+    relatives,
+    reasoning.own_steps(evidence, ranges, relatives.position_of(dog + 1)),
+  )
 }
 
 test "what a report says of a parent agrees with that parent's own, and gives its reasons" {

@@ -1,7 +1,7 @@
 // Puts the reasoning into sentences that a family can follow.
 import json { Json }
 import ./access { Dog }
-import ./deduction { Conclusion, Evidence, Link, Mates, Supposition }
+import ./deduction { Conclusion, Gap, Gaps, Link, Mates, Supposition }
 import ./family { Family }
 import ./genetics { Pair, Range, State }
 import ./kinship { Kin }
@@ -109,45 +109,29 @@ pub fn warning(relatives: Family, dog: Dog, kin: Kin, trait_id: Int, record: Rec
   }
 }
 
-// Says what keeps a dog from being clear by its ancestry, on one side. `link` is none if that
-// parent is unknown or in dispute.
-fn gap(
-  relatives: Family,
-  evidence: Evidence,
-  role: Str,
-  link: Link?,
-  ranges: [Range],
-  carrying: [Size],
-) -> Text {
-  parent = link?.parent
-    else return " There's no undisputed {role} on record, and an unknown parent could have any copy."
-  if ranges[parent] == :clear { return "" }
+// Says what keeps a dog from being clear by its descent, on the side of this `role`.
+fn describe_gap(relatives: Family, role: Str, gap: Gap?) -> Text {
+  (parent, is_known_as) = match gap {
+    none => return ""
+    some(:unknown_parent) =>
+      return " There's no undisputed {role} on record, and an unknown parent could have any copy."
+    some(:maybe_clear(parent)) => (parent, "isn't known to be clear")
+    some(:carrying(parent, false)) => (parent, "is a carrier")
+    some(:carrying(parent, true)) => (parent, "is a carrier or affected")
+  }
 
-  who = "The {role}, {relatives.dog(parent).name},"
-  if not carrying.has(parent) { return " {who} isn't known to be clear." }
-  " {who} is {one_of(deduction.conclude(evidence, parent).could_be)}."
+  " The {role}, {relatives.dog(parent).name}, {is_known_as}."
 }
 
-// `carrying` is from `carrying_parents`.
-pub fn summary(
-  relatives: Family,
-  evidence: Evidence,
-  dog: Size,
-  conclusion: Conclusion,
-  carrying: [Size],
-) -> Text {
+pub fn summary(relatives: Family, dog: Size, conclusion: Conclusion, gaps: Gaps) -> Text {
   (name, states) = (relatives.dog(dog).name, one_of(conclusion.could_be))
   if conclusion.verdict != :undetermined {
     return "{name} is {states}: the evidence rules out both other states."
   }
 
-  open = "{name} could be {states}."
-  if not conclusion.could_be.has(:clear) { return open }
-
-  (parents, ranges) = (evidence.parents[dog], deduction.pass_down(evidence).ranges)
-  open
-    + gap(relatives, evidence, "sire", parents.sire, ranges, carrying)
-    + gap(relatives, evidence, "dam", parents.dam, ranges, carrying)
+  "{name} could be {states}."
+    + describe_gap(relatives, "sire", gaps.sire)
+    + describe_gap(relatives, "dam", gaps.dam)
 }
 
 // What a summary adds about the records that weren't used. It repeats the warnings about the dogs
