@@ -38,6 +38,23 @@ fn role_of(parent: Dog) -> Str {
   if parent.sex == :male { "sire" } else { "dam" }
 }
 
+// The only kind of copy that a dog in this pure state has, and the kind that it lacks.
+fn kinds_of_copy(pure: State) -> (Str, Str) {
+  if pure == :clear {
+    ("a normal copy", "a copy of the trait")
+  } else {
+    ("a copy of the trait", "a normal copy")
+  }
+}
+
+// As in "her sire Tom".
+fn parent_of(relatives: Family, dog: Dog, link: Link) -> Text {
+  parent = relatives.dog(link.parent)
+  "{their(dog)} {role_of(parent)} {parent.name}"
+}
+
+const every_line: Str = "and every line that it could have come by leads back to"
+
 fn source(relatives: Family, record: Record) -> Text {
   author = relatives.author_of(record)
   dog = relatives.dog(relatives.position_of(record.dog_id))
@@ -53,32 +70,34 @@ fn source(relatives: Family, record: Record) -> Text {
 }
 
 fn because(relatives: Family, step: Step) -> Text {
-  own = their(relatives.dog(step.dog))
+  dog = relatives.dog(step.dog)
+  own = their(dog)
 
   // A step from a relative finds one kind of copy. Only dogs in one state have just that kind, and
   // only those in the opposite state lack it.
-  (copy_found, with_only_that, without_it) = if step.range == :not_clear {
-    ("a copy of the trait", "affected", "clear")
+  (pure, opposite): (State, State) = if step.range == :not_clear {
+    (:affected, :clear)
   } else {
-    ("a normal copy", "clear", "affected")
+    (:clear, :affected)
   }
+
+  (found, _) = kinds_of_copy(pure)
 
   match step.reason {
     :recorded(id) => source(relatives, relatives.record(id))
-    :parent(link) => {
-      parent = relatives.dog(link.parent)
-      "{own} {role_of(parent)} {parent.name} is {with_only_that}, and can only pass on {copy_found}"
-    }
+    :parent(link) =>
+      "{parent_of(relatives, dog, link)} is {pure.name}, and can only pass on {found}"
+    // `parent_of` goes by sex, which a parent that was imported long ago may have wrong.
     :parents(sire, dam) => {
       (sire_name, dam_name) = (relatives.dog(sire.parent).name, relatives.dog(dam.parent).name)
       "{own} sire {sire_name} and {own} dam {dam_name} are both {step.range.name}"
     }
-    :puppy(puppy, _) => "{own} puppy {relatives.dog(puppy).name} is {with_only_that}, and so took {copy_found} from each parent"
-    :puppy_and_mate(puppy, _, mate) => "{own} puppy {relatives.dog(puppy).name} has {copy_found}, "
-      + "which can't have come from {relatives.dog(mate.parent).name}, who is {without_it}"
+    :puppy(puppy, _) => "{own} puppy {relatives.dog(puppy).name} is {pure.name}, "
+      + "and so took {found} from each parent"
+    :puppy_and_mate(puppy, _, mate) => "{own} puppy {relatives.dog(puppy).name} has {found}, "
+      + "which can't have come from {relatives.dog(mate.parent).name}, who is {opposite.name}"
     :inbred_descendant(descendant, _) =>
-      "{own} descendant {relatives.dog(descendant).name} has {copy_found}, "
-        + "and every line that it could have come by leads back to {relatives.dog(step.dog).name}"
+      "{own} descendant {relatives.dog(descendant).name} has {found}, {every_line} {dog.name}"
   }
 }
 
@@ -161,23 +180,6 @@ pub fn caveat(
 fn names_of(relatives: Family, mates: Mates) -> Text {
   "{relatives.dog(mates.sire).name} and {relatives.dog(mates.dam).name}"
 }
-
-// The only kind of copy that a dog in this pure state has, and the kind that it lacks.
-fn kinds_of_copy(pure: State) -> (Str, Str) {
-  if pure == :clear {
-    ("a normal copy", "a copy of the trait")
-  } else {
-    ("a copy of the trait", "a normal copy")
-  }
-}
-
-// As in "her sire Tom".
-fn parent_of(relatives: Family, dog: Dog, link: Link) -> Text {
-  parent = relatives.dog(link.parent)
-  "{their(dog)} {role_of(parent)} {parent.name}"
-}
-
-const every_line: Str = "and every line that it could have come by leads back to"
 
 fn not_both(relatives: Family, mates: Mates, state: State, descendant: Dog, lines: [Link]) -> Text {
   (_, lacked) = kinds_of_copy(state)
