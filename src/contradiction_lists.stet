@@ -137,8 +137,11 @@ fn page_of(
   Page { items, next: none }
 }
 
-// The page for the families of two others together. If either has more, it's full, and so this one
-// ends no later.
+// Joins the pages of two sets of families into the page that they'd have if read together. No
+// contradiction is in both, since each lies within one family. Each page is the start of its own
+// list, and stops short only once it's full. So whatever it left out sorts after enough items to
+// fill the joined page too, and can't belong on it. For the same reason, if either has a `next`,
+// then the joined page is full and needs one.
 fn merged(
   take one: Page<Contradiction>,
   take other: Page<Contradiction>,

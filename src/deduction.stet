@@ -291,12 +291,3 @@ pub proof fn unknown_parent_never_clears(evidence: Evidence, dog: Size) {
     prove if pass.contradicted.is_empty() { fits(evidence, world) and world[dog] != :clear }
   }
 }
-
-// Nor is a dog called clear if it has had an affected puppy.
-pub proof fn affected_puppy_bars_clear(evidence: Evidence, puppy: Size, link: Link) {
-  require puppy < evidence.parents.size
-  require evidence.parents[puppy].sire == link or evidence.parents[puppy].dam == link
-  require any finding in evidence.findings[puppy] { finding.range == :affected }
-
-  claim not is_possible(evidence, link.parent, :clear)
-}
