@@ -3,21 +3,24 @@ import random
 import server/scenarios { anonymous }
 import ./kennels
 import ./model
-import ./scenes { add_account, add_dog, add_litter, created_id, name_parent, with_server }
+import ./scenes {
+  add_account, add_dog, brown, created_id, name_parent, open_registry, pra, with_server,
+}
 
 with scenarios
 with keys.Keys, keys.KeyChecks = scenes.secrets()
 
 test "everyone whose dog or record is in a contradiction sees it, until it's put right" {
   with_server(() => {
-    dogs = add_litter()
+    registry = open_registry()
+    (rex, _, _) = registry.add_litter()
     (bo, cy) = (add_account("Bo", :breeder), add_account("Cy", :breeder))
     (tot, kit) = (add_dog(bo, "Tot", :male), add_dog(cy, "Kit", :male))
-    link = created_id(name_parent(bo, tot, "sire", dogs.rex))
-    _ = created_id(name_parent(cy, kit, "sire", dogs.rex))
-    (clear, affected) = (dogs.tested(dogs.rex, :clear), dogs.tested(tot, :affected))
+    link = created_id(name_parent(bo, tot, "sire", rex))
+    _ = created_id(name_parent(cy, kit, "sire", rex))
+    (clear, affected) = (registry.tested(rex, :clear), registry.tested(tot, :affected))
 
-    for party in [dogs.ann, bo, dogs.lab] {
+    for party in [registry.ann, bo, registry.lab] {
       listed = party.get("/contradictions")
       expect listed.int_at("items.size") == 1 and listed.int_at("items.0.dog_id") == tot
       expect listed.int_at("items.0.records.size") == 3
@@ -29,72 +32,75 @@ test "everyone whose dog or record is in a contradiction sees it, until it's put
 
     expect cy.get("/contradictions").int_at("items.size") == 0
     expect anonymous().get("/contradictions").status() == 401
-    expect anonymous().get("/dogs/{dogs.rex}/contradictions").int_at("items.size") == 1
+    expect anonymous().get("/dogs/{rex}/contradictions").int_at("items.size") == 1
     expect anonymous().get("/dogs/{kit}/contradictions").int_at("items.size") == 0
     expect anonymous().get("/dogs/99/contradictions").status() == 404
-    expect anonymous().get("/dogs/{dogs.rex}/traits").text_at("traits.0.verdict") == "undetermined"
+    expect anonymous().get("/dogs/{rex}/traits").text_at("traits.0.verdict") == "undetermined"
 
     expect bo.delete("/records/{link}").status() == 204
-    expect dogs.ann.get("/contradictions").int_at("items.size") == 0
-    expect anonymous().get("/dogs/{dogs.rex}/traits").text_at("traits.0.verdict") == "clear"
+    expect registry.ann.get("/contradictions").int_at("items.size") == 0
+    expect anonymous().get("/dogs/{rex}/traits").text_at("traits.0.verdict") == "clear"
   })
 }
 
 test "a contradiction about a sire doesn't hide one about his puppy" {
   with_server(() => {
-    (dogs, bo) = (add_litter(), add_account("Bo", :breeder))
-    (tot, max) = (add_dog(bo, "Tot", :male), add_dog(dogs.ann, "Max", :male))
-    _ = created_id(name_parent(bo, tot, "sire", dogs.rex))
-    _ = dogs.tested(dogs.rex, :affected)
-    _ = dogs.tested(tot, :clear)
-    _ = dogs.tested(max, :clear)
+    (registry, bo) = (open_registry(), add_account("Bo", :breeder))
+    (rex, _, _) = registry.add_litter()
+    (tot, max) = (add_dog(bo, "Tot", :male), registry.add("Max", :male))
+    _ = created_id(name_parent(bo, tot, "sire", rex))
+    _ = registry.tested(rex, :affected)
+    _ = registry.tested(tot, :clear)
+    _ = registry.tested(max, :clear)
     before = bo.get("/contradictions")
     expect before.int_at("items.0.dog_id") == tot
 
-    _ = created_id(name_parent(dogs.ann, dogs.rex, "sire", max))
+    _ = registry.name_sire(rex, max)
     expect anonymous().get("/dogs/{tot}/traits").text_at("traits.0.verdict") == "undetermined"
     expect bo.get("/contradictions").body == before.body
-    expect anonymous().get("/dogs/{dogs.rex}/traits").json_at("traits.0.could_be")
+    expect anonymous().get("/dogs/{rex}/traits").json_at("traits.0.could_be")
       == `["clear","carrier","affected"]`
   })
 }
 
 test "contradictions come a page at a time" {
   with_server(() => {
-    dogs = add_litter()
-    for dog in [dogs.rex, dogs.bea, dogs.pip] {
-      _ = dogs.tested(dog, :clear)
-      _ = dogs.tested(dog, :carrier)
+    registry = open_registry()
+    (rex, bea, pip) = registry.add_litter()
+    for dog in [rex, bea, pip] {
+      _ = registry.tested(dog, :clear)
+      _ = registry.tested(dog, :carrier)
     }
 
-    first = dogs.ann.get("/contradictions?limit=2")
-    expect [first.int_at("items.0.dog_id"), first.int_at("items.1.dog_id")] == [dogs.pip, dogs.rex]
-    second = dogs.ann.get("/contradictions?limit=1&after={first.text_at("next")}")
-    expect second.int_at("items.0.dog_id") == dogs.bea and not second.contains(`"next":"`)
-    expect dogs.ann.get("/contradictions?after=nonsense").status() == 400
+    first = registry.ann.get("/contradictions?limit=2")
+    expect [first.int_at("items.0.dog_id"), first.int_at("items.1.dog_id")] == [pip, rex]
+    second = registry.ann.get("/contradictions?limit=1&after={first.text_at("next")}")
+    expect second.int_at("items.0.dog_id") == bea and not second.contains(`"next":"`)
+    expect registry.ann.get("/contradictions?after=nonsense").status() == 400
     expect add_account("Di", :breeder).get("/contradictions").int_at("items.size") == 0
   })
 }
 
 test "an account's contradictions are in order of trait, and a page has 1 to 100" {
   with_server(() => {
-    (dogs, colors) = (add_litter(), scenes.add_labrador_colors())
-    (tot, una) = (add_dog(dogs.ann, "Tot", :male), add_dog(dogs.ann, "Una", :female))
-    for dog in [dogs.rex, dogs.bea] { _ = created_id(scenes.report_test(dogs.lab, dog, 2, :clear)) }
-    _ = created_id(name_parent(dogs.ann, tot, "sire", dogs.pip))
-    _ = created_id(scenes.record_coat(dogs.ann, tot, colors.chocolate))
-    _ = dogs.tested(una, :clear)
-    _ = dogs.tested(una, :carrier)
+    registry = open_registry()
+    (rex, bea, pip) = registry.add_litter()
+    (tot, una) = (registry.add("Tot", :male), registry.add("Una", :female))
+    for dog in [rex, bea] { _ = registry.tested(dog, :clear, brown) }
+    _ = registry.name_sire(tot, pip)
+    _ = registry.coated(tot, registry.colors.chocolate)
+    _ = registry.tested(una, :clear)
+    _ = registry.tested(una, :carrier)
 
-    listed = dogs.ann.get("/contradictions")
+    listed = registry.ann.get("/contradictions")
     items = json.parse(listed.body).at("items").decode<List<Contradiction>>()
-    expect items.map(item => (item.trait_id, item.dog_id)) == [(dogs.pra, una), (2, tot)]
-    expect dogs.lab.get("/contradictions").body == listed.body
+    expect items.map(item => (item.trait_id, item.dog_id)) == [(pra, una), (brown, tot)]
+    expect registry.lab.get("/contradictions").body == listed.body
 
     of_admin = scenes.admin().get("/contradictions")
     expect of_admin.status() == 200 and of_admin.json_at("items") == "[]"
     for (limit, status) in [(0, 400), (100, 200), (101, 400)] {
-      expect dogs.ann.get("/contradictions?limit={limit}").status() == status
+      expect registry.ann.get("/contradictions?limit={limit}").status() == status
     }
   })
 }

@@ -5,7 +5,7 @@ import server/scenarios { Reply, TestClient, anonymous, kill, start }
 import ./genetics { Pair, State }
 import ./kennels
 import ./model { Contradiction, Entry, Fact, Gene, dog_count }
-import ./scenes { add_account, admin, with_server }
+import ./scenes { add_account, admin, open_registry, with_server }
 import ./wording { Sentence }
 
 with scenarios
@@ -56,25 +56,27 @@ fn status_if_held(client: TestClient, account: Int, method: Str, path: Str, body
 
 test "a stolen token can't finish a test result once it's been replaced" {
   with_server(() => {
-    dogs = scenes.add_litter()
+    registry = open_registry()
+    (_, _, pip) = registry.add_litter()
     body = `{"trait_id": 1, "result": "clear"}`
-    expect status_if_held(dogs.lab, 3, "POST", "/dogs/{dogs.pip}/tests", body) == 401
-    expect anonymous().get("/dogs/{dogs.pip}/traits").text_at("traits.0.verdict") == "undetermined"
+    expect status_if_held(registry.lab, 3, "POST", "/dogs/{pip}/tests", body) == 401
+    expect anonymous().get("/dogs/{pip}/traits").text_at("traits.0.verdict") == "undetermined"
   })
 }
 
 test "no write is saved once its token has been replaced, and each is with the new one" {
   with_server(() => {
-    dogs = scenes.add_litter()
-    (colors, tested) = (scenes.add_labrador_colors(), dogs.tested(dogs.rex, :clear))
+    registry = open_registry()
+    (rex, bea, _) = registry.add_litter()
+    tested = registry.tested(rex, :clear)
     _ = add_account("Sam", :staff)
     (ann, lab, sam) = (2, 3, 4)
     writes: List<(Int, Text, Text, Text)> = [
       (ann, "POST", "/dogs", `{"name": "Tot", "sex": "male"}`),
-      (ann, "POST", "/dogs/{dogs.rex}/parents", "\{\"role\": \"dam\", \"parent_id\": {dogs.bea}}"),
-      (ann, "POST", "/dogs/{dogs.rex}/coat", "\{\"color_id\": {colors.black}}"),
-      (ann, "POST", "/dogs/{dogs.rex}/observations", `{"trait_id": 3, "shows": false}`),
-      (lab, "POST", "/dogs/{dogs.rex}/tests", `{"trait_id": 1, "result": "clear"}`),
+      (ann, "POST", "/dogs/{rex}/parents", "\{\"role\": \"dam\", \"parent_id\": {bea}}"),
+      (ann, "POST", "/dogs/{rex}/coat", "\{\"color_id\": {registry.colors.black}}"),
+      (ann, "POST", "/dogs/{rex}/observations", `{"trait_id": 3, "shows": false}`),
+      (lab, "POST", "/dogs/{rex}/tests", `{"trait_id": 1, "result": "clear"}`),
       (lab, "DELETE", "/records/{tested}", `{  }`),
       (sam, "DELETE", "/records/1", `{  }`),
       (sam, "POST", "/traits", `{"name": "merle", "is_visible": true}`),
@@ -114,27 +116,23 @@ test "when two of the staff replace each other's tokens at once, only one does" 
 // Tokens are the only secrets, and the reasoning reads the accounts that hold their hashes.
 test "nothing that others are told depends on an account's token" {
   with_server(() => {
-    dogs = scenes.add_litter()
-    _ = dogs.tested(dogs.rex, :clear)
-    _ = dogs.tested(dogs.bea, :clear)
-    _ = dogs.tested(dogs.bea, :carrier)
-    before = told_to_others(dogs)
+    registry = open_registry()
+    (rex, bea, pip) = registry.add_litter()
+    _ = registry.tested(rex, :clear)
+    _ = registry.tested(bea, :clear)
+    _ = registry.tested(bea, :carrier)
+    before = told_to_others(pip, bea)
     for id in [2, 3] {
       expect admin().post("/accounts/{id}/token", "").status() == 201
     }
 
-    expect dogs.lab.get("/contradictions").status() == 401
-    expect told_to_others(dogs) == before
+    expect registry.lab.get("/contradictions").status() == 401
+    expect told_to_others(pip, bea) == before
   })
 }
 
-fn told_to_others(dogs: scenes.Litter) -> List<Text> {
-  paths = [
-    "/dogs",
-    "/dogs/{dogs.pip}/traits",
-    "/dogs/{dogs.bea}/contradictions",
-    "/dogs/{dogs.bea}/records",
-  ]
+fn told_to_others(pip: Int, bea: Int) -> List<Text> {
+  paths = ["/dogs", "/dogs/{pip}/traits", "/dogs/{bea}/contradictions", "/dogs/{bea}/records"]
   replies = paths.map(path => anonymous().get(path))
   expect replies.all(reply => reply.status() == 200)
   replies.map(reply => reply.body)

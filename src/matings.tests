@@ -1,51 +1,19 @@
 import keys
 import random
-import server/scenarios { Reply, TestClient, anonymous }
-import ./access { Sex }
+import server/scenarios { Reply, anonymous }
 import ./genetics { State }
 import ./family { Rows }
 import ./kennels
 import ./model { Entry, Gene, dog_count }
-import ./scenes { add_account, created_id, with_server }
+import ./scenes { brown, open_registry, pra, with_server, yellow }
 
 with scenarios
 with keys.Keys, keys.KeyChecks = scenes.secrets()
 
-const pra = 0
-const brown = 1
-const yellow = 2
-
-data Kennel { ann: TestClient, lab: TestClient, colors: scenes.Labradors }
-
-fn open_kennel() -> Kennel {
-  (ann, lab) = (add_account("Ann", :breeder), add_account("Genelab", :laboratory))
-  _ = scenes.add_trait("PRA", is_visible: false)
-  Kennel { ann, lab, colors: scenes.add_labrador_colors() }
-}
-
-// Tests the dog for PRA, and returns the record's id.
-fn Kennel.tested(self, dog: Int, result: State) -> Int {
-  created_id(scenes.report_test(@lab, dog, pra + 1, result))
-}
-
-fn Kennel.add(self, name: Str, sex: Sex, result: State? = none) -> Int {
-  dog = scenes.add_dog(@ann, name, sex)
-  if result is some(state) { _ = @tested(dog, state) }
-  dog
-}
-
-// Returns the ids of the two records.
-fn Kennel.name_parents(self, puppy: Int, sire: Int, dam: Int) -> List<Int> {
-  [
-    created_id(scenes.name_parent(@ann, puppy, "sire", sire)),
-    created_id(scenes.name_parent(@ann, puppy, "dam", dam)),
-  ]
-}
-
 fn ask(sire: Int, dam: Int) -> Reply { anonymous().get("/matings?sire_id={sire}&dam_id={dam}") }
 
-fn plan(sire: Int, dam: Int, nth_trait: Int = pra) -> TraitPlan {
-  json.decode<Plan>(ask(sire, dam).body).traits[nth_trait]
+fn plan(sire: Int, dam: Int, trait_id: Int = pra) -> TraitPlan {
+  json.decode<Plan>(ask(sire, dam).body).traits[trait_id - 1]
 }
 
 fn TraitPlan.pair_names(self) -> Text { @pairs.map(pair => "{pair.sire}/{pair.dam}").join(" ") }
@@ -64,8 +32,8 @@ fn TraitPlan.cited(self) -> List<Int> {
 
 test "two tested carriers are at risk, and two untested dogs are unknown" {
   with_server(() => {
-    kennel = open_kennel()
-    (rex, bea) = (kennel.add("Rex", :male, :carrier), kennel.add("Bea", :female, :carrier))
+    registry = open_registry()
+    (rex, bea) = (registry.add("Rex", :male, :carrier), registry.add("Bea", :female, :carrier))
     reply = ask(rex, bea)
     expect reply.json_at("sire") == anonymous().get("/dogs/{rex}").body
     expect reply.json_at("dam") == anonymous().get("/dogs/{bea}").body
@@ -96,9 +64,9 @@ test "two tested carriers are at risk, and two untested dogs are unknown" {
 
 test "one clear parent makes a mating safe, whatever the other is" {
   with_server(() => {
-    kennel = open_kennel()
-    (rex, bea) = (kennel.add("Rex", :male, :carrier), kennel.add("Bea", :female, :carrier))
-    (max, zoe) = (kennel.add("Max", :male, :clear), kennel.add("Zoe", :female))
+    registry = open_registry()
+    (rex, bea) = (registry.add("Rex", :male, :carrier), registry.add("Bea", :female, :carrier))
+    (max, zoe) = (registry.add("Max", :male, :clear), registry.add("Zoe", :female))
 
     with_bea = plan(max, bea)
     expect with_bea.outlook == :safe and with_bea.spans() == "50-50 50-50 0-0"
@@ -117,11 +85,11 @@ test "one clear parent makes a mating safe, whatever the other is" {
 
 test "a carrier puppy rules out two pairs for its parents, until its test is withdrawn" {
   with_server(() => {
-    kennel = open_kennel()
+    registry = open_registry()
     (sam, ivy, pip) =
-      (kennel.add("Sam", :male), kennel.add("Ivy", :female), kennel.add("Pip", :male))
-    links = kennel.name_parents(pip, sam, ivy)
-    tested = kennel.tested(pip, :carrier)
+      (registry.add("Sam", :male), registry.add("Ivy", :female), registry.add("Pip", :male))
+    links = registry.name_parents(pip, sam, ivy)
+    tested = registry.tested(pip, :carrier)
     for dog in [sam, ivy] {
       expect anonymous().get("/dogs/{dog}/traits").int_at("traits.0.could_be.size") == 3
     }
@@ -139,7 +107,7 @@ test "a carrier puppy rules out two pairs for its parents, until its test is wit
       "Sam and Ivy can't both be affected, since their puppy Pip has a normal copy, which must have come from one of them.",
     ]
 
-    expect kennel.lab.delete("/records/{tested}").status() == 204
+    expect registry.lab.delete("/records/{tested}").status() == 204
     reopened = plan(sam, ivy)
     expect reopened.reasoning.is_empty()
     expect reopened.pairs.size == 9 and reopened.spans() == "0-100 0-100 0-100"
@@ -148,10 +116,13 @@ test "a carrier puppy rules out two pairs for its parents, until its test is wit
 
 test "testing a daughter settles her mating with her sire, and testing him may not" {
   with_server(() => {
-    kennel = open_kennel()
-    (tom, una, joy) =
-      (kennel.add("Tom", :male), kennel.add("Una", :female, :clear), kennel.add("Joy", :female))
-    links = kennel.name_parents(joy, tom, una)
+    registry = open_registry()
+    (tom, una, joy) = (
+      registry.add("Tom", :male),
+      registry.add("Una", :female, :clear),
+      registry.add("Joy", :female),
+    )
+    links = registry.name_parents(joy, tom, una)
 
     told = plan(tom, joy)
     expect told.pair_names() == "clear/clear carrier/clear carrier/carrier affected/carrier"
@@ -169,18 +140,18 @@ test "testing a daughter settles her mating with her sire, and testing him may n
 
 test "a breeder is told how a dam's state reaches her grandson" {
   with_server(() => {
-    kennel = open_kennel()
-    (max, ivy) = (kennel.add("Max", :male, :clear), kennel.add("Ivy", :female))
-    (kit, tot) = (kennel.add("Kit", :female), kennel.add("Tot", :male))
-    _ = kennel.name_parents(kit, max, ivy)
-    _ = kennel.name_parents(tot, max, kit)
+    registry = open_registry()
+    (max, ivy) = (registry.add("Max", :male, :clear), registry.add("Ivy", :female))
+    (kit, tot) = (registry.add("Kit", :female), registry.add("Tot", :male))
+    _ = registry.name_parents(kit, max, ivy)
+    _ = registry.name_parents(tot, max, kit)
     expect texts(plan(tot, ivy).reasoning)[2..] == [
       "Tot can't be a carrier if Ivy is clear, since he would have a copy of the trait, and every line that it could have come by leads back to Ivy.",
     ]
 
-    _ = created_id(scenes.record_coat(kennel.ann, max, kennel.colors.chocolate))
-    (sam, pip) = (kennel.add("Sam", :male), kennel.add("Pip", :male))
-    _ = kennel.name_parents(pip, sam, kit)
+    _ = registry.coated(max, registry.colors.chocolate)
+    (sam, pip) = (registry.add("Sam", :male), registry.add("Pip", :male))
+    _ = registry.name_parents(pip, sam, kit)
     expect texts(plan(pip, ivy).reasoning).last()
       == "Pip can't be affected if Ivy is clear, since he would have a copy of the trait from his dam Kit, and every line that it could have come by leads back to Ivy."
     expect texts(plan(pip, ivy, brown).reasoning).last()
@@ -190,12 +161,15 @@ test "a breeder is told how a dam's state reaches her grandson" {
 
 test "a breeder is told of a grandpuppy whose copy came from one of the two" {
   with_server(() => {
-    kennel = open_kennel()
-    (sam, ivy) = (kennel.add("Sam", :male), kennel.add("Ivy", :female))
-    (pip, kit, tot) =
-      (kennel.add("Pip", :male), kennel.add("Kit", :female), kennel.add("Tot", :male, :carrier))
-    for puppy in [pip, kit] { _ = kennel.name_parents(puppy, sam, ivy) }
-    _ = kennel.name_parents(tot, pip, kit)
+    registry = open_registry()
+    (sam, ivy) = (registry.add("Sam", :male), registry.add("Ivy", :female))
+    (pip, kit, tot) = (
+      registry.add("Pip", :male),
+      registry.add("Kit", :female),
+      registry.add("Tot", :male, :carrier),
+    )
+    for puppy in [pip, kit] { _ = registry.name_parents(puppy, sam, ivy) }
+    _ = registry.name_parents(tot, pip, kit)
 
     told = plan(sam, ivy)
     expect told.cited().size == 7
@@ -206,33 +180,31 @@ test "a breeder is told of a grandpuppy whose copy came from one of the two" {
 
 test "a sentence that both dogs' reports have is given once, but namesakes each keep theirs" {
   with_server(() => {
-    kennel = open_kennel()
+    registry = open_registry()
     (max, rex, bea) =
-      (kennel.add("Max", :male, :clear), kennel.add("Rex", :male), kennel.add("Bea", :female))
-    for puppy in [rex, bea] {
-      _ = created_id(scenes.name_parent(kennel.ann, puppy, "sire", max))
-    }
+      (registry.add("Max", :male, :clear), registry.add("Rex", :male), registry.add("Bea", :female))
+    for puppy in [rex, bea] { _ = registry.name_sire(puppy, max) }
 
     expect plan(rex, bea).reasoning.map(sentence => sentence.dog_id) == [max, rex, bea]
 
-    namesake = kennel.add("Max", :female, :clear)
+    namesake = registry.add("Max", :female, :clear)
     expect plan(max, namesake).reasoning.map(sentence => sentence.dog_id) == [max, namesake]
   })
 }
 
 test "each clear result is cited, but only the first carrier result that stands" {
   with_server(() => {
-    kennel = open_kennel()
-    (rex, bea) = (kennel.add("Rex", :male), kennel.add("Bea", :female))
-    (first, second) = (kennel.tested(rex, :carrier), kennel.tested(rex, :carrier))
-    clear_tests = [kennel.tested(bea, :clear), kennel.tested(bea, :clear)]
+    registry = open_registry()
+    (rex, bea) = (registry.add("Rex", :male), registry.add("Bea", :female))
+    (first, second) = (registry.tested(rex, :carrier), registry.tested(rex, :carrier))
+    clear_tests = [registry.tested(bea, :clear), registry.tested(bea, :clear)]
 
     (his, hers) = (report_of(rex).reasoning, report_of(bea).reasoning)
     expect his.size == 1 and his[0].record_ids == [first]
     expect hers.size == 2 and hers.flat_map(sentence => sentence.record_ids) == clear_tests
     expect plan(rex, bea).reasoning == his + hers
 
-    expect kennel.lab.delete("/records/{first}").status() == 204
+    expect registry.lab.delete("/records/{first}").status() == 204
     expect report_of(rex).verdict == :carrier
     expect report_of(rex).reasoning.flat_map(sentence => sentence.record_ids) == [second]
   })
@@ -240,10 +212,10 @@ test "each clear result is cited, but only the first carrier result that stands"
 
 test "a dog's own reasoning tells of her carrier dam, in her report and in a mating" {
   with_server(() => {
-    kennel = open_kennel()
-    (max, ivy) = (kennel.add("Max", :male, :clear), kennel.add("Ivy", :female, :carrier))
-    (rex, joy) = (kennel.add("Rex", :male, :carrier), kennel.add("Joy", :female))
-    _ = kennel.name_parents(joy, max, ivy)
+    registry = open_registry()
+    (max, ivy) = (registry.add("Max", :male, :clear), registry.add("Ivy", :female, :carrier))
+    (rex, joy) = (registry.add("Rex", :male, :carrier), registry.add("Joy", :female))
+    _ = registry.name_parents(joy, max, ivy)
 
     hers = report_of(joy)
     expect hers.summary == "Joy could be clear or a carrier. The dam, Ivy, is a carrier."
@@ -263,10 +235,10 @@ test "a dog's own reasoning tells of her carrier dam, in her report and in a mat
 
 test "coats narrow a litter's chances" {
   with_server(() => {
-    kennel = open_kennel()
-    (rex, bea) = (kennel.add("Rex", :male, :carrier), kennel.add("Bea", :female, :carrier))
-    _ = created_id(scenes.record_coat(kennel.ann, rex, kennel.colors.chocolate))
-    _ = created_id(scenes.record_coat(kennel.ann, bea, kennel.colors.black))
+    registry = open_registry()
+    (rex, bea) = (registry.add("Rex", :male, :carrier), registry.add("Bea", :female, :carrier))
+    _ = registry.coated(rex, registry.colors.chocolate)
+    _ = registry.coated(bea, registry.colors.black)
 
     of_brown = plan(rex, bea, brown)
     expect of_brown.pair_names() == "affected/clear affected/carrier"
@@ -287,12 +259,15 @@ fn set_aside(sire: Int, dam: Int) -> List<Int> {
 
 test "a mating is no longer safe once the sire's clear test is in dispute" {
   with_server(() => {
-    kennel = open_kennel()
-    (bea, max, tot) =
-      (kennel.add("Bea", :female, :carrier), kennel.add("Max", :male), kennel.add("Tot", :male))
-    tested = kennel.tested(max, :clear)
-    link = created_id(scenes.name_parent(kennel.ann, tot, "sire", max))
-    _ = kennel.tested(tot, :affected)
+    registry = open_registry()
+    (bea, max, tot) = (
+      registry.add("Bea", :female, :carrier),
+      registry.add("Max", :male),
+      registry.add("Tot", :male),
+    )
+    tested = registry.tested(max, :clear)
+    link = registry.name_sire(tot, max)
+    _ = registry.tested(tot, :affected)
 
     told = plan(max, bea)
     expect told.outlook == :unknown
@@ -312,10 +287,10 @@ test "a mating is no longer safe once the sire's clear test is in dispute" {
 
 test "a breeder is told that a new test may not count while the dog's own records disagree" {
   with_server(() => {
-    kennel = open_kennel()
-    (rex, max) = (kennel.add("Rex", :male, :carrier), kennel.add("Max", :male, :clear))
-    zoe = kennel.add("Zoe", :female)
-    (clear, _) = (kennel.tested(zoe, :clear), kennel.tested(zoe, :carrier))
+    registry = open_registry()
+    (rex, max) = (registry.add("Rex", :male, :carrier), registry.add("Max", :male, :clear))
+    zoe = registry.add("Zoe", :female)
+    (clear, _) = (registry.tested(zoe, :clear), registry.tested(zoe, :carrier))
     ending = "{notice} In dispute: Zoe is clear, since a test by Genelab says so. "
       + "In dispute: Zoe is a carrier, since a test by Genelab says so."
 
@@ -329,21 +304,21 @@ test "a breeder is told that a new test may not count while the dog's own record
     expect with_max.outlook == :safe
     expect with_max.summary == "No puppy of Max and Zoe can be affected. {ending}"
 
-    expect kennel.lab.delete("/records/{clear}").status() == 204
+    expect registry.lab.delete("/records/{clear}").status() == 204
     expect plan(rex, zoe).summary == "Each puppy of Rex and Zoe has a 25% chance of being affected."
   })
 }
 
 test "a dispute about a sire's earlier mate reopens his states, with no warning" {
   with_server(() => {
-    kennel = open_kennel()
-    (max, una) = (kennel.add("Max", :male), kennel.add("Una", :female, :clear))
-    _ = kennel.name_parents(kennel.add("Pip", :male, :carrier), max, una)
-    ivy = kennel.add("Ivy", :female, :carrier)
+    registry = open_registry()
+    (max, una) = (registry.add("Max", :male), registry.add("Una", :female, :clear))
+    _ = registry.name_parents(registry.add("Pip", :male, :carrier), max, una)
+    ivy = registry.add("Ivy", :female, :carrier)
     expect report_of(max).could_be == [State.carrier, :affected]
     expect plan(max, ivy).outlook == :at_risk
 
-    _ = kennel.tested(una, :carrier)
+    _ = registry.tested(una, :carrier)
     expect report_of(max).could_be == State.all and report_of(max).warnings.is_empty()
     expect anonymous().get("/dogs/{max}/traits").json_at("set_aside") == "[]"
     expect plan(max, ivy).summary
@@ -353,12 +328,12 @@ test "a dispute about a sire's earlier mate reopens his states, with no warning"
 
 test "a record that both dogs' reports warn of is warned of once, in the sire's words" {
   with_server(() => {
-    kennel = open_kennel()
-    (tom, joy) = (kennel.add("Tom", :male), kennel.add("Joy", :female))
+    registry = open_registry()
+    (tom, joy) = (registry.add("Tom", :male), registry.add("Joy", :female))
     records = [
-      kennel.tested(joy, :affected),
-      created_id(scenes.name_parent(kennel.ann, joy, "sire", tom)),
-      kennel.tested(tom, :clear),
+      registry.tested(joy, :affected),
+      registry.name_sire(joy, tom),
+      registry.tested(tom, :clear),
     ]
 
     warnings: List<Text> = [
@@ -373,19 +348,19 @@ test "a record that both dogs' reports warn of is warned of once, in the sire's 
 }
 
 fn report_of(dog: Int) -> reports.TraitReport {
-  json.decode<reports.Report>(anonymous().get("/dogs/{dog}/traits").body).traits[pra]
+  json.decode<reports.Report>(anonymous().get("/dogs/{dog}/traits").body).traits[pra - 1]
 }
 
 test "a breeder is told of the affected grandpuppy that puts a stud's own test in dispute" {
   with_server(() => {
-    kennel = open_kennel()
-    (abe, fay) = (kennel.add("Abe", :male, :clear), kennel.add("Fay", :female, :clear))
-    (tom, eve) = (kennel.add("Tom", :male, :clear), kennel.add("Eve", :female, :clear))
-    (ned, tot) = (kennel.add("Ned", :male), kennel.add("Tot", :male))
-    _ = kennel.name_parents(tom, abe, fay)
-    _ = kennel.name_parents(ned, tom, eve)
-    _ = created_id(scenes.name_parent(kennel.ann, tot, "sire", ned))
-    tested = kennel.tested(tot, :affected)
+    registry = open_registry()
+    (abe, fay) = (registry.add("Abe", :male, :clear), registry.add("Fay", :female, :clear))
+    (tom, eve) = (registry.add("Tom", :male, :clear), registry.add("Eve", :female, :clear))
+    (ned, tot) = (registry.add("Ned", :male), registry.add("Tot", :male))
+    _ = registry.name_parents(tom, abe, fay)
+    _ = registry.name_parents(ned, tom, eve)
+    _ = registry.name_sire(tot, ned)
+    tested = registry.tested(tot, :affected)
 
     his = report_of(tom)
     of_tom = "In dispute: Tom is clear, since a test by Genelab says so."
@@ -395,21 +370,21 @@ test "a breeder is told of the affected grandpuppy that puts a stud's own test i
     expect his.summary
       == "Tom is clear: the evidence rules out both other states. {notice} {of_tom}"
 
-    told = plan(tom, kennel.add("Ivy", :female, :carrier))
+    told = plan(tom, registry.add("Ivy", :female, :carrier))
     expect told.outlook == :safe and told.warnings == his.warnings
     expect told.summary == "No puppy of Tom and Ivy can be affected. {notice} {of_tom}"
     expect texts(report_of(abe).warnings)
       == ["In dispute: Abe's puppy Tom is clear, since a test by Genelab says so."]
 
-    expect kennel.lab.delete("/records/{tested}").status() == 204
+    expect registry.lab.delete("/records/{tested}").status() == 204
     expect report_of(tom).warnings.is_empty()
   })
 }
 
 test "a mating is refused for a bad id, then for an unknown dog, and then for a wrong sex" {
   with_server(() => {
-    kennel = open_kennel()
-    (rex, bea) = (kennel.add("Rex", :male), kennel.add("Bea", :female))
+    registry = open_registry()
+    (rex, bea) = (registry.add("Rex", :male), registry.add("Bea", :female))
     malformed: List<(Text, Text)> = [
       ("sire_id={rex}", "dam_id"),
       ("dam_id={bea}", "sire_id"),
@@ -443,26 +418,24 @@ fn ask_for(sire: Int, dam: Int, trait_query: Str) -> Reply {
 }
 
 // All but `set_aside` has to be as it is in the whole plan.
-fn plan_only(sire: Int, dam: Int, nth_trait: Int) -> Plan {
-  one = json.decode<Plan>(ask_for(sire, dam, "trait_id={nth_trait + 1}").body)
+fn plan_only(sire: Int, dam: Int, trait_id: Int) -> Plan {
+  one = json.decode<Plan>(ask_for(sire, dam, "trait_id={trait_id}").body)
   whole = json.decode<Plan>(ask(sire, dam).body)
-  expect one == Plan { ..whole, traits: [whole.traits[nth_trait]], set_aside: one.set_aside }
+  expect one == Plan { ..whole, traits: [whole.traits[trait_id - 1]], set_aside: one.set_aside }
   one
 }
 
 test "a breeder can ask about one trait, and isn't shown the disputed tests of another" {
   with_server(() => {
-    kennel = open_kennel()
-    (max, zoe) = (kennel.add("Max", :male, :carrier), kennel.add("Zoe", :female, :carrier))
+    registry = open_registry()
+    (max, zoe) = (registry.add("Max", :male, :carrier), registry.add("Zoe", :female, :carrier))
     before = plan_only(max, zoe, pra)
     expect before.traits[0].outlook == :at_risk
     expect before.traits[0].summary
       == "Each puppy of Max and Zoe has a 25% chance of being affected."
-    expect plan_only(kennel.add("Rex", :male, :clear), zoe, pra).traits[0].outlook == :safe
+    expect plan_only(registry.add("Rex", :male, :clear), zoe, pra).traits[0].outlook == :safe
 
-    tests = [State.clear, :carrier].map(
-      found => created_id(scenes.report_test(kennel.lab, zoe, brown + 1, found))
-    )
+    tests = [State.clear, :carrier].map(found => registry.tested(zoe, found, brown))
     expect plan_only(max, zoe, pra) == before and before.set_aside.is_empty()
 
     of_brown = plan_only(max, zoe, brown)
@@ -473,14 +446,14 @@ test "a breeder can ask about one trait, and isn't shown the disputed tests of a
 
 test "a mating isn't called safe for one trait by a descent that another trait puts in doubt" {
   with_server(() => {
-    kennel = open_kennel()
-    (rex, bea) = (kennel.add("Rex", :male, :clear), kennel.add("Bea", :female, :clear))
-    (pip, zoe) = (kennel.add("Pip", :male), kennel.add("Zoe", :female, :carrier))
-    links = kennel.name_parents(pip, rex, bea)
+    registry = open_registry()
+    (rex, bea) = (registry.add("Rex", :male, :clear), registry.add("Bea", :female, :clear))
+    (pip, zoe) = (registry.add("Pip", :male), registry.add("Zoe", :female, :carrier))
+    links = registry.name_parents(pip, rex, bea)
     expect plan_only(pip, zoe, pra).traits[0].outlook == :safe
 
-    _ = created_id(scenes.report_test(kennel.lab, rex, brown + 1, :clear))
-    _ = created_id(scenes.record_coat(kennel.ann, pip, kennel.colors.chocolate))
+    _ = registry.tested(rex, :clear, brown)
+    _ = registry.coated(pip, registry.colors.chocolate)
     of_pra = plan_only(pip, zoe, pra)
     expect of_pra.traits[0].outlook == :unknown and of_pra.traits[0].summary.ends_with(notice)
     expect of_pra.set_aside.map(record => record.id) == [links[0]]
@@ -489,8 +462,8 @@ test "a mating isn't called safe for one trait by a descent that another trait p
 
 test "a malformed trait_id is refused before a mating's dogs are, and an unknown one after" {
   with_server(() => {
-    kennel = open_kennel()
-    (rex, bea) = (kennel.add("Rex", :male), kennel.add("Bea", :female))
+    registry = open_registry()
+    (rex, bea) = (registry.add("Rex", :male), registry.add("Bea", :female))
     refusals: List<(Int, Int, Text)> = [
       (rex, bea, "unknown_trait"),
       (rex, 99, "unknown_parent"),

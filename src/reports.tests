@@ -3,10 +3,7 @@ import random
 import server/scenarios { Reply, anonymous }
 import ./kennels
 import ./model
-import ./scenes {
-  add_account, add_dog, add_labrador_colors, add_litter, add_trait, created_id, name_parent,
-  observe, record_coat, report_test, with_server,
-}
+import ./scenes { brown, created_id, observe, open_registry, pra, with_server, yellow }
 
 with scenarios
 with keys.Keys, keys.KeyChecks = scenes.secrets()
@@ -24,57 +21,61 @@ fn set_aside(dog: Int) -> List<Int> {
 
 test "a puppy is clear by its ancestry only once both parents are" {
   with_server(() => {
-    dogs = add_litter()
-    expect report(dogs.pip).json_at("traits.0.could_be") == `["clear","carrier","affected"]`
-    _ = dogs.tested(dogs.rex, :clear)
-    expect verdict(dogs.pip) == "undetermined"
-    expect report(dogs.pip).json_at("traits.0.could_be") == `["clear","carrier"]`
-    _ = dogs.tested(dogs.bea, :clear)
-    expect verdict(dogs.pip) == "clear"
+    registry = open_registry()
+    (rex, bea, pip) = registry.add_litter()
+    expect report(pip).json_at("traits.0.could_be") == `["clear","carrier","affected"]`
+    _ = registry.tested(rex, :clear)
+    expect verdict(pip) == "undetermined"
+    expect report(pip).json_at("traits.0.could_be") == `["clear","carrier"]`
+    _ = registry.tested(bea, :clear)
+    expect verdict(pip) == "clear"
     expect report(99).status() == 404
   })
 }
 
 test "withdrawing a test removes what rested on it alone, and nothing else" {
   with_server(() => {
-    dogs = add_litter()
-    (first, second) = (dogs.tested(dogs.rex, :clear), dogs.tested(dogs.rex, :clear))
-    _ = dogs.tested(dogs.bea, :clear)
-    expect dogs.lab.delete("/records/{first}").status() == 204
-    expect verdict(dogs.pip) == "clear"
-    expect dogs.lab.delete("/records/{second}").status() == 204
-    expect verdict(dogs.pip) == "undetermined" and verdict(dogs.rex) == "undetermined"
-    expect verdict(dogs.bea) == "clear"
+    registry = open_registry()
+    (rex, bea, pip) = registry.add_litter()
+    (first, second) = (registry.tested(rex, :clear), registry.tested(rex, :clear))
+    _ = registry.tested(bea, :clear)
+    expect registry.lab.delete("/records/{first}").status() == 204
+    expect verdict(pip) == "clear"
+    expect registry.lab.delete("/records/{second}").status() == 204
+    expect verdict(pip) == "undetermined" and verdict(rex) == "undetermined"
+    expect verdict(bea) == "clear"
   })
 }
 
 test "a chocolate puppy makes its black sire a carrier, but its yellow dam may be brown underneath" {
   with_server(() => {
-    (dogs, colors) = (add_litter(), add_labrador_colors())
-    _ = record_coat(dogs.ann, dogs.rex, colors.black)
-    _ = record_coat(dogs.ann, dogs.bea, colors.yellow)
-    _ = record_coat(dogs.ann, dogs.pip, colors.chocolate)
-    expect verdict(dogs.rex, 1) == "carrier"
-    expect report(dogs.bea).json_at("traits.1.could_be") == `["carrier","affected"]`
-    expect verdict(dogs.pip, 2) == "carrier"
+    registry = open_registry()
+    (rex, bea, pip) = registry.add_litter()
+    _ = registry.coated(rex, registry.colors.black)
+    _ = registry.coated(bea, registry.colors.yellow)
+    _ = registry.coated(pip, registry.colors.chocolate)
+    expect verdict(rex, 1) == "carrier"
+    expect report(bea).json_at("traits.1.could_be") == `["carrier","affected"]`
+    expect verdict(pip, 2) == "carrier"
   })
 }
 
 test "a puppy whose coat puts its parents in doubt isn't clear of anything by them" {
   with_server(() => {
-    (dogs, colors) = (add_litter(), add_labrador_colors())
-    for parent in [dogs.rex, dogs.bea] { _ = dogs.tested(parent, :clear) }
-    rex_coat = created_id(record_coat(dogs.ann, dogs.rex, colors.yellow))
-    bea_coat = created_id(record_coat(dogs.ann, dogs.bea, colors.yellow))
-    coat = created_id(record_coat(dogs.ann, dogs.pip, colors.black))
-    expect verdict(dogs.pip) == "undetermined" and verdict(dogs.rex) == "clear"
+    registry = open_registry()
+    (rex, bea, pip) = registry.add_litter()
+    for parent in [rex, bea] { _ = registry.tested(parent, :clear) }
+    rex_coat = registry.coated(rex, registry.colors.yellow)
+    bea_coat = registry.coated(bea, registry.colors.yellow)
+    coat = registry.coated(pip, registry.colors.black)
+    expect verdict(pip) == "undetermined" and verdict(rex) == "clear"
 
     (sire_link, dam_link) = (1, 2)
-    expect set_aside(dogs.pip) == [sire_link, dam_link, rex_coat, bea_coat, coat]
-    expect set_aside(dogs.rex) == [sire_link, rex_coat]
+    expect set_aside(pip) == [sire_link, dam_link, rex_coat, bea_coat, coat]
+    expect set_aside(rex) == [sire_link, rex_coat]
 
-    expect dogs.ann.delete("/records/{coat}").status() == 204
-    expect verdict(dogs.pip) == "clear" and set_aside(dogs.pip).is_empty()
+    expect registry.ann.delete("/records/{coat}").status() == 204
+    expect verdict(pip) == "clear" and set_aside(pip).is_empty()
   })
 }
 
@@ -91,30 +92,32 @@ fn told(dog: Int, nth_trait: Int = 0) -> List<Text> {
 
 test "a family is told why a puppy is clear, or what's missing" {
   with_server(() => {
-    dogs = add_litter()
-    _ = dogs.tested(dogs.rex, :clear)
-    expect told(dogs.pip) == [
+    registry = open_registry()
+    (rex, bea, pip) = registry.add_litter()
+    _ = registry.tested(rex, :clear)
+    expect told(pip) == [
       "Rex is clear, since a test by Genelab says so.",
       "Pip isn't affected, since his sire Rex is clear, and can only pass on a normal copy.",
       "Pip could be clear or a carrier. The dam, Bea, isn't known to be clear.",
     ]
-    expect told(dogs.bea)[0].contains("no undisputed sire on record")
+    expect told(bea)[0].contains("no undisputed sire on record")
 
-    _ = dogs.tested(dogs.bea, :clear)
-    expect told(dogs.pip)[2..] == [
+    _ = registry.tested(bea, :clear)
+    expect told(pip)[2..] == [
       "Pip is clear, since his sire Rex and his dam Bea are both clear.",
       "Pip is clear: the evidence rules out both other states.",
     ]
-    expect report(dogs.pip).json_at("traits.0.reasoning.2.record_ids") == "[1,2]"
+    expect report(pip).json_at("traits.0.reasoning.2.record_ids") == "[1,2]"
   })
 }
 
 test "a family is told what follows from a puppy's looks" {
   with_server(() => {
-    (dogs, colors) = (add_litter(), add_labrador_colors())
-    _ = record_coat(dogs.ann, dogs.pip, colors.yellow)
-    _ = observe(dogs.ann, dogs.bea, 3, shows: false)
-    expect told(dogs.bea, 2) == [
+    registry = open_registry()
+    (_, bea, pip) = registry.add_litter()
+    _ = registry.coated(pip, registry.colors.yellow)
+    _ = observe(registry.ann, bea, yellow, shows: false)
+    expect told(bea, 2) == [
       "Pip is affected, since Ann recorded his coat as yellow.",
       "Bea isn't clear, since her puppy Pip is affected, and so took a copy of the trait from each parent.",
       "Bea isn't affected, since Ann saw that Bea doesn't show the trait.",
@@ -125,39 +128,40 @@ test "a family is told what follows from a puppy's looks" {
 
 test "a family is told what follows from a mate, and from inbreeding" {
   with_server(() => {
-    dogs = add_litter()
-    (sis, tot) = (add_dog(dogs.ann, "Sis", :female), add_dog(dogs.ann, "Tot", :male))
-    for (dog, sire, dam) in [(sis, dogs.rex, dogs.bea), (tot, dogs.pip, sis)] {
-      _ = created_id(name_parent(dogs.ann, dog, "sire", sire))
-      _ = created_id(name_parent(dogs.ann, dog, "dam", dam))
+    registry = open_registry()
+    (rex, bea, pip) = registry.add_litter()
+    (sis, tot) = (registry.add("Sis", :female), registry.add("Tot", :male))
+    for (dog, sire, dam) in [(sis, rex, bea), (tot, pip, sis)] {
+      _ = registry.name_parents(dog, sire, dam)
     }
 
-    _ = dogs.tested(dogs.bea, :clear)
-    _ = dogs.tested(tot, :carrier)
-    expect told(dogs.rex)[2..] == [
+    _ = registry.tested(bea, :clear)
+    _ = registry.tested(tot, :carrier)
+    expect told(rex)[2..] == [
       "Rex isn't clear, since his descendant Tot has a copy of the trait, and every line that it could have come by leads back to Rex.",
       "Rex could be a carrier or affected.",
     ]
 
-    _ = dogs.tested(sis, :carrier)
-    expect told(dogs.rex)[2]
+    _ = registry.tested(sis, :carrier)
+    expect told(rex)[2]
       == "Rex isn't clear, since his puppy Sis has a copy of the trait, which can't have come from Bea, who is clear."
   })
 }
 
 test "a family is told that a puppy's parents are carriers, until a test is withdrawn" {
   with_server(() => {
-    dogs = add_litter()
-    (_, bea_test) = (dogs.tested(dogs.rex, :carrier), dogs.tested(dogs.bea, :carrier))
-    expect verdict(dogs.pip) == "undetermined"
-    expect told(dogs.pip) == [
+    registry = open_registry()
+    (rex, bea, pip) = registry.add_litter()
+    (_, bea_test) = (registry.tested(rex, :carrier), registry.tested(bea, :carrier))
+    expect verdict(pip) == "undetermined"
+    expect told(pip) == [
       "Rex is a carrier, since a test by Genelab says so.",
       "Bea is a carrier, since a test by Genelab says so.",
       "Pip could be clear or a carrier or affected. The sire, Rex, is a carrier. The dam, Bea, is a carrier.",
     ]
 
-    expect dogs.lab.delete("/records/{bea_test}").status() == 204
-    expect told(dogs.pip) == [
+    expect registry.lab.delete("/records/{bea_test}").status() == 204
+    expect told(pip) == [
       "Rex is a carrier, since a test by Genelab says so.",
       "Pip could be clear or a carrier or affected. The sire, Rex, is a carrier. The dam, Bea, isn't known to be clear.",
     ]
@@ -166,15 +170,12 @@ test "a family is told that a puppy's parents are carriers, until a test is with
 
 test "a family is told what an affected littermate says of a puppy's untested parents" {
   with_server(() => {
-    dogs = add_litter()
-    (sam, una) = (add_dog(dogs.ann, "Sam", :male), add_dog(dogs.ann, "Una", :female))
-    (kit, dot) = (add_dog(dogs.ann, "Kit", :male), add_dog(dogs.ann, "Dot", :female))
-    for puppy in [kit, dot] {
-      _ = created_id(name_parent(dogs.ann, puppy, "sire", sam))
-      _ = created_id(name_parent(dogs.ann, puppy, "dam", una))
-    }
+    registry = open_registry()
+    (sam, una) = (registry.add("Sam", :male), registry.add("Una", :female))
+    (kit, dot) = (registry.add("Kit", :male), registry.add("Dot", :female))
+    for puppy in [kit, dot] { _ = registry.name_parents(puppy, sam, una) }
 
-    _ = dogs.tested(kit, :affected)
+    _ = registry.tested(kit, :affected)
     expect told(dot) == [
       "Kit is affected, since a test by Genelab says so.",
       "Sam isn't clear, since his puppy Kit is affected, and so took a copy of the trait from each parent.",
@@ -186,13 +187,12 @@ test "a family is told what an affected littermate says of a puppy's untested pa
 
 test "a puppy that can't be clear isn't told of its carrier dam" {
   with_server(() => {
-    dogs = add_litter()
-    (sam, ivy) = (add_dog(dogs.ann, "Sam", :male), add_dog(dogs.ann, "Ivy", :female))
-    kit = add_dog(dogs.ann, "Kit", :male)
-    _ = dogs.tested(sam, :affected)
-    _ = dogs.tested(ivy, :carrier)
-    _ = created_id(name_parent(dogs.ann, kit, "sire", sam))
-    _ = created_id(name_parent(dogs.ann, kit, "dam", ivy))
+    registry = open_registry()
+    (sam, ivy) = (registry.add("Sam", :male), registry.add("Ivy", :female))
+    kit = registry.add("Kit", :male)
+    _ = registry.tested(sam, :affected)
+    _ = registry.tested(ivy, :carrier)
+    _ = registry.name_parents(kit, sam, ivy)
     expect told(kit) == [
       "Sam is affected, since a test by Genelab says so.",
       "Kit isn't clear, since his sire Sam is affected, and can only pass on a copy of the trait.",
@@ -263,15 +263,13 @@ fn is_untroubled(dog: Int, nth_trait: Int) -> Bool {
 
 test "a family is told of an affected result that's in dispute, until the dispute ends" {
   with_server(() => {
-    (ann, lab) = (add_account("Ann", :breeder), add_account("Genelab", :laboratory))
-    pra = add_trait("PRA", is_visible: false)
-    _ = add_labrador_colors()
+    registry = open_registry()
     (max, tot, bea) =
-      (add_dog(ann, "Max", :male), add_dog(ann, "Tot", :male), add_dog(ann, "Bea", :female))
-    _ = created_id(name_parent(ann, tot, "sire", max))
-    tot_test = created_id(report_test(lab, tot, pra, :affected))
-    bea_test = created_id(report_test(lab, bea, pra, :clear))
-    _ = created_id(name_parent(ann, tot, "dam", bea))
+      (registry.add("Max", :male), registry.add("Tot", :male), registry.add("Bea", :female))
+    _ = registry.name_sire(tot, max)
+    tot_test = registry.tested(tot, :affected)
+    bea_test = registry.tested(bea, :clear)
+    _ = registry.name_dam(tot, bea)
 
     of_tot = "In dispute: Tot is affected, since a test by Genelab says so."
     of_bea = "In dispute: Tot's dam Bea is clear, since a test by Genelab says so."
@@ -291,14 +289,14 @@ test "a family is told of an affected result that's in dispute, until the disput
     expect warned(tot, 1).is_empty() and summary(tot, 1).ends_with(notice)
     expect is_untroubled(max, 1)
 
-    (pip, dot) = (add_dog(ann, "Pip", :male), add_dog(ann, "Dot", :female))
-    _ = created_id(name_parent(ann, pip, "sire", tot))
-    _ = created_id(name_parent(ann, dot, "sire", pip))
+    (pip, dot) = (registry.add("Pip", :male), registry.add("Dot", :female))
+    _ = registry.name_sire(pip, tot)
+    _ = registry.name_sire(dot, pip)
     of_sire = "In dispute: Pip's sire Tot is affected, since a test by Genelab says so."
     expect warned(pip) == [of_sire] and summary(pip).ends_with("{notice} {of_sire}")
     expect warned(dot).is_empty() and summary(dot).ends_with(notice)
 
-    expect lab.delete("/records/{bea_test}").status() == 204
+    expect registry.lab.delete("/records/{bea_test}").status() == 204
     for dog in [max, tot, bea, pip, dot] {
       for nth_trait in 0..3 { expect is_untroubled(dog, nth_trait) }
     }
@@ -310,10 +308,10 @@ test "a family is told of an affected result that's in dispute, until the disput
 
 test "a coat that's in dispute is warned of under each trait that it says something of" {
   with_server(() => {
-    (dogs, colors) = (add_litter(), add_labrador_colors())
-    sam = add_dog(dogs.ann, "Sam", :male)
-    _ = created_id(record_coat(dogs.ann, sam, colors.chocolate))
-    _ = created_id(report_test(dogs.lab, sam, trait_id: 2, result: :clear))
+    registry = open_registry()
+    sam = registry.add("Sam", :male)
+    _ = registry.coated(sam, registry.colors.chocolate)
+    _ = registry.tested(sam, :clear, brown)
     expect warned(sam, 1) == [
       "In dispute: Sam is affected, since Ann recorded his coat as chocolate.",
       "In dispute: Sam is clear, since a test by Genelab says so.",
@@ -326,14 +324,13 @@ test "a coat that's in dispute is warned of under each trait that it says someth
 
 test "a grandpuppy's coat is warned of only under the trait that the dog's own test is about" {
   with_server(() => {
-    (dogs, colors) = (add_litter(), add_labrador_colors())
-    (tom, eve) = (add_dog(dogs.ann, "Tom", :male), add_dog(dogs.ann, "Eve", :female))
-    (ned, tot) = (add_dog(dogs.ann, "Ned", :male), add_dog(dogs.ann, "Tot", :male))
-    for dog in [tom, eve] { _ = created_id(report_test(dogs.lab, dog, brown, :clear)) }
-    _ = created_id(name_parent(dogs.ann, ned, "sire", tom))
-    _ = created_id(name_parent(dogs.ann, ned, "dam", eve))
-    _ = created_id(name_parent(dogs.ann, tot, "sire", ned))
-    _ = created_id(record_coat(dogs.ann, tot, colors.chocolate))
+    registry = open_registry()
+    (tom, eve) = (registry.add("Tom", :male), registry.add("Eve", :female))
+    (ned, tot) = (registry.add("Ned", :male), registry.add("Tot", :male))
+    for dog in [tom, eve] { _ = registry.tested(dog, :clear, brown) }
+    _ = registry.name_parents(ned, tom, eve)
+    _ = registry.name_sire(tot, ned)
+    _ = registry.coated(tot, registry.colors.chocolate)
     expect warned(tom, 1) == [
       "In dispute: Tom is clear, since a test by Genelab says so.",
       "In dispute: Tom's descendant Tot is affected, since Ann recorded his coat as chocolate.",
@@ -395,22 +392,18 @@ test "a dog whose own record is contradicted is warned of what contradicts it, h
 
 test "a sire's undisputed result gets no warning when only his link is set aside, but a notice" {
   with_server(() => {
-    (dogs, colors) = (add_litter(), add_labrador_colors())
-    _ = dogs.tested(dogs.rex, :affected)
-    for parent in [dogs.rex, dogs.bea] {
-      _ = created_id(record_coat(dogs.ann, parent, colors.yellow))
-    }
+    registry = open_registry()
+    (rex, bea, pip) = registry.add_litter()
+    _ = registry.tested(rex, :affected)
+    for parent in [rex, bea] { _ = registry.coated(parent, registry.colors.yellow) }
 
-    _ = created_id(record_coat(dogs.ann, dogs.pip, colors.black))
-    expect verdict(dogs.rex) == "affected" and verdict(dogs.pip) == "undetermined"
-    expect warned(dogs.pip).is_empty() and summary(dogs.pip).ends_with(notice)
+    _ = registry.coated(pip, registry.colors.black)
+    expect verdict(rex) == "affected" and verdict(pip) == "undetermined"
+    expect warned(pip).is_empty() and summary(pip).ends_with(notice)
   })
 }
 
 // ## One trait
-
-const brown = 2
-const yellow = 3
 
 // The entry has to be the one that the whole report has.
 fn report_for(dog: Int, trait_id: Int) -> Report {
@@ -425,20 +418,21 @@ fn Report.set_aside_ids(self) -> List<Int> { @set_aside.map(record => record.id)
 
 test "a family can ask about one trait" {
   with_server(() => {
-    (dogs, colors) = (add_litter(), add_labrador_colors())
-    for parent in [dogs.rex, dogs.bea] { _ = dogs.tested(parent, :clear) }
-    of_pra = report_for(dogs.pip, dogs.pra)
+    registry = open_registry()
+    (rex, bea, pip) = registry.add_litter()
+    for parent in [rex, bea] { _ = registry.tested(parent, :clear) }
+    of_pra = report_for(pip, pra)
     expect of_pra.set_aside.is_empty() and of_pra.traits[0].verdict == :clear
     expect of_pra.traits[0].reasoning.last()?.text
       == "Pip is clear, since his sire Rex and his dam Bea are both clear."
 
-    of_yellow = report_for(dogs.pip, yellow).traits[0]
+    of_yellow = report_for(pip, yellow).traits[0]
     expect of_yellow.verdict == :undetermined and of_yellow.could_be.size == 3
     expect of_yellow.reasoning.is_empty()
 
-    pip_coat = created_id(record_coat(dogs.ann, dogs.pip, colors.chocolate))
-    rex_coat = created_id(record_coat(dogs.ann, dogs.rex, colors.black))
-    (of_brown, sire_link) = (report_for(dogs.rex, brown).traits[0], 1)
+    pip_coat = registry.coated(pip, registry.colors.chocolate)
+    rex_coat = registry.coated(rex, registry.colors.black)
+    (of_brown, sire_link) = (report_for(rex, brown).traits[0], 1)
     expect of_brown.verdict == :carrier
     expect of_brown.reasoning.flat_map(step => step.record_ids) == [pip_coat, sire_link, rex_coat]
   })
@@ -446,13 +440,12 @@ test "a family can ask about one trait" {
 
 test "a report on one trait leaves out the disputed tests of another" {
   with_server(() => {
-    (dogs, _) = (add_litter(), add_labrador_colors())
-    zoe = add_dog(dogs.ann, "Zoe", :female)
-    _ = dogs.tested(zoe, :carrier)
-    before = report_for(zoe, dogs.pra)
-    tests =
-      [State.clear, :carrier].map(found => created_id(report_test(dogs.lab, zoe, brown, found)))
-    expect report_for(zoe, dogs.pra) == before and before.set_aside.is_empty()
+    registry = open_registry()
+    zoe = registry.add("Zoe", :female)
+    _ = registry.tested(zoe, :carrier)
+    before = report_for(zoe, pra)
+    tests = [State.clear, :carrier].map(found => registry.tested(zoe, found, brown))
+    expect report_for(zoe, pra) == before and before.set_aside.is_empty()
 
     of_brown = report_for(zoe, brown)
     expect of_brown.set_aside_ids() == tests and of_brown.traits[0].warnings.size == 2
@@ -462,17 +455,17 @@ test "a report on one trait leaves out the disputed tests of another" {
 
 test "a report on one trait leaves out a disputed coat or observation that says nothing of it" {
   with_server(() => {
-    (dogs, colors) = (add_litter(), add_labrador_colors())
-    sam = add_dog(dogs.ann, "Sam", :male)
-    coat = created_id(record_coat(dogs.ann, sam, colors.yellow))
-    tested = created_id(report_test(dogs.lab, sam, yellow, :clear))
+    registry = open_registry()
+    sam = registry.add("Sam", :male)
+    coat = registry.coated(sam, registry.colors.yellow)
+    tested = registry.tested(sam, :clear, yellow)
     expect report_for(sam, yellow).set_aside_ids() == [coat, tested]
 
     of_brown = report_for(sam, brown)
     expect of_brown.set_aside.is_empty() and of_brown.traits[0].warnings.is_empty()
     expect not of_brown.traits[0].summary.contains("in dispute")
 
-    seen = created_id(observe(dogs.ann, sam, yellow, shows: true))
+    seen = created_id(observe(registry.ann, sam, yellow, shows: true))
     expect report_for(sam, yellow).set_aside_ids() == [coat, tested, seen]
     expect report_for(sam, brown) == of_brown
   })
@@ -480,32 +473,34 @@ test "a report on one trait leaves out a disputed coat or observation that says 
 
 test "a report on one trait has that trait's dispute, until it ends" {
   with_server(() => {
-    (dogs, _) = (add_litter(), add_labrador_colors())
-    (rex_test, _) = (dogs.tested(dogs.rex, :clear), dogs.tested(dogs.bea, :clear))
-    tot = add_dog(dogs.ann, "Tot", :male)
-    link = created_id(name_parent(dogs.ann, tot, "sire", dogs.rex))
-    tot_test = dogs.tested(tot, :affected)
-    of_tot = report_for(tot, dogs.pra)
+    registry = open_registry()
+    (rex, bea, pip) = registry.add_litter()
+    (rex_test, _) = (registry.tested(rex, :clear), registry.tested(bea, :clear))
+    tot = registry.add("Tot", :male)
+    link = registry.name_sire(tot, rex)
+    tot_test = registry.tested(tot, :affected)
+    of_tot = report_for(tot, pra)
     expect of_tot.traits[0].verdict == :undetermined
     expect of_tot.set_aside_ids() == [rex_test, link, tot_test]
 
-    of_pip = report_for(dogs.pip, dogs.pra).traits[0]
+    of_pip = report_for(pip, pra).traits[0]
     expect of_pip.could_be == [State.clear, :carrier]
     expect of_pip.warnings.map(warning => warning.text)
       == ["In dispute: Pip's sire Rex is clear, since a test by Genelab says so."]
 
-    expect dogs.lab.delete("/records/{tot_test}").status() == 204
-    expect report_for(dogs.pip, dogs.pra).traits[0].verdict == :clear
+    expect registry.lab.delete("/records/{tot_test}").status() == 204
+    expect report_for(pip, pra).traits[0].verdict == :clear
   })
 }
 
 test "a puppy isn't called clear of one trait by a sire whom another trait puts in doubt" {
   with_server(() => {
-    (dogs, _) = (add_litter(), add_labrador_colors())
-    for parent in [dogs.rex, dogs.bea] { _ = dogs.tested(parent, :clear) }
-    _ = created_id(report_test(dogs.lab, dogs.rex, brown, :clear))
-    _ = created_id(report_test(dogs.lab, dogs.pip, brown, :affected))
-    (of_pra, sire_link) = (report_for(dogs.pip, dogs.pra), 1)
+    registry = open_registry()
+    (rex, bea, pip) = registry.add_litter()
+    for parent in [rex, bea] { _ = registry.tested(parent, :clear) }
+    _ = registry.tested(rex, :clear, brown)
+    _ = registry.tested(pip, :affected, brown)
+    (of_pra, sire_link) = (report_for(pip, pra), 1)
     expect of_pra.traits[0].could_be == [State.clear, :carrier]
     expect of_pra.set_aside_ids() == [sire_link] and of_pra.traits[0].summary.ends_with(notice)
   })
@@ -513,10 +508,11 @@ test "a puppy isn't called clear of one trait by a sire whom another trait puts 
 
 test "a coat that one trait puts in dispute isn't used when another is asked about" {
   with_server(() => {
-    (dogs, colors) = (add_litter(), add_labrador_colors())
-    coat = created_id(record_coat(dogs.ann, dogs.rex, colors.chocolate))
-    _ = created_id(report_test(dogs.lab, dogs.rex, yellow, :affected))
-    of_brown = report_for(dogs.rex, brown)
+    registry = open_registry()
+    (rex, _, _) = registry.add_litter()
+    coat = registry.coated(rex, registry.colors.chocolate)
+    _ = registry.tested(rex, :affected, yellow)
+    of_brown = report_for(rex, brown)
     expect of_brown.traits[0].could_be.size == 3 and of_brown.traits[0].warnings.size == 1
     expect of_brown.set_aside_ids() == [coat]
   })
@@ -524,16 +520,17 @@ test "a coat that one trait puts in dispute isn't used when another is asked abo
 
 test "a report is refused for a malformed trait_id, then for an unknown dog, and then an unknown trait" {
   with_server(() => {
-    dogs = add_litter()
+    registry = open_registry()
+    (_, _, pip) = registry.add_litter()
     for query in scenes.malformed_trait_ids {
-      for dog in [dogs.pip, 99] {
+      for dog in [pip, 99] {
         reply = anonymous().get("/dogs/{dog}/traits?{query}")
         expect reply.status() == 400 and reply.text_at("field") == "trait_id"
       }
     }
 
-    for trait_id in [0, -1, 2, Int.max_value()] {
-      reply = anonymous().get("/dogs/{dogs.pip}/traits?trait_id={trait_id}")
+    for trait_id in [0, -1, yellow + 1, Int.max_value()] {
+      reply = anonymous().get("/dogs/{pip}/traits?trait_id={trait_id}")
       expect reply.status() == 422 and reply.text_at("code") == "unknown_trait"
       expect anonymous().get("/dogs/99/traits?trait_id={trait_id}").status() == 404
     }
@@ -542,9 +539,10 @@ test "a report is refused for a malformed trait_id, then for an unknown dog, and
 
 test "without a trait_id, a report ignores whatever is in the query" {
   with_server(() => {
-    dogs = add_litter()
+    registry = open_registry()
+    (_, _, pip) = registry.add_litter()
     for query in ["", "a=1&a=2", "a=%zz", "a=%ff", "%ff=1", "%=", "&&=&", "a=%00", "trait_ids=x"] {
-      expect anonymous().get("/dogs/{dogs.pip}/traits?{query}").body == report(dogs.pip).body
+      expect anonymous().get("/dogs/{pip}/traits?{query}").body == report(pip).body
     }
   })
 }

@@ -75,34 +75,68 @@ pub fn record_coat(breeder: TestClient, dog: Int, color_id: Int) -> Reply {
   breeder.post("/dogs/{dog}/coat", json.object().put("color_id", color_id).finish())
 }
 
-// A breeder's two dogs and their puppy, a laboratory, and a trait that can't be seen.
-pub data Litter { ann: TestClient, lab: TestClient, pra: Int, rex: Int, bea: Int, pip: Int }
-
-pub fn add_litter() -> Litter {
-  ann = add_account("Ann", :breeder)
-  pip = add_dog(ann, "Pip", :male)  // Parents needn't be registered first.
-  (rex, bea) = (add_dog(ann, "Rex", :male), add_dog(ann, "Bea", :female))
-  _ = created_id(name_parent(ann, pip, "sire", rex))
-  _ = created_id(name_parent(ann, pip, "dam", bea))
-  lab = add_account("Genelab", :laboratory)
-  Litter { ann, lab, pra: add_trait("PRA", is_visible: false), rex, bea, pip }
-}
-
-// Returns the record's id.
-pub fn Litter.tested(self, dog: Int, result: State) -> Int {
-  created_id(report_test(@lab, dog, @pra, result))
-}
-
 pub data Labradors { black: Int, chocolate: Int, yellow: Int }
 
 // Adds the traits brown and yellow, in that order.
 pub fn add_labrador_colors() -> Labradors {
-  (brown, yellow) = (add_trait("brown", is_visible: false), add_trait("yellow", is_visible: true))
+  brown_id = add_trait("brown", is_visible: false)
+  yellow_id = add_trait("yellow", is_visible: true)
   Labradors {
-    black: created_id(add_color("black", shows: [], lacks: [brown, yellow])),
-    chocolate: created_id(add_color("chocolate", shows: [brown], lacks: [yellow])),
-    yellow: created_id(add_color("yellow", shows: [yellow], lacks: [])),
+    black: created_id(add_color("black", shows: [], lacks: [brown_id, yellow_id])),
+    chocolate: created_id(add_color("chocolate", shows: [brown_id], lacks: [yellow_id])),
+    yellow: created_id(add_color("yellow", shows: [yellow_id], lacks: [])),
   }
+}
+
+// ## A registry that's ready for dogs
+
+// The ids of its traits.
+pub const pra = 1
+pub const brown = 2
+pub const yellow = 3
+
+// Ann is a breeder, and `lab` is Genelab. Each method returns the ids of what it adds.
+pub data Registry { ann: TestClient, lab: TestClient, colors: Labradors }
+
+pub fn open_registry() -> Registry {
+  (ann, lab) = (add_account("Ann", :breeder), add_account("Genelab", :laboratory))
+  expect add_trait("PRA", is_visible: false) == pra
+  Registry { ann, lab, colors: add_labrador_colors() }
+}
+
+// A `result` is that of a test for PRA.
+pub fn Registry.add(self, name: Str, sex: Sex, result: State? = none) -> Int {
+  dog = add_dog(@ann, name, sex)
+  if result is some(state) { _ = @tested(dog, state) }
+  dog
+}
+
+pub fn Registry.tested(self, dog: Int, result: State, trait_id: Int = pra) -> Int {
+  created_id(report_test(@lab, dog, trait_id, result))
+}
+
+pub fn Registry.coated(self, dog: Int, color_id: Int) -> Int {
+  created_id(record_coat(@ann, dog, color_id))
+}
+
+pub fn Registry.name_sire(self, puppy: Int, sire: Int) -> Int {
+  created_id(name_parent(@ann, puppy, "sire", sire))
+}
+
+pub fn Registry.name_dam(self, puppy: Int, dam: Int) -> Int {
+  created_id(name_parent(@ann, puppy, "dam", dam))
+}
+
+pub fn Registry.name_parents(self, puppy: Int, sire: Int, dam: Int) -> List<Int> {
+  [@name_sire(puppy, sire), @name_dam(puppy, dam)]
+}
+
+// Rex, Bea and their puppy Pip.
+pub fn Registry.add_litter(self) -> (Int, Int, Int) {
+  pip = @add("Pip", :male)  // Parents needn't be registered first.
+  (rex, bea) = (@add("Rex", :male), @add("Bea", :female))
+  _ = @name_parents(pip, rex, bea)
+  (rex, bea, pip)
 }
 
 pub const malformed_trait_ids: List<Text> = [
