@@ -1,10 +1,12 @@
 import keys
 import random
 import server/scenarios { anonymous }
+import ./genetics { State }
 import ./kennels
 import ./model
 import ./scenes {
-  add_account, add_dog, brown, created_id, name_parent, open_registry, pra, with_server,
+  add_account, add_dog, brown, created_id, name_parent, open_registry, pra, trait_report,
+  with_server,
 }
 
 with scenarios
@@ -35,11 +37,11 @@ test "everyone whose dog or record is in a contradiction sees it, until it's put
     expect anonymous().get("/dogs/{rex}/contradictions").int_at("items.size") == 1
     expect anonymous().get("/dogs/{kit}/contradictions").int_at("items.size") == 0
     expect anonymous().get("/dogs/99/contradictions").status() == 404
-    expect anonymous().get("/dogs/{rex}/traits").text_at("traits.0.verdict") == "undetermined"
+    expect trait_report(rex).verdict == :undetermined
 
     expect bo.delete("/records/{link}").status() == 204
     expect registry.ann.get("/contradictions").int_at("items.size") == 0
-    expect anonymous().get("/dogs/{rex}/traits").text_at("traits.0.verdict") == "clear"
+    expect trait_report(rex).verdict == :clear
   })
 }
 
@@ -56,10 +58,9 @@ test "a contradiction about a sire doesn't hide one about his puppy" {
     expect before.int_at("items.0.dog_id") == tot
 
     _ = registry.name_sire(rex, max)
-    expect anonymous().get("/dogs/{tot}/traits").text_at("traits.0.verdict") == "undetermined"
+    expect trait_report(tot).verdict == :undetermined
     expect bo.get("/contradictions").body == before.body
-    expect anonymous().get("/dogs/{rex}/traits").json_at("traits.0.could_be")
-      == `["clear","carrier","affected"]`
+    expect trait_report(rex).could_be == [State.clear, :carrier, :affected]
   })
 }
 

@@ -1,9 +1,11 @@
 import keys
 import server/db { Db }
-import server/scenarios { anonymous }
+import server/scenarios
 import server/test_db
 import ./genetics { State }
-import ./scenes { Registry, add_trait, created_id, open_registry, pra, with_server }
+import ./scenes {
+  Registry, add_trait, created_id, open_registry, pra, report, trait_report, with_server,
+}
 
 with scenarios
 with keys.Keys, keys.KeyChecks = scenes.secrets()
@@ -85,9 +87,9 @@ fn count_doubted(registry: Registry, trait_id: Int, kinds: [Found]) -> Int {
 
       note(registry, pip, trait_id, of_puppy)
       for dog in [rex, pip] {
-        one = anonymous().get("/dogs/{dog}/traits?trait_id={pra}")
-        expect one.json_at("traits.0") == anonymous().get("/dogs/{dog}/traits").json_at("traits.0")
-        if one.text_at("traits.0.verdict") != "clear" { doubted += 1 }
+        one = report(dog, "?trait_id={pra}").traits[0]
+        expect one == trait_report(dog)
+        if one.verdict != :clear { doubted += 1 }
       }
     }
   }

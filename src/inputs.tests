@@ -85,7 +85,7 @@ test "a name that's already stored is still listed, found and reported" {
     ann = scenes.with_new_token("Ann", 2)
     _ = created_id(scenes.record_coat(ann, 1, color_id: 1))
     _ = created_id(scenes.observe(ann, 1, trait_id: 1, shows: false))
-    expect anonymous().get("/dogs/1/traits").text_at("traits.0.warnings.0.text")
+    expect scenes.report(1).traits[0].warnings[0].text
       == "In dispute: Pip\n is affected, since Ann\u{202E} recorded his coat as liver\u{2028}."
     expect ann.get("/contradictions").text_at("items.0.summary").ends_with("brown\t in Pip\n.")
 

@@ -5,7 +5,7 @@ import server/scenarios { Reply, TestClient, anonymous, kill, start }
 import ./genetics { Pair, State }
 import ./kennels
 import ./model { Contradiction, Entry, Fact, Gene, dog_count }
-import ./scenes { add_account, admin, open_registry, with_server }
+import ./scenes { add_account, admin, open_registry, trait_report, with_server }
 import ./wording { Sentence }
 
 with scenarios
@@ -60,7 +60,7 @@ test "a stolen token can't finish a test result once it's been replaced" {
     (_, _, pip) = registry.add_litter()
     body = `{"trait_id": 1, "result": "clear"}`
     expect status_if_held(registry.lab, 3, "POST", "/dogs/{pip}/tests", body) == 401
-    expect anonymous().get("/dogs/{pip}/traits").text_at("traits.0.verdict") == "undetermined"
+    expect trait_report(pip).verdict == :undetermined
   })
 }
 

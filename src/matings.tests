@@ -5,15 +5,24 @@ import ./genetics { State }
 import ./family { Rows }
 import ./kennels
 import ./model { Entry, Gene, dog_count }
-import ./scenes { brown, open_registry, pra, with_server, yellow }
+import ./scenes {
+  brown, ids, notice, open_registry, pra, report, texts, trait_report, with_server, yellow,
+}
 
 with scenarios
 with keys.Keys, keys.KeyChecks = scenes.secrets()
 
-fn ask(sire: Int, dam: Int) -> Reply { anonymous().get("/matings?sire_id={sire}&dam_id={dam}") }
+// These read a plan as `get_report`, `report` and `trait_report` do a report.
+fn get_plan(sire: Int, dam: Int, more_query: Str = "") -> Reply {
+  anonymous().get("/matings?sire_id={sire}&dam_id={dam}{more_query}")
+}
 
-fn plan(sire: Int, dam: Int, trait_id: Int = pra) -> TraitPlan {
-  json.decode<Plan>(ask(sire, dam).body).traits[trait_id - 1]
+fn plan(sire: Int, dam: Int, more_query: Str = "") -> Plan {
+  json.decode<Plan>(get_plan(sire, dam, more_query).body)
+}
+
+fn trait_plan(sire: Int, dam: Int, trait_id: Int = pra) -> TraitPlan {
+  plan(sire, dam).traits[trait_id - 1]
 }
 
 fn TraitPlan.pair_names(self) -> Text { @pairs.map(pair => "{pair.sire}/{pair.dam}").join(" ") }
@@ -24,8 +33,6 @@ fn TraitPlan.spans(self) -> Text {
     .join(" ")
 }
 
-fn texts(sentences: [Sentence]) -> List<Text> { sentences.map(sentence => sentence.text) }
-
 fn TraitPlan.cited(self) -> List<Int> {
   Set.of(@reasoning.flat_map(sentence => sentence.record_ids)).keys().sorted()
 }
@@ -34,7 +41,7 @@ test "two tested carriers are at risk, and two untested dogs are unknown" {
   with_server(() => {
     registry = open_registry()
     (rex, bea) = (registry.add("Rex", :male, :carrier), registry.add("Bea", :female, :carrier))
-    reply = ask(rex, bea)
+    reply = get_plan(rex, bea)
     expect reply.json_at("sire") == anonymous().get("/dogs/{rex}").body
     expect reply.json_at("dam") == anonymous().get("/dogs/{bea}").body
     expect reply.int_at("traits.0.trait_id") == 1 and reply.text_at("traits.0.name") == "PRA"
@@ -45,12 +52,12 @@ test "two tested carriers are at risk, and two untested dogs are unknown" {
     expect reply.json_at("traits.0.test_next") == "[]"
     expect reply.text_at("traits.0.summary")
       == "Each puppy of Rex and Bea has a 25% chance of being affected."
-    expect texts(plan(rex, bea).reasoning) == [
+    expect texts(trait_plan(rex, bea).reasoning) == [
       "Rex is a carrier, since a test by Genelab says so.",
       "Bea is a carrier, since a test by Genelab says so.",
     ]
 
-    untested = plan(rex, bea, brown)
+    untested = trait_plan(rex, bea, brown)
     expect untested.reasoning.is_empty()
     expect untested.pairs.size == 9 and untested.spans() == "0-100 0-100 0-100"
     expect untested.summary
@@ -68,15 +75,15 @@ test "one clear parent makes a mating safe, whatever the other is" {
     (rex, bea) = (registry.add("Rex", :male, :carrier), registry.add("Bea", :female, :carrier))
     (max, zoe) = (registry.add("Max", :male, :clear), registry.add("Zoe", :female))
 
-    with_bea = plan(max, bea)
+    with_bea = trait_plan(max, bea)
     expect with_bea.outlook == :safe and with_bea.spans() == "50-50 50-50 0-0"
     expect with_bea.summary == "No puppy of Max and Bea can be affected."
 
-    with_zoe = plan(max, zoe)
+    with_zoe = trait_plan(max, zoe)
     expect with_zoe.outlook == :safe and with_zoe.test_next.is_empty()
     expect with_zoe.pairs.size == 3 and with_zoe.spans() == "0-100 0-100 0-0"
 
-    open = plan(rex, zoe)
+    open = trait_plan(rex, zoe)
     expect open.outlook == :unknown and open.spans() == "0-50 50-50 0-50"
     expect open.summary
       == "Each puppy of Rex and Zoe has a 0% to 50% chance of being affected. Test Zoe next."
@@ -90,11 +97,9 @@ test "a carrier puppy rules out two pairs for its parents, until its test is wit
       (registry.add("Sam", :male), registry.add("Ivy", :female), registry.add("Pip", :male))
     links = registry.name_parents(pip, sam, ivy)
     tested = registry.tested(pip, :carrier)
-    for dog in [sam, ivy] {
-      expect anonymous().get("/dogs/{dog}/traits").int_at("traits.0.could_be.size") == 3
-    }
+    for dog in [sam, ivy] { expect trait_report(dog).could_be.size == 3 }
 
-    told = plan(sam, ivy)
+    told = trait_plan(sam, ivy)
     expect told.pair_names()
       == "clear/carrier clear/affected carrier/clear carrier/carrier carrier/affected "
         + "affected/clear affected/carrier"
@@ -108,7 +113,7 @@ test "a carrier puppy rules out two pairs for its parents, until its test is wit
     ]
 
     expect registry.lab.delete("/records/{tested}").status() == 204
-    reopened = plan(sam, ivy)
+    reopened = trait_plan(sam, ivy)
     expect reopened.reasoning.is_empty()
     expect reopened.pairs.size == 9 and reopened.spans() == "0-100 0-100 0-100"
   })
@@ -124,7 +129,7 @@ test "testing a daughter settles her mating with her sire, and testing him may n
     )
     links = registry.name_parents(joy, tom, una)
 
-    told = plan(tom, joy)
+    told = trait_plan(tom, joy)
     expect told.pair_names() == "clear/clear carrier/clear carrier/carrier affected/carrier"
     expect told.spans() == "0-100 0-50 0-50"
     expect told.outlook == :unknown and told.test_next == [joy]
@@ -145,16 +150,16 @@ test "a breeder is told how a dam's state reaches her grandson" {
     (kit, tot) = (registry.add("Kit", :female), registry.add("Tot", :male))
     _ = registry.name_parents(kit, max, ivy)
     _ = registry.name_parents(tot, max, kit)
-    expect texts(plan(tot, ivy).reasoning)[2..] == [
+    expect texts(trait_plan(tot, ivy).reasoning)[2..] == [
       "Tot can't be a carrier if Ivy is clear, since he would have a copy of the trait, and every line that it could have come by leads back to Ivy.",
     ]
 
     _ = registry.coated(max, registry.colors.chocolate)
     (sam, pip) = (registry.add("Sam", :male), registry.add("Pip", :male))
     _ = registry.name_parents(pip, sam, kit)
-    expect texts(plan(pip, ivy).reasoning).last()
+    expect texts(trait_plan(pip, ivy).reasoning).last()
       == "Pip can't be affected if Ivy is clear, since he would have a copy of the trait from his dam Kit, and every line that it could have come by leads back to Ivy."
-    expect texts(plan(pip, ivy, brown).reasoning).last()
+    expect texts(trait_plan(pip, ivy, brown).reasoning).last()
       == "Pip can't be clear if Ivy is affected, since he would have a normal copy from his dam Kit, and every line that it could have come by leads back to Ivy."
   })
 }
@@ -171,7 +176,7 @@ test "a breeder is told of a grandpuppy whose copy came from one of the two" {
     for puppy in [pip, kit] { _ = registry.name_parents(puppy, sam, ivy) }
     _ = registry.name_parents(tot, pip, kit)
 
-    told = plan(sam, ivy)
+    told = trait_plan(sam, ivy)
     expect told.cited().size == 7
     expect told.reasoning[1].text
       == "Sam and Ivy can't both be clear, since their descendant Tot has a copy of the trait, and every line that it could have come by leads back to one of them."
@@ -185,10 +190,10 @@ test "a sentence that both dogs' reports have is given once, but namesakes each 
       (registry.add("Max", :male, :clear), registry.add("Rex", :male), registry.add("Bea", :female))
     for puppy in [rex, bea] { _ = registry.name_sire(puppy, max) }
 
-    expect plan(rex, bea).reasoning.map(sentence => sentence.dog_id) == [max, rex, bea]
+    expect trait_plan(rex, bea).reasoning.map(sentence => sentence.dog_id) == [max, rex, bea]
 
     namesake = registry.add("Max", :female, :clear)
-    expect plan(max, namesake).reasoning.map(sentence => sentence.dog_id) == [max, namesake]
+    expect trait_plan(max, namesake).reasoning.map(sentence => sentence.dog_id) == [max, namesake]
   })
 }
 
@@ -199,14 +204,14 @@ test "each clear result is cited, but only the first carrier result that stands"
     (first, second) = (registry.tested(rex, :carrier), registry.tested(rex, :carrier))
     clear_tests = [registry.tested(bea, :clear), registry.tested(bea, :clear)]
 
-    (his, hers) = (report_of(rex).reasoning, report_of(bea).reasoning)
+    (his, hers) = (trait_report(rex).reasoning, trait_report(bea).reasoning)
     expect his.size == 1 and his[0].record_ids == [first]
     expect hers.size == 2 and hers.flat_map(sentence => sentence.record_ids) == clear_tests
-    expect plan(rex, bea).reasoning == his + hers
+    expect trait_plan(rex, bea).reasoning == his + hers
 
     expect registry.lab.delete("/records/{first}").status() == 204
-    expect report_of(rex).verdict == :carrier
-    expect report_of(rex).reasoning.flat_map(sentence => sentence.record_ids) == [second]
+    expect trait_report(rex).verdict == :carrier
+    expect trait_report(rex).reasoning.flat_map(sentence => sentence.record_ids) == [second]
   })
 }
 
@@ -217,7 +222,7 @@ test "a dog's own reasoning tells of her carrier dam, in her report and in a mat
     (rex, joy) = (registry.add("Rex", :male, :carrier), registry.add("Joy", :female))
     _ = registry.name_parents(joy, max, ivy)
 
-    hers = report_of(joy)
+    hers = trait_report(joy)
     expect hers.summary == "Joy could be clear or a carrier. The dam, Ivy, is a carrier."
     expect texts(hers.reasoning) == [
       "Max is clear, since a test by Genelab says so.",
@@ -225,7 +230,7 @@ test "a dog's own reasoning tells of her carrier dam, in her report and in a mat
       "Ivy is a carrier, since a test by Genelab says so.",
     ]
 
-    told = plan(rex, joy)
+    told = trait_plan(rex, joy)
     expect texts(told.reasoning)
       == ["Rex is a carrier, since a test by Genelab says so."] + texts(hers.reasoning)
     expect told.summary
@@ -240,21 +245,15 @@ test "coats narrow a litter's chances" {
     _ = registry.coated(rex, registry.colors.chocolate)
     _ = registry.coated(bea, registry.colors.black)
 
-    of_brown = plan(rex, bea, brown)
+    of_brown = trait_plan(rex, bea, brown)
     expect of_brown.pair_names() == "affected/clear affected/carrier"
     expect of_brown.spans() == "0-0 50-100 0-50" and of_brown.test_next == [bea]
 
-    of_yellow = plan(rex, bea, yellow)
+    of_yellow = trait_plan(rex, bea, yellow)
     expect of_yellow.pairs.size == 4 and of_yellow.spans() == "25-100 0-50 0-25"
     expect of_yellow.summary
       == "Each puppy of Rex and Bea has a 0% to 25% chance of being affected. Test Rex or Bea next."
   })
-}
-
-const notice: Str = "Some records are in dispute, and weren't used."
-
-fn set_aside(sire: Int, dam: Int) -> List<Int> {
-  json.decode<Plan>(ask(sire, dam).body).set_aside.map(record => record.id)
 }
 
 test "a mating is no longer safe once the sire's clear test is in dispute" {
@@ -269,7 +268,7 @@ test "a mating is no longer safe once the sire's clear test is in dispute" {
     link = registry.name_sire(tot, max)
     _ = registry.tested(tot, :affected)
 
-    told = plan(max, bea)
+    told = trait_plan(max, bea)
     expect told.outlook == :unknown
     expect told.pair_names() == "clear/carrier carrier/carrier affected/carrier"
     of_max = "In dispute: Max is clear, since a test by Genelab says so."
@@ -278,9 +277,9 @@ test "a mating is no longer safe once the sire's clear test is in dispute" {
     expect told.summary
       == "Each puppy of Max and Bea has a 0% to 50% chance of being affected. Test Max next. "
         + "A new test of Max may not count until the wrong record is withdrawn. {notice} {of_max}"
-    expect set_aside(max, bea) == [tested, link]
+    expect ids(plan(max, bea).set_aside) == [tested, link]
 
-    of_brown = plan(max, bea, brown)
+    of_brown = trait_plan(max, bea, brown)
     expect of_brown.warnings.is_empty() and of_brown.summary.ends_with(notice)
   })
 }
@@ -294,18 +293,19 @@ test "a breeder is told that a new test may not count while the dog's own record
     ending = "{notice} In dispute: Zoe is clear, since a test by Genelab says so. "
       + "In dispute: Zoe is a carrier, since a test by Genelab says so."
 
-    told = plan(rex, zoe)
+    told = trait_plan(rex, zoe)
     expect told.outlook == :unknown and told.test_next == [zoe]
     expect told.summary
       == "Each puppy of Rex and Zoe has a 0% to 50% chance of being affected. Test Zoe next. "
         + "A new test of Zoe may not count until the wrong record is withdrawn. {ending}"
 
-    with_max = plan(max, zoe)
+    with_max = trait_plan(max, zoe)
     expect with_max.outlook == :safe
     expect with_max.summary == "No puppy of Max and Zoe can be affected. {ending}"
 
     expect registry.lab.delete("/records/{clear}").status() == 204
-    expect plan(rex, zoe).summary == "Each puppy of Rex and Zoe has a 25% chance of being affected."
+    expect trait_plan(rex, zoe).summary
+      == "Each puppy of Rex and Zoe has a 25% chance of being affected."
   })
 }
 
@@ -315,13 +315,13 @@ test "a dispute about a sire's earlier mate reopens his states, with no warning"
     (max, una) = (registry.add("Max", :male), registry.add("Una", :female, :clear))
     _ = registry.name_parents(registry.add("Pip", :male, :carrier), max, una)
     ivy = registry.add("Ivy", :female, :carrier)
-    expect report_of(max).could_be == [State.carrier, :affected]
-    expect plan(max, ivy).outlook == :at_risk
+    expect trait_report(max).could_be == [State.carrier, :affected]
+    expect trait_plan(max, ivy).outlook == :at_risk
 
     _ = registry.tested(una, :carrier)
-    expect report_of(max).could_be == State.all and report_of(max).warnings.is_empty()
-    expect anonymous().get("/dogs/{max}/traits").json_at("set_aside") == "[]"
-    expect plan(max, ivy).summary
+    expect trait_report(max).could_be == State.all and trait_report(max).warnings.is_empty()
+    expect report(max).set_aside.is_empty()
+    expect trait_plan(max, ivy).summary
       == "Each puppy of Max and Ivy has a 0% to 50% chance of being affected. Test Max next."
   })
 }
@@ -340,15 +340,11 @@ test "a record that both dogs' reports warn of is warned of once, in the sire's 
       "In dispute: Tom's puppy Joy is affected, since a test by Genelab says so.",
       "In dispute: Tom is clear, since a test by Genelab says so.",
     ]
-    told = plan(tom, joy)
+    told = trait_plan(tom, joy)
     expect texts(told.warnings) == warnings
     expect told.summary.ends_with("{notice} {warnings.join(" ")}")
-    expect set_aside(tom, joy) == records
+    expect ids(plan(tom, joy).set_aside) == records
   })
-}
-
-fn report_of(dog: Int) -> reports.TraitReport {
-  json.decode<reports.Report>(anonymous().get("/dogs/{dog}/traits").body).traits[pra - 1]
 }
 
 test "a breeder is told of the affected grandpuppy that puts a stud's own test in dispute" {
@@ -362,7 +358,7 @@ test "a breeder is told of the affected grandpuppy that puts a stud's own test i
     _ = registry.name_sire(tot, ned)
     tested = registry.tested(tot, :affected)
 
-    his = report_of(tom)
+    his = trait_report(tom)
     of_tom = "In dispute: Tom is clear, since a test by Genelab says so."
     of_tot = "In dispute: Tom's descendant Tot is affected, since a test by Genelab says so."
     expect his.verdict == :clear and texts(his.warnings) == [of_tom, of_tot]
@@ -370,14 +366,14 @@ test "a breeder is told of the affected grandpuppy that puts a stud's own test i
     expect his.summary
       == "Tom is clear: the evidence rules out both other states. {notice} {of_tom}"
 
-    told = plan(tom, registry.add("Ivy", :female, :carrier))
+    told = trait_plan(tom, registry.add("Ivy", :female, :carrier))
     expect told.outlook == :safe and told.warnings == his.warnings
     expect told.summary == "No puppy of Tom and Ivy can be affected. {notice} {of_tom}"
-    expect texts(report_of(abe).warnings)
+    expect texts(trait_report(abe).warnings)
       == ["In dispute: Abe's puppy Tom is clear, since a test by Genelab says so."]
 
     expect registry.lab.delete("/records/{tested}").status() == 204
-    expect report_of(tom).warnings.is_empty()
+    expect trait_report(tom).warnings.is_empty()
   })
 }
 
@@ -400,12 +396,12 @@ test "a mating is refused for a bad id, then for an unknown dog, and then for a 
     }
 
     for (sire, dam) in [(bea, 99), (99, rex), (rex, 0), (-1, bea), (rex, Int.max_value())] {
-      reply = ask(sire, dam)
+      reply = get_plan(sire, dam)
       expect reply.status() == 422 and reply.text_at("code") == "unknown_parent"
     }
 
     for (sire, dam) in [(bea, rex), (rex, rex), (bea, bea)] {
-      reply = ask(sire, dam)
+      reply = get_plan(sire, dam)
       expect reply.status() == 422 and reply.text_at("code") == "wrong_sex"
     }
   })
@@ -413,14 +409,10 @@ test "a mating is refused for a bad id, then for an unknown dog, and then for a 
 
 // ## One trait
 
-fn ask_for(sire: Int, dam: Int, trait_query: Str) -> Reply {
-  anonymous().get("/matings?sire_id={sire}&dam_id={dam}&{trait_query}")
-}
-
 // All but `set_aside` has to be as it is in the whole plan.
 fn plan_only(sire: Int, dam: Int, trait_id: Int) -> Plan {
-  one = json.decode<Plan>(ask_for(sire, dam, "trait_id={trait_id}").body)
-  whole = json.decode<Plan>(ask(sire, dam).body)
+  one = plan(sire, dam, "&trait_id={trait_id}")
+  whole = plan(sire, dam)
   expect one == Plan { ..whole, traits: [whole.traits[trait_id - 1]], set_aside: one.set_aside }
   one
 }
@@ -439,8 +431,8 @@ test "a breeder can ask about one trait, and isn't shown the disputed tests of a
     expect plan_only(max, zoe, pra) == before and before.set_aside.is_empty()
 
     of_brown = plan_only(max, zoe, brown)
-    expect of_brown.set_aside.map(record => record.id) == tests
-    expect of_brown.traits[0].warnings.size == 2 and set_aside(max, zoe) == tests
+    expect ids(of_brown.set_aside) == tests
+    expect of_brown.traits[0].warnings.size == 2 and ids(plan(max, zoe).set_aside) == tests
   })
 }
 
@@ -456,7 +448,7 @@ test "a mating isn't called safe for one trait by a descent that another trait p
     _ = registry.coated(pip, registry.colors.chocolate)
     of_pra = plan_only(pip, zoe, pra)
     expect of_pra.traits[0].outlook == :unknown and of_pra.traits[0].summary.ends_with(notice)
-    expect of_pra.set_aside.map(record => record.id) == [links[0]]
+    expect ids(of_pra.set_aside) == [links[0]]
   })
 }
 
@@ -471,11 +463,11 @@ test "a malformed trait_id is refused before a mating's dogs are, and an unknown
     ]
     for (sire, dam, code) in refusals {
       for query in scenes.malformed_trait_ids {
-        reply = ask_for(sire, dam, query)
+        reply = get_plan(sire, dam, "&{query}")
         expect reply.status() == 400 and reply.text_at("field") == "trait_id"
       }
 
-      reply = ask_for(sire, dam, "trait_id=0")
+      reply = get_plan(sire, dam, "&trait_id=0")
       expect reply.status() == 422 and reply.text_at("code") == code
     }
 

@@ -1,35 +1,52 @@
 import keys
 import random
-import server/scenarios { Reply, anonymous }
+import server/scenarios { anonymous }
 import ./kennels
 import ./model
-import ./scenes { brown, created_id, observe, open_registry, pra, with_server, yellow }
+import ./scenes {
+  brown, created_id, get_report, ids, notice, observe, open_registry, pra, report, texts,
+  trait_report, with_server, yellow,
+}
 
 with scenarios
 with keys.Keys, keys.KeyChecks = scenes.secrets()
 
-fn report(dog: Int) -> Reply { anonymous().get("/dogs/{dog}/traits") }
+// The other tests decode a report, so they wouldn't notice if a field were renamed.
+test "a report's JSON has these fields" {
+  with_server(() => {
+    registry = open_registry()
+    (rex, bea, pip) = registry.add_litter()
+    _ = registry.tested(rex, :clear)
+    disputed = [registry.tested(bea, :clear), registry.tested(bea, :carrier)]
 
-fn verdict(dog: Int, nth_trait: Int = 0) -> Text {
-  report(dog).text_at("traits.{nth_trait}.verdict")
-}
+    reply = get_report(pip)
+    expect reply.json_at("dog") == anonymous().get("/dogs/{pip}").body
+    for i, id in disputed {
+      expect reply.json_at("set_aside.{i}") == anonymous().get("/records/{id}").body
+    }
 
-fn set_aside(dog: Int) -> List<Int> {
-  reply = report(dog)
-  List.filled_by(reply.int_at("set_aside.size"), i => reply.int_at("set_aside.{i}.id"))
+    expect reply.int_at("traits.0.trait_id") == pra and reply.text_at("traits.0.name") == "PRA"
+    expect reply.text_at("traits.0.verdict") == "undetermined"
+    expect reply.json_at("traits.0.could_be") == `["clear","carrier"]`
+    expect reply.text_at("traits.0.summary").starts_with("Pip could be clear or a carrier.")
+    expect reply.json_at("traits.0.reasoning.0")
+      == `{"dog_id":2,"text":"Rex is clear, since a test by Genelab says so.","record_ids":[3]}`
+    expect reply.json_at("traits.0.warnings.0")
+      == `{"dog_id":3,"text":"In dispute: Pip's dam Bea is clear, since a test by Genelab says so.","record_ids":[4]}`
+  })
 }
 
 test "a puppy is clear by its ancestry only once both parents are" {
   with_server(() => {
     registry = open_registry()
     (rex, bea, pip) = registry.add_litter()
-    expect report(pip).json_at("traits.0.could_be") == `["clear","carrier","affected"]`
+    expect trait_report(pip).could_be == [State.clear, :carrier, :affected]
     _ = registry.tested(rex, :clear)
-    expect verdict(pip) == "undetermined"
-    expect report(pip).json_at("traits.0.could_be") == `["clear","carrier"]`
+    expect trait_report(pip).verdict == :undetermined
+    expect trait_report(pip).could_be == [State.clear, :carrier]
     _ = registry.tested(bea, :clear)
-    expect verdict(pip) == "clear"
-    expect report(99).status() == 404
+    expect trait_report(pip).verdict == :clear
+    expect get_report(99).status() == 404
   })
 }
 
@@ -40,10 +57,10 @@ test "withdrawing a test removes what rested on it alone, and nothing else" {
     (first, second) = (registry.tested(rex, :clear), registry.tested(rex, :clear))
     _ = registry.tested(bea, :clear)
     expect registry.lab.delete("/records/{first}").status() == 204
-    expect verdict(pip) == "clear"
+    expect trait_report(pip).verdict == :clear
     expect registry.lab.delete("/records/{second}").status() == 204
-    expect verdict(pip) == "undetermined" and verdict(rex) == "undetermined"
-    expect verdict(bea) == "clear"
+    expect trait_report(pip).verdict == :undetermined and trait_report(rex).verdict == :undetermined
+    expect trait_report(bea).verdict == :clear
   })
 }
 
@@ -54,9 +71,9 @@ test "a chocolate puppy makes its black sire a carrier, but its yellow dam may b
     _ = registry.coated(rex, registry.colors.black)
     _ = registry.coated(bea, registry.colors.yellow)
     _ = registry.coated(pip, registry.colors.chocolate)
-    expect verdict(rex, 1) == "carrier"
-    expect report(bea).json_at("traits.1.could_be") == `["carrier","affected"]`
-    expect verdict(pip, 2) == "carrier"
+    expect trait_report(rex, brown).verdict == :carrier
+    expect trait_report(bea, brown).could_be == [State.carrier, :affected]
+    expect trait_report(pip, yellow).verdict == :carrier
   })
 }
 
@@ -68,46 +85,38 @@ test "a puppy whose coat puts its parents in doubt isn't clear of anything by th
     rex_coat = registry.coated(rex, registry.colors.yellow)
     bea_coat = registry.coated(bea, registry.colors.yellow)
     coat = registry.coated(pip, registry.colors.black)
-    expect verdict(pip) == "undetermined" and verdict(rex) == "clear"
+    expect trait_report(pip).verdict == :undetermined and trait_report(rex).verdict == :clear
 
     (sire_link, dam_link) = (1, 2)
-    expect set_aside(pip) == [sire_link, dam_link, rex_coat, bea_coat, coat]
-    expect set_aside(rex) == [sire_link, rex_coat]
+    expect ids(report(pip).set_aside) == [sire_link, dam_link, rex_coat, bea_coat, coat]
+    expect ids(report(rex).set_aside) == [sire_link, rex_coat]
 
     expect registry.ann.delete("/records/{coat}").status() == 204
-    expect verdict(pip) == "clear" and set_aside(pip).is_empty()
+    expect trait_report(pip).verdict == :clear and report(pip).set_aside.is_empty()
   })
 }
 
 // ## Wording
-
-fn told(dog: Int, nth_trait: Int = 0) -> List<Text> {
-  (reply, path) = (report(dog), "traits.{nth_trait}")
-  steps = List.filled_by(
-    reply.int_at("{path}.reasoning.size"),
-    i => reply.text_at("{path}.reasoning.{i}.text"),
-  )
-  steps + [reply.text_at("{path}.summary")]
-}
 
 test "a family is told why a puppy is clear, or what's missing" {
   with_server(() => {
     registry = open_registry()
     (rex, bea, pip) = registry.add_litter()
     _ = registry.tested(rex, :clear)
-    expect told(pip) == [
+    expect texts(trait_report(pip).reasoning) == [
       "Rex is clear, since a test by Genelab says so.",
       "Pip isn't affected, since his sire Rex is clear, and can only pass on a normal copy.",
-      "Pip could be clear or a carrier. The dam, Bea, isn't known to be clear.",
     ]
-    expect told(bea)[0].contains("no undisputed sire on record")
+    expect trait_report(pip).summary
+      == "Pip could be clear or a carrier. The dam, Bea, isn't known to be clear."
+    expect trait_report(bea).reasoning.is_empty()
+    expect trait_report(bea).summary.contains("no undisputed sire on record")
 
     _ = registry.tested(bea, :clear)
-    expect told(pip)[2..] == [
-      "Pip is clear, since his sire Rex and his dam Bea are both clear.",
-      "Pip is clear: the evidence rules out both other states.",
-    ]
-    expect report(pip).json_at("traits.0.reasoning.2.record_ids") == "[1,2]"
+    expect texts(trait_report(pip).reasoning)[2..]
+      == ["Pip is clear, since his sire Rex and his dam Bea are both clear."]
+    expect trait_report(pip).summary == "Pip is clear: the evidence rules out both other states."
+    expect trait_report(pip).reasoning[2].record_ids == [1, 2]
   })
 }
 
@@ -117,12 +126,13 @@ test "a family is told what follows from a puppy's looks" {
     (_, bea, pip) = registry.add_litter()
     _ = registry.coated(pip, registry.colors.yellow)
     _ = observe(registry.ann, bea, yellow, shows: false)
-    expect told(bea, 2) == [
+    expect texts(trait_report(bea, yellow).reasoning) == [
       "Pip is affected, since Ann recorded his coat as yellow.",
       "Bea isn't clear, since her puppy Pip is affected, and so took a copy of the trait from each parent.",
       "Bea isn't affected, since Ann saw that Bea doesn't show the trait.",
-      "Bea is a carrier: the evidence rules out both other states.",
     ]
+    expect trait_report(bea, yellow).summary
+      == "Bea is a carrier: the evidence rules out both other states."
   })
 }
 
@@ -137,13 +147,13 @@ test "a family is told what follows from a mate, and from inbreeding" {
 
     _ = registry.tested(bea, :clear)
     _ = registry.tested(tot, :carrier)
-    expect told(rex)[2..] == [
+    expect texts(trait_report(rex).reasoning)[2..] == [
       "Rex isn't clear, since his descendant Tot has a copy of the trait, and every line that it could have come by leads back to Rex.",
-      "Rex could be a carrier or affected.",
     ]
+    expect trait_report(rex).summary == "Rex could be a carrier or affected."
 
     _ = registry.tested(sis, :carrier)
-    expect told(rex)[2]
+    expect trait_report(rex).reasoning[2].text
       == "Rex isn't clear, since his puppy Sis has a copy of the trait, which can't have come from Bea, who is clear."
   })
 }
@@ -153,18 +163,19 @@ test "a family is told that a puppy's parents are carriers, until a test is with
     registry = open_registry()
     (rex, bea, pip) = registry.add_litter()
     (_, bea_test) = (registry.tested(rex, :carrier), registry.tested(bea, :carrier))
-    expect verdict(pip) == "undetermined"
-    expect told(pip) == [
+    expect trait_report(pip).verdict == :undetermined
+    expect texts(trait_report(pip).reasoning) == [
       "Rex is a carrier, since a test by Genelab says so.",
       "Bea is a carrier, since a test by Genelab says so.",
-      "Pip could be clear or a carrier or affected. The sire, Rex, is a carrier. The dam, Bea, is a carrier.",
     ]
+    expect trait_report(pip).summary
+      == "Pip could be clear or a carrier or affected. The sire, Rex, is a carrier. The dam, Bea, is a carrier."
 
     expect registry.lab.delete("/records/{bea_test}").status() == 204
-    expect told(pip) == [
-      "Rex is a carrier, since a test by Genelab says so.",
-      "Pip could be clear or a carrier or affected. The sire, Rex, is a carrier. The dam, Bea, isn't known to be clear.",
-    ]
+    expect texts(trait_report(pip).reasoning)
+      == ["Rex is a carrier, since a test by Genelab says so."]
+    expect trait_report(pip).summary
+      == "Pip could be clear or a carrier or affected. The sire, Rex, is a carrier. The dam, Bea, isn't known to be clear."
   })
 }
 
@@ -176,12 +187,13 @@ test "a family is told what an affected littermate says of a puppy's untested pa
     for puppy in [kit, dot] { _ = registry.name_parents(puppy, sam, una) }
 
     _ = registry.tested(kit, :affected)
-    expect told(dot) == [
+    expect texts(trait_report(dot).reasoning) == [
       "Kit is affected, since a test by Genelab says so.",
       "Sam isn't clear, since his puppy Kit is affected, and so took a copy of the trait from each parent.",
       "Una isn't clear, since her puppy Kit is affected, and so took a copy of the trait from each parent.",
-      "Dot could be clear or a carrier or affected. The sire, Sam, is a carrier or affected. The dam, Una, is a carrier or affected.",
     ]
+    expect trait_report(dot).summary
+      == "Dot could be clear or a carrier or affected. The sire, Sam, is a carrier or affected. The dam, Una, is a carrier or affected."
   })
 }
 
@@ -193,11 +205,11 @@ test "a puppy that can't be clear isn't told of its carrier dam" {
     _ = registry.tested(sam, :affected)
     _ = registry.tested(ivy, :carrier)
     _ = registry.name_parents(kit, sam, ivy)
-    expect told(kit) == [
+    expect texts(trait_report(kit).reasoning) == [
       "Sam is affected, since a test by Genelab says so.",
       "Kit isn't clear, since his sire Sam is affected, and can only pass on a copy of the trait.",
-      "Kit could be a carrier or affected.",
     ]
+    expect trait_report(kit).summary == "Kit could be a carrier or affected."
   })
 }
 
@@ -246,19 +258,8 @@ test "what a report says of a parent agrees with that parent's own, and gives it
 
 // ## Warnings
 
-const notice: Str = "Some records are in dispute, and weren't used."
-
-fn warned(dog: Int, nth_trait: Int = 0) -> List<Text> {
-  (reply, path) = (report(dog), "traits.{nth_trait}.warnings")
-  List.filled_by(reply.int_at("{path}.size"), i => reply.text_at("{path}.{i}.text"))
-}
-
-fn summary(dog: Int, nth_trait: Int = 0) -> Text {
-  report(dog).text_at("traits.{nth_trait}.summary")
-}
-
-fn is_untroubled(dog: Int, nth_trait: Int) -> Bool {
-  warned(dog, nth_trait).is_empty() and not summary(dog, nth_trait).contains(notice)
+fn TraitReport.is_untroubled(self) -> Bool {
+  @warnings.is_empty() and not @summary.contains(notice)
 }
 
 test "a family is told of an affected result that's in dispute, until the dispute ends" {
@@ -273,36 +274,39 @@ test "a family is told of an affected result that's in dispute, until the disput
 
     of_tot = "In dispute: Tot is affected, since a test by Genelab says so."
     of_bea = "In dispute: Tot's dam Bea is clear, since a test by Genelab says so."
-    expect summary(tot)
+    expect trait_report(tot).summary
       == "Tot could be clear or a carrier or affected. The sire, Max, isn't known to be clear. "
         + "There's no undisputed dam on record, and an unknown parent could have any copy. {notice} {of_tot} {of_bea}"
-    expect verdict(tot) == "undetermined" and warned(tot) == [of_tot, of_bea]
+    expect trait_report(tot).verdict == :undetermined
+      and texts(trait_report(tot).warnings) == [of_tot, of_bea]
 
-    expect verdict(max) == "undetermined" and set_aside(max).is_empty()
-    expect warned(max)
+    expect trait_report(max).verdict == :undetermined and report(max).set_aside.is_empty()
+    expect texts(trait_report(max).warnings)
       == ["In dispute: Max's puppy Tot is affected, since a test by Genelab says so."]
-    expect report(max).int_at("traits.0.warnings.0.dog_id") == tot
-    expect report(max).json_at("traits.0.warnings.0.record_ids") == "[{tot_test}]"
-    expect summary(max).ends_with(notice)
+    expect trait_report(max).warnings[0].dog_id == tot
+    expect trait_report(max).warnings[0].record_ids == [tot_test]
+    expect trait_report(max).summary.ends_with(notice)
 
     // The record of Tot's dam is set aside for brown too.
-    expect warned(tot, 1).is_empty() and summary(tot, 1).ends_with(notice)
-    expect is_untroubled(max, 1)
+    expect trait_report(tot, brown).warnings.is_empty()
+      and trait_report(tot, brown).summary.ends_with(notice)
+    expect trait_report(max, brown).is_untroubled()
 
     (pip, dot) = (registry.add("Pip", :male), registry.add("Dot", :female))
     _ = registry.name_sire(pip, tot)
     _ = registry.name_sire(dot, pip)
     of_sire = "In dispute: Pip's sire Tot is affected, since a test by Genelab says so."
-    expect warned(pip) == [of_sire] and summary(pip).ends_with("{notice} {of_sire}")
-    expect warned(dot).is_empty() and summary(dot).ends_with(notice)
+    expect texts(trait_report(pip).warnings) == [of_sire]
+      and trait_report(pip).summary.ends_with("{notice} {of_sire}")
+    expect trait_report(dot).warnings.is_empty() and trait_report(dot).summary.ends_with(notice)
 
     expect registry.lab.delete("/records/{bea_test}").status() == 204
     for dog in [max, tot, bea, pip, dot] {
-      for nth_trait in 0..3 { expect is_untroubled(dog, nth_trait) }
+      expect report(dog).traits.map(each => each.is_untroubled()) == [true, true, true]
     }
 
-    expect summary(tot) == "Tot is affected: the evidence rules out both other states."
-    expect summary(max) == "Max could be a carrier or affected."
+    expect trait_report(tot).summary == "Tot is affected: the evidence rules out both other states."
+    expect trait_report(max).summary == "Max could be a carrier or affected."
   })
 }
 
@@ -312,13 +316,13 @@ test "a coat that's in dispute is warned of under each trait that it says someth
     sam = registry.add("Sam", :male)
     _ = registry.coated(sam, registry.colors.chocolate)
     _ = registry.tested(sam, :clear, brown)
-    expect warned(sam, 1) == [
+    expect texts(trait_report(sam, brown).warnings) == [
       "In dispute: Sam is affected, since Ann recorded his coat as chocolate.",
       "In dispute: Sam is clear, since a test by Genelab says so.",
     ]
-    expect warned(sam, 2)
+    expect texts(trait_report(sam, yellow).warnings)
       == ["In dispute: Sam isn't affected, since Ann recorded his coat as chocolate."]
-    expect is_untroubled(sam, 0)
+    expect trait_report(sam, pra).is_untroubled()
   })
 }
 
@@ -331,11 +335,12 @@ test "a grandpuppy's coat is warned of only under the trait that the dog's own t
     _ = registry.name_parents(ned, tom, eve)
     _ = registry.name_sire(tot, ned)
     _ = registry.coated(tot, registry.colors.chocolate)
-    expect warned(tom, 1) == [
+    expect texts(trait_report(tom, brown).warnings) == [
       "In dispute: Tom is clear, since a test by Genelab says so.",
       "In dispute: Tom's descendant Tot is affected, since Ann recorded his coat as chocolate.",
     ]
-    expect warned(tom, 2).is_empty() and summary(tom, 2).ends_with(notice)
+    expect trait_report(tom, yellow).warnings.is_empty()
+      and trait_report(tom, yellow).summary.ends_with(notice)
   })
 }
 
@@ -350,15 +355,15 @@ test "each report words its warnings, and ends its summary, as the model does" {
     calm = report_on(Family(kennels.rows_of(model.undisputed(entries))), dog + 1)
     for nth, each in report_on(relatives, dog + 1).traits {
       gene = model.Gene.all[nth]
-      texts = each.warnings.map(warning => warning.text)
-      expect texts == model.warned_of(entries, dog, gene)
+      warnings = texts(each.warnings)
+      expect warnings == model.warned_of(entries, dog, gene)
         .map(entry => model.warning_text(entries, dog, gene, entry))
 
       (opening, ending) = (calm.traits[nth].summary, model.summary_ending(entries, dog, gene))
       expect not opening.contains(notice) and each.summary == ([opening] + ending).join(" ")
-      of_puppies += texts.count(text => text.contains("puppy"))
-      of_descendants += texts.count(text => text.contains("descendant"))
-      if texts.is_empty() and not ending.is_empty() { bare_notices += 1 }
+      of_puppies += warnings.count(text => text.contains("puppy"))
+      of_descendants += warnings.count(text => text.contains("descendant"))
+      if warnings.is_empty() and not ending.is_empty() { bare_notices += 1 }
     }
   }
 
@@ -398,41 +403,38 @@ test "a sire's undisputed result gets no warning when only his link is set aside
     for parent in [rex, bea] { _ = registry.coated(parent, registry.colors.yellow) }
 
     _ = registry.coated(pip, registry.colors.black)
-    expect verdict(rex) == "affected" and verdict(pip) == "undetermined"
-    expect warned(pip).is_empty() and summary(pip).ends_with(notice)
+    expect trait_report(rex).verdict == :affected and trait_report(pip).verdict == :undetermined
+    expect trait_report(pip).warnings.is_empty() and trait_report(pip).summary.ends_with(notice)
   })
 }
 
 // ## One trait
 
 // The entry has to be the one that the whole report has.
-fn report_for(dog: Int, trait_id: Int) -> Report {
-  (one, whole) = (anonymous().get("/dogs/{dog}/traits?trait_id={trait_id}"), report(dog))
-  expect one.int_at("traits.size") == 1 and whole.int_at("traits.size") == 3
-  expect one.json_at("traits.0") == whole.json_at("traits.{trait_id - 1}")
-  expect one.json_at("dog") == whole.json_at("dog")
-  json.decode<Report>(one.body)
+fn report_only(dog: Int, trait_id: Int) -> Report {
+  (one, whole) = (report(dog, "?trait_id={trait_id}"), report(dog))
+  expect whole.traits.size == 3
+  expect one == Report { ..whole, traits: [whole.traits[trait_id - 1]], set_aside: one.set_aside }
+  one
 }
-
-fn Report.set_aside_ids(self) -> List<Int> { @set_aside.map(record => record.id) }
 
 test "a family can ask about one trait" {
   with_server(() => {
     registry = open_registry()
     (rex, bea, pip) = registry.add_litter()
     for parent in [rex, bea] { _ = registry.tested(parent, :clear) }
-    of_pra = report_for(pip, pra)
+    of_pra = report_only(pip, pra)
     expect of_pra.set_aside.is_empty() and of_pra.traits[0].verdict == :clear
     expect of_pra.traits[0].reasoning.last()?.text
       == "Pip is clear, since his sire Rex and his dam Bea are both clear."
 
-    of_yellow = report_for(pip, yellow).traits[0]
+    of_yellow = report_only(pip, yellow).traits[0]
     expect of_yellow.verdict == :undetermined and of_yellow.could_be.size == 3
     expect of_yellow.reasoning.is_empty()
 
     pip_coat = registry.coated(pip, registry.colors.chocolate)
     rex_coat = registry.coated(rex, registry.colors.black)
-    (of_brown, sire_link) = (report_for(rex, brown).traits[0], 1)
+    (of_brown, sire_link) = (report_only(rex, brown).traits[0], 1)
     expect of_brown.verdict == :carrier
     expect of_brown.reasoning.flat_map(step => step.record_ids) == [pip_coat, sire_link, rex_coat]
   })
@@ -443,13 +445,13 @@ test "a report on one trait leaves out the disputed tests of another" {
     registry = open_registry()
     zoe = registry.add("Zoe", :female)
     _ = registry.tested(zoe, :carrier)
-    before = report_for(zoe, pra)
+    before = report_only(zoe, pra)
     tests = [State.clear, :carrier].map(found => registry.tested(zoe, found, brown))
-    expect report_for(zoe, pra) == before and before.set_aside.is_empty()
+    expect report_only(zoe, pra) == before and before.set_aside.is_empty()
 
-    of_brown = report_for(zoe, brown)
-    expect of_brown.set_aside_ids() == tests and of_brown.traits[0].warnings.size == 2
-    expect set_aside(zoe) == tests
+    of_brown = report_only(zoe, brown)
+    expect ids(of_brown.set_aside) == tests and of_brown.traits[0].warnings.size == 2
+    expect ids(report(zoe).set_aside) == tests
   })
 }
 
@@ -459,15 +461,15 @@ test "a report on one trait leaves out a disputed coat or observation that says 
     sam = registry.add("Sam", :male)
     coat = registry.coated(sam, registry.colors.yellow)
     tested = registry.tested(sam, :clear, yellow)
-    expect report_for(sam, yellow).set_aside_ids() == [coat, tested]
+    expect ids(report_only(sam, yellow).set_aside) == [coat, tested]
 
-    of_brown = report_for(sam, brown)
+    of_brown = report_only(sam, brown)
     expect of_brown.set_aside.is_empty() and of_brown.traits[0].warnings.is_empty()
     expect not of_brown.traits[0].summary.contains("in dispute")
 
     seen = created_id(observe(registry.ann, sam, yellow, shows: true))
-    expect report_for(sam, yellow).set_aside_ids() == [coat, tested, seen]
-    expect report_for(sam, brown) == of_brown
+    expect ids(report_only(sam, yellow).set_aside) == [coat, tested, seen]
+    expect report_only(sam, brown) == of_brown
   })
 }
 
@@ -479,17 +481,17 @@ test "a report on one trait has that trait's dispute, until it ends" {
     tot = registry.add("Tot", :male)
     link = registry.name_sire(tot, rex)
     tot_test = registry.tested(tot, :affected)
-    of_tot = report_for(tot, pra)
+    of_tot = report_only(tot, pra)
     expect of_tot.traits[0].verdict == :undetermined
-    expect of_tot.set_aside_ids() == [rex_test, link, tot_test]
+    expect ids(of_tot.set_aside) == [rex_test, link, tot_test]
 
-    of_pip = report_for(pip, pra).traits[0]
+    of_pip = report_only(pip, pra).traits[0]
     expect of_pip.could_be == [State.clear, :carrier]
-    expect of_pip.warnings.map(warning => warning.text)
+    expect texts(of_pip.warnings)
       == ["In dispute: Pip's sire Rex is clear, since a test by Genelab says so."]
 
     expect registry.lab.delete("/records/{tot_test}").status() == 204
-    expect report_for(pip, pra).traits[0].verdict == :clear
+    expect report_only(pip, pra).traits[0].verdict == :clear
   })
 }
 
@@ -500,9 +502,9 @@ test "a puppy isn't called clear of one trait by a sire whom another trait puts 
     for parent in [rex, bea] { _ = registry.tested(parent, :clear) }
     _ = registry.tested(rex, :clear, brown)
     _ = registry.tested(pip, :affected, brown)
-    (of_pra, sire_link) = (report_for(pip, pra), 1)
+    (of_pra, sire_link) = (report_only(pip, pra), 1)
     expect of_pra.traits[0].could_be == [State.clear, :carrier]
-    expect of_pra.set_aside_ids() == [sire_link] and of_pra.traits[0].summary.ends_with(notice)
+    expect ids(of_pra.set_aside) == [sire_link] and of_pra.traits[0].summary.ends_with(notice)
   })
 }
 
@@ -512,9 +514,9 @@ test "a coat that one trait puts in dispute isn't used when another is asked abo
     (rex, _, _) = registry.add_litter()
     coat = registry.coated(rex, registry.colors.chocolate)
     _ = registry.tested(rex, :affected, yellow)
-    of_brown = report_for(rex, brown)
+    of_brown = report_only(rex, brown)
     expect of_brown.traits[0].could_be.size == 3 and of_brown.traits[0].warnings.size == 1
-    expect of_brown.set_aside_ids() == [coat]
+    expect ids(of_brown.set_aside) == [coat]
   })
 }
 
@@ -524,15 +526,15 @@ test "a report is refused for a malformed trait_id, then for an unknown dog, and
     (_, _, pip) = registry.add_litter()
     for query in scenes.malformed_trait_ids {
       for dog in [pip, 99] {
-        reply = anonymous().get("/dogs/{dog}/traits?{query}")
+        reply = get_report(dog, "?{query}")
         expect reply.status() == 400 and reply.text_at("field") == "trait_id"
       }
     }
 
     for trait_id in [0, -1, yellow + 1, Int.max_value()] {
-      reply = anonymous().get("/dogs/{pip}/traits?trait_id={trait_id}")
+      reply = get_report(pip, "?trait_id={trait_id}")
       expect reply.status() == 422 and reply.text_at("code") == "unknown_trait"
-      expect anonymous().get("/dogs/99/traits?trait_id={trait_id}").status() == 404
+      expect get_report(99, "?trait_id={trait_id}").status() == 404
     }
   })
 }
@@ -542,7 +544,7 @@ test "without a trait_id, a report ignores whatever is in the query" {
     registry = open_registry()
     (_, _, pip) = registry.add_litter()
     for query in ["", "a=1&a=2", "a=%zz", "a=%ff", "%ff=1", "%=", "&&=&", "a=%00", "trait_ids=x"] {
-      expect anonymous().get("/dogs/{pip}/traits?{query}").body == report(pip).body
+      expect get_report(pip, "?{query}").body == get_report(pip).body
     }
   })
 }

@@ -2,12 +2,15 @@
 import json
 import keys { FakeKeys }
 import server/db { Schema }
-import server/scenarios { Reply, TestClient, as_user }
+import server/scenarios { Reply, TestClient, anonymous, as_user }
 import server/test_db
 import ./access { Role, Sex }
 import ./database
 import ./genetics { State }
 import ./main
+import ./records { Record }
+import ./reports { Report, TraitReport }
+import ./wording { Sentence }
 
 const admin_token: Str = "the admin's token for tests"
 
@@ -138,6 +141,28 @@ pub fn Registry.add_litter(self) -> (Int, Int, Int) {
   _ = @name_parents(pip, rex, bea)
   (rex, bea, pip)
 }
+
+// ## Reading reports
+
+// For a test of the status or the JSON itself. Others use `report` or `trait_report`.
+pub fn get_report(dog: Int, query: Str = "") -> Reply {
+  anonymous().get("/dogs/{dog}/traits{query}")
+}
+
+pub fn report(dog: Int, query: Str = "") -> Report {
+  json.decode<Report>(get_report(dog, query).body)
+}
+
+// One trait's entry in the whole report.
+pub fn trait_report(dog: Int, trait_id: Int = pra) -> TraitReport {
+  report(dog).traits[trait_id - 1]
+}
+
+pub fn texts(sentences: [Sentence]) -> List<Text> { sentences.map(sentence => sentence.text) }
+
+pub fn ids(records: [Record]) -> List<Int> { records.map(record => record.id) }
+
+pub const notice: Str = "Some records are in dispute, and weren't used."
 
 pub const malformed_trait_ids: List<Text> = [
   "trait_id=x", "trait_id=", "trait_id", "trait_id=1&trait_id=2", "trait_id=1&trait_id=1",
