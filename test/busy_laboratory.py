@@ -4,8 +4,10 @@ than one request has the memory for."""
 import random
 from concurrent.futures import ThreadPoolExecutor
 
-from serving import add_account, ok, run_sql, server
+from importing import load
+from serving import ANN, GENELAB, add_account, ok, server
 
+BOB = 4
 FAMILIES = 2_000
 TRAITS = 200
 DOGS = 5 * FAMILIES
@@ -14,18 +16,17 @@ DOGS = 5 * FAMILIES
 def add_families():
     """Family f of Bob's has the sire 5f + 1, the dam 5f + 2 and three puppies. The sire and the
     first puppy carry two traits. Checking each of these records would take over a minute."""
-    run_sql(f"""
-        set default_transaction_isolation = serializable;
+    load(f"""
         alter table record set (autovacuum_enabled = false), disable trigger sound_record,
           drop constraint record_dog_id_fkey, drop constraint record_author_id_fkey, drop constraint record_trait_id_fkey;
         insert into trait (name, is_visible) select 'trait ' || n, false from generate_series(1, {TRAITS}) n;
         insert into dog (breeder_id, name, sex)
-          select 4, 'dog ' || n, case n % 5 when 2 then 'female' else 'male' end from generate_series(1, {DOGS}) n;
+          select {BOB}, 'dog ' || n, case n % 5 when 2 then 'female' else 'male' end from generate_series(1, {DOGS}) n;
         insert into record (dog_id, author_id, kind, parent_id)
-          select 5 * f + puppy, 4, kind, 5 * f + side
+          select 5 * f + puppy, {BOB}, kind, 5 * f + side
           from generate_series(0, {FAMILIES - 1}) f, generate_series(3, 5) puppy, (values ('sire', 1), ('dam', 2)) role (kind, side);
         insert into record (dog_id, author_id, kind, trait_id, result)
-          select n, 3, 'test', t,
+          select n, {GENELAB}, 'test', t,
             case when n % 5 in (1, 3) and (t - 1) / 2 = (n - 1) / 5 % {TRAITS // 2} then 'carrier' else 'clear' end
           from generate_series(1, {DOGS}) n, generate_series(1, {TRAITS}) t order by n, t""")
 
@@ -55,15 +56,14 @@ def add_hard_cases():
     rng = random.Random(1)
     wrong = sorted({(rng.randint(1, TRAITS), 5 * rng.randrange(FAMILIES) + 4) for _ in range(250)})
     first = DOGS + 100
-    run_sql(f"""
-        set default_transaction_isolation = serializable;
+    load(f"""
         update record set result = 'carrier' where kind = 'test' and dog_id % 5 = 2 and dog_id < {DOGS};
-        insert into dog (id, breeder_id, name, sex) select {first} + f, 2, 'Kit', 'male' from generate_series(1, {FAMILIES - 1}) f;
+        insert into dog (id, breeder_id, name, sex) select {first} + f, {ANN}, 'Kit', 'male' from generate_series(1, {FAMILIES - 1}) f;
         insert into record (dog_id, author_id, kind, parent_id)
-          select {first} + f, 2, kind, 5 * f + side
+          select {first} + f, {ANN}, kind, 5 * f + side
           from generate_series(1, {FAMILIES - 1}) f, (values ('sire', 1), ('dam', -3)) role (kind, side) where f % 40 > 0;
         insert into record (trait_id, dog_id, author_id, kind, result)
-          select *, 3, 'test', 'carrier' from (values {", ".join(map(str, wrong))}) wrong""")
+          select *, {GENELAB}, 'test', 'carrier' from (values {", ".join(map(str, wrong))}) wrong""")
     return wrong
 
 
@@ -78,7 +78,7 @@ def check_pages(token, expected):
 
 
 with server() as (ann, lab):
-    bob = add_account("Bob", "breeder")
+    bob = add_account(BOB, "Bob", "breeder")
     add_families()
     of_ann = check_one_contradiction(ann, bob, lab)
     of_bob = add_hard_cases()

@@ -3,62 +3,31 @@
 
 A statement takes no time in a Stet test, so only the built server can show a bad plan.
 """
-import time
 from concurrent.futures import ThreadPoolExecutor
 
-from serving import ok, run_sql, server
-
-GENERATION = 2_000
-
-
-def add_dogs(first, last):
-    """Odd dogs are male."""
-    return f"""
-        insert into dog (id, breeder_id, name, sex)
-          select n, 2, 'dog ' || n, case n % 2 when 1 then 'male' else 'female' end
-          from generate_series({first}, {last}) n;"""
+from importing import add_descent, add_dogs, add_parents, load, run_sql
+from serving import ANN, GENELAB, get_quickly, server
 
 
 def add_litter():
     """Dogs 1 and 2, and their 28 puppies."""
-    return add_dogs(1, 30) + """
-        insert into record (dog_id, author_id, kind, parent_id)
-          select n, 2, kind, parent from generate_series(3, 30) n, (values ('sire', 1), ('dam', 2)) role (kind, parent);"""
+    return add_dogs(1, 30) + add_parents(3, 30, male=1)
 
 
 def add_breed(first, last):
-    """`first` has to be odd. Each dog's parents are drawn from the generation before."""
-    mate = f"{first} + ((n - {first}) / {GENERATION} - 1) * {GENERATION} + floor(random() * {GENERATION // 2}) * 2"
-    return add_dogs(first, last) + f"""
-        select setseed(0.5);
-        insert into record (dog_id, author_id, kind, parent_id)
-          select n, 2, kind, {mate} + side
-          from generate_series({first + GENERATION}, {last}) n, (values ('sire', 0), ('dam', 1)) role (kind, side)
-          order by n;"""
+    return add_dogs(first, last) + add_descent(first, last)
 
 
 def add_stud(first, last):
     """`first` is the sire of all the rest."""
     return add_dogs(first, last) + f"""
         insert into record (dog_id, author_id, kind, parent_id)
-          select n, 2, 'sire', {first} from generate_series({first + 1}, {last}) n;"""
-
-
-def load(statements):
-    run_sql("set default_transaction_isolation = serializable;" + statements)
+          select n, {ANN}, 'sire', {first} from generate_series({first + 1}, {last}) n;"""
 
 
 def start_with(statements):
     """Leaves only these rows, with statistics on them."""
     load("truncate record, dog;" + statements + "analyze record, dog")
-
-
-def get_quickly(path, token=None):
-    """It should take a second or so. The limit leaves room for a busy machine."""
-    began = time.time()
-    reply = ok("GET", path, token=token)
-    assert time.time() - began < 10, path
-    return reply
 
 
 def expect_undetermined(dogs):
@@ -81,7 +50,7 @@ def check_a_lone_stud():
 def add_tests(dogs, count):
     return f"""
         insert into record (dog_id, author_id, kind, trait_id, result)
-          select n, 3, 'test', 1, 'carrier' from generate_series(1, {dogs}) n, generate_series(1, {count});"""
+          select n, {GENELAB}, 'test', 1, 'carrier' from generate_series(1, {dogs}) n, generate_series(1, {count});"""
 
 
 # Each misleads Postgres in its own way about how many records match a dog, a parent or neither.

@@ -1,4 +1,4 @@
-"""What the scripts share: running the built server, calling it, and importing rows with psql."""
+"""What the scripts share: running the built server, and calling it."""
 import contextlib
 import json
 import os
@@ -9,6 +9,9 @@ import urllib.error
 import urllib.request
 
 ADMIN = "the admin's token for this script"
+
+# The ids of the accounts that `server` adds.
+ANN, GENELAB = 2, 3
 
 
 def call(method, path, body=None, token=None):
@@ -32,9 +35,24 @@ def ok(method, path, body=None, token=None):
     return reply
 
 
-def add_account(name, role):
-    account = ok("POST", "/accounts", {"name": name, "role": role}, ADMIN)
-    return ok("POST", f"/accounts/{account['id']}/token", token=ADMIN)["token"]
+def time_taken(method, path, body=None, token=None):
+    began = time.time()
+    ok(method, path, body, token)
+    return time.time() - began
+
+
+def get_quickly(path, token=None):
+    """It should take a few seconds at most. The limit leaves room for a busy machine."""
+    began = time.time()
+    reply = ok("GET", path, token=token)
+    assert time.time() - began < 10, path
+    return reply
+
+
+def add_account(account_id, name, role):
+    """Returns its token. Imports name the account by `account_id`, which has to be the next."""
+    assert ok("POST", "/accounts", {"name": name, "role": role}, ADMIN)["id"] == account_id
+    return ok("POST", f"/accounts/{account_id}/token", token=ADMIN)["token"]
 
 
 def wait_until_up():
@@ -46,18 +64,13 @@ def wait_until_up():
     sys.exit("the server didn't start")
 
 
-def run_sql(statements):
-    subprocess.run(["psql", "-q", "-o", os.devnull, "-v", "ON_ERROR_STOP=1", os.environ["DATABASE_URL"]],
-                   input=statements, text=True, check=True)
-
-
 @contextlib.contextmanager
 def server():
-    """Gives the tokens of Ann, a breeder, and Genelab, a laboratory. They're accounts 2 and 3."""
+    """Gives the tokens of Ann, a breeder, and Genelab, a laboratory."""
     process = subprocess.Popen([os.environ["PROGRAM"]], env={**os.environ, "ADMIN_TOKEN": ADMIN})
     try:
         wait_until_up()
-        yield add_account("Ann", "breeder"), add_account("Genelab", "laboratory")
+        yield add_account(ANN, "Ann", "breeder"), add_account(GENELAB, "Genelab", "laboratory")
     finally:
         process.terminate()
         process.wait()

@@ -9,34 +9,27 @@ import sys
 import time
 from concurrent.futures import ThreadPoolExecutor
 
-from serving import call, ok, run_sql, server
+from importing import GENERATION, add_descent, add_dogs, add_parents, load, run_sql
+from serving import ANN, GENELAB, call, get_quickly, ok, server, time_taken
 
 DOGS = int(sys.argv[1]) if len(sys.argv) > 1 else 50_000
-GENERATION = 2_000
 TRAITS = 50
 
 
 def add_breed():
     """Odd dogs are male. Only the founders are tested for trait 1, so the rest are clear by descent."""
-    mate = f"(n - 1) / {GENERATION} * {GENERATION} - {GENERATION} + floor(random() * {GENERATION // 2}) * 2"
-    run_sql(f"""
-        set default_transaction_isolation = serializable;
+    load(f"""
         -- These make the import fail if the check for loops is badly planned, or is compiled for
         -- each link, as it otherwise would be only in a larger breed. It takes a few seconds.
         set statement_timeout = '120s';
         set jit_above_cost = 10000;
-        select setseed(0.5);
         insert into trait (name, is_visible) select 'trait ' || n, false from generate_series(1, {TRAITS}) n;
-        insert into dog (breeder_id, name, sex)
-          select 2, 'dog ' || n, case n % 2 when 1 then 'male' else 'female' end from generate_series(1, {DOGS}) n;
+        {add_dogs(1, DOGS)}
         insert into record (dog_id, author_id, kind, trait_id, result)
-          select n, 3, 'test', 1, 'clear' from generate_series(1, {GENERATION}) n;
+          select n, {GENELAB}, 'test', 1, 'clear' from generate_series(1, {GENERATION}) n;
         insert into record (dog_id, author_id, kind, trait_id, result)
-          select n, 3, 'test', 2 + n % {TRAITS - 1}, 'carrier' from generate_series(1, {DOGS}) n;
-        insert into record (dog_id, author_id, kind, parent_id)
-          select n, 2, kind, {mate} + side
-          from generate_series({GENERATION + 1}, {DOGS}) n, (values ('sire', 1), ('dam', 2)) role (kind, side)
-          order by n;
+          select n, {GENELAB}, 'test', 2 + n % {TRAITS - 1}, 'carrier' from generate_series(1, {DOGS}) n;
+        {add_descent(1, DOGS)}
         analyze""")
 
 
@@ -60,18 +53,16 @@ def mating_path(sire, dam):
     return f"/matings?sire_id={sire}&dam_id={dam}"
 
 
-def timed_plan(sire, dam):
-    """It should take a few seconds at most. The limit leaves room for a busy machine."""
-    began = time.time()
-    traits = ok("GET", mating_path(sire, dam))["traits"]
-    assert time.time() - began < 10 and len(traits) == TRAITS
+def plan_quickly(sire, dam):
+    traits = get_quickly(mating_path(sire, dam))["traits"]
+    assert len(traits) == TRAITS
     return traits
 
 
 def check_a_mating():
     """Both are clear by descent, from mostly the same ancestors, who are only explained once."""
     sire, dam = DOGS - 1, DOGS
-    plan = timed_plan(sire, dam)[0]
+    plan = plan_quickly(sire, dam)[0]
     assert plan["outlook"] == "safe" and plan["pairs"] == [{"sire": "clear", "dam": "clear"}]
     own = [json.dumps(step) for dog in [sire, dam] for step in ok("GET", f"/dogs/{dog}/traits")["traits"][0]["reasoning"]]
     assert [json.dumps(step) for step in plan["reasoning"]] == list(dict.fromkeys(own))
@@ -79,9 +70,7 @@ def check_a_mating():
 
 def time_to_name_dam(breeder, dam):
     puppy = ok("POST", "/dogs", {"name": "Pip", "sex": "male"}, breeder)
-    began = time.time()
-    ok("POST", f"/dogs/{puppy['id']}/parents", {"role": "dam", "parent_id": dam}, breeder)
-    return time.time() - began
+    return time_taken("POST", f"/dogs/{puppy['id']}/parents", {"role": "dam", "parent_id": dam}, breeder)
 
 
 def check_a_puppy_is_quick(breeder):
@@ -123,7 +112,7 @@ def check_many_contradictions(breeder):
     first = DOGS - GENERATION + 1
     run_sql(f"""
         insert into record (dog_id, author_id, kind, trait_id, result)
-          select n, 3, 'test', 1, 'carrier' from generate_series({first}, {DOGS}) n""")
+          select n, {GENELAB}, 'test', 1, 'carrier' from generate_series({first}, {DOGS}) n""")
     assert verdict(DOGS) == "undetermined"
     assert [item["dog_id"] for item in ok("GET", f"/dogs/{DOGS}/contradictions")["items"]] == [DOGS]
 
@@ -146,28 +135,21 @@ def check_one_trait(sire, dam):
         assert ok("GET", path + "trait_id=1") == {**whole, "traits": whole["traits"][:1], "set_aside": kept}
 
 
-def time_to_get(path):
-    began = time.time()
-    ok("GET", path)
-    return time.time() - began
-
-
 def check_a_panel(breeder):
     """A dam's puppies are all tested for every trait, and a few of the traits have carriers. Asking
     about one should be about three times quicker. The limit leaves room for a busy machine."""
     dam = ok("POST", "/dogs", {"name": "Eve", "sex": "female"}, breeder)["id"]
-    run_sql(f"""
-        set default_transaction_isolation = serializable;
-        insert into dog (breeder_id, name, sex) select 2, 'Kit', 'male' from generate_series(1, 2000);
+    load(f"""
+        insert into dog (breeder_id, name, sex) select {ANN}, 'Kit', 'male' from generate_series(1, 2000);
         analyze dog;
-        insert into record (dog_id, author_id, kind, parent_id) select id, 2, 'dam', {dam} from dog where name = 'Kit';
+        insert into record (dog_id, author_id, kind, parent_id) select id, {ANN}, 'dam', {dam} from dog where name = 'Kit';
         insert into record (dog_id, author_id, kind, trait_id, result)
-          select dog.id, 3, 'test', trait.id, case when trait.id % 20 + dog.id % 2 = 0 then 'carrier' else 'clear' end
+          select dog.id, {GENELAB}, 'test', trait.id, case when trait.id % 20 + dog.id % 2 = 0 then 'carrier' else 'clear' end
           from dog, trait where dog.name = 'Kit' order by dog.id;
         analyze record""")
     check_one_trait(dam + 1, dam)
     for path in whole_paths(dam + 1, dam):
-        tries = [(time_to_get(path), time_to_get(path + "trait_id=1")) for _ in range(5)]
+        tries = [(time_taken("GET", path), time_taken("GET", path + "trait_id=1")) for _ in range(5)]
         every, one = map(min, zip(*tries))
         print(f"with a panel, every trait took {every:.3f} s, and one took {one:.3f} s")
         assert one * 1.3 < every
@@ -177,17 +159,16 @@ def check_a_disputed_stud():
     """A clear stud has thousands of puppies whose coat shows every trait. Each is warned of under
     each trait, and his summaries stay short."""
     puppies = 5_000
-    run_sql(f"""
-        set default_transaction_isolation = serializable;
+    load(f"""
         insert into color (name, shows, lacks) select 'all', array_agg(id), array[]::bigint[] from trait;
-        insert into dog (breeder_id, name, sex) values (2, 'Stud', 'male');
-        insert into dog (breeder_id, name, sex) select 2, 'Tot', 'male' from generate_series(1, {puppies});
+        insert into dog (breeder_id, name, sex) values ({ANN}, 'Stud', 'male');
+        insert into dog (breeder_id, name, sex) select {ANN}, 'Tot', 'male' from generate_series(1, {puppies});
         analyze dog;
         insert into record (dog_id, author_id, kind, trait_id, result)
-          select id, 3, 'test', 1, 'clear' from dog where name = 'Stud';
+          select id, {GENELAB}, 'test', 1, 'clear' from dog where name = 'Stud';
         insert into record (dog_id, author_id, kind, parent_id)
-          select tot.id, 2, 'sire', stud.id from dog tot, dog stud where tot.name = 'Tot' and stud.name = 'Stud';
-        insert into record (dog_id, author_id, kind, color_id) select id, 2, 'coat', 1 from dog where name = 'Tot'""")
+          select tot.id, {ANN}, 'sire', stud.id from dog tot, dog stud where tot.name = 'Tot' and stud.name = 'Stud';
+        insert into record (dog_id, author_id, kind, color_id) select id, {ANN}, 'coat', 1 from dog where name = 'Tot'""")
     stud = ok("GET", "/dogs?name=Stud")["items"][0]["id"]
     traits = ok("GET", f"/dogs/{stud}/traits")["traits"]
     assert [len(each["warnings"]) for each in traits] == [puppies + 1] + [puppies] * (TRAITS - 1)
@@ -198,26 +179,21 @@ def check_a_closed_colony(breeder):
     """A second family as large all descends from one pair. Its youngest dog carries every trait, so
     each trait has two pairs that are ruled out only by lines through most of the family."""
     first = ok("POST", "/dogs", {"name": "Adam", "sex": "male"}, breeder)["id"]
-    generation = f"(n - 3) / {GENERATION} * {GENERATION}"
-    mate = f"case when n <= {GENERATION + 2} then 0 else {generation} - {GENERATION - 2} + floor(random() * {GENERATION // 2}) * 2 end"
-    run_sql(f"""
-        set default_transaction_isolation = serializable;
-        select setseed(0.5);
-        insert into dog (breeder_id, name, sex)
-          select 2, 'dog ' || n, case n % 2 when 1 then 'male' else 'female' end from generate_series(2, {DOGS}) n;
-        insert into record (dog_id, author_id, kind, parent_id)
-          select {first - 1} + n, 2, kind, {first - 1} + side + {mate}
-          from generate_series(3, {DOGS}) n, (values ('sire', 1), ('dam', 2)) role (kind, side)
-          order by n;
+    ok("POST", "/dogs", {"name": "Eve", "sex": "female"}, breeder)
+    eldest, youngest = first + 2, first + DOGS - 1
+    load(f"""
+        {add_dogs(eldest, youngest)}
+        {add_parents(eldest, eldest + GENERATION - 1, male=first)}
+        {add_descent(eldest, youngest)}
         insert into record (dog_id, author_id, kind, trait_id, result)
-          select {first - 1 + DOGS}, 3, 'test', id, 'carrier' from trait;
+          select {youngest}, {GENELAB}, 'test', id, 'carrier' from trait;
         analyze""")
-    for plan in timed_plan(first, first + 1):
+    for plan in plan_quickly(first, first + 1):
         assert len(plan["pairs"]) == 7 and len(plan["reasoning"]) == 3
 
     # This reads both families.
     his, hers = (ok("GET", f"/dogs/{dog}/traits")["traits"] for dog in [first, 2])
-    for plan, sire, dam in zip(timed_plan(first, 2), his, hers):
+    for plan, sire, dam in zip(plan_quickly(first, 2), his, hers):
         assert plan["pairs"] == [{"sire": one, "dam": other} for one in sire["could_be"] for other in dam["could_be"]]
 
 
