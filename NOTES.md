@@ -23,11 +23,9 @@ None.
 17. A new dog, account, trait or color never has a name with a control character (U+0000 to U+001F, U+007F to U+009F), a line or paragraph separator (U+2028, U+2029) or a direction control (U+202A to U+202E, U+2066 to U+2069). A request for one gets 400, with `field` "name".
 
 ## Other rules
-- A record that contradicts another is accepted, since it may be the true one.
-- All the records in a contradiction are set aside until one is withdrawn, for every trait. So a relative can be left undetermined until then.
 - A laboratory doesn't outrank a breeder, since samples get mixed up too.
 - A contradiction is listed at the dog whose own records disagree with each other or with its parents. For a parent, it names both its own records and its descent, so that neither can still call it clear. Above that it stops at the nearest ancestors with a record of their own, so such an ancestor can still be called clear by its descent.
-- A record that's contradicted still counts against other records. So one wrong record can be in a contradiction at its dog, and in another at each descendant whose own records disagree with it.
+- A record that's contradicted still counts against other records, since it may be the true one. So one wrong record can be in a contradiction at its dog, and in another at each descendant whose own records disagree with it.
 - A page of contradictions may end before its `limit`, once it cites 5,000 records.
 - Any standing parent record makes two dogs parent and puppy for a warning, and counts for descent, even one that's set aside.
 - The reasoning and the warnings give the name of each breeder or laboratory whose test, coat or observation they cite.
@@ -40,4 +38,3 @@ None.
 - Dogs, traits and colors can't be changed or deleted. Names have 1 to 100 characters. A trait's or a color's has to be unique, but a dog's needn't be. Case and spaces count, so PRA and pra are two traits.
 - Another program, such as an import, can only record a parent in a serializable transaction. An import is quickest with the oldest dogs' parents first.
 - A mating's id is malformed if it's empty, is given twice or isn't a whole number that fits in 64 bits. So 0 and -1 are ids that no dog has.
-- There are no quotas, and no limits on rate.

@@ -1,6 +1,8 @@
 # Puppy Carrier Deductions
 
-An HTTP service on Postgres that says which hidden traits a puppy could carry. Breeders record parents and coat colors, and laboratories add test results. The service reasons down from parents and up from puppies and mates, and calls each dog `clear`, `carrier`, `affected` or `undetermined`, with its reasons. It also lists the records that contradict each other, and gives the odds for a litter before it's bred. No conclusion is stored, so a withdrawn record stops counting at once.
+This is an HTTP service, on Postgres, that tells a family which hidden traits a puppy could carry. Such a trait shows only in a dog with two copies of a gene. A dog with none is `clear`, a dog with one is a `carrier`, and a dog with two is `affected`.
+
+Breeders record parents and coat colors, and laboratories add test results. The service reasons down from parents and up from puppies and mates. It gives each dog one of those three verdicts, or else `undetermined`, with its reasons. It also lists the records that contradict each other, and gives the odds for a litter before it's bred. No conclusion is stored, so a withdrawn record stops counting at once.
 
 Traits on the sex chromosomes aren't supported: every dog is taken to have two copies of every gene, one from each parent.
 
@@ -10,9 +12,13 @@ It needs Postgres 14 or later, and creates its own tables. Set DATABASE_URL to a
     stet build
     export ADMIN_TOKEN=$(openssl rand -hex 16)
     tmp/main &
+    curl -s --retry 10 --retry-connrefused 127.0.0.1:8080/healthz
 
-It listens on 127.0.0.1:8080, unless you set HOST or PORT. In production, set HOSTS to its public names.
+The last line waits for it to start. It listens on 127.0.0.1:8080, unless you set HOST or PORT. In production, set HOSTS to its public names.
 
+The examples below run in order, in that same shell.
+
+## Getting a puppy's report
 Staff, who hold ADMIN_TOKEN, add a breeder, a laboratory and a trait. The breeder registers a litter, and the laboratory tests its sire:
 
     post() { curl -s "127.0.0.1:8080$2" -H "Authorization: Bearer $1" --json "$3"; echo; }
@@ -41,11 +47,33 @@ A family needs no account for that last request. Its reply has this for PRA:
        {"dog_id": 3, "text": "Pip isn't affected, since his sire Rex is clear, and can only pass on a normal copy.", "record_ids": [1]}],
      "warnings": []}
 
-If a dog may or may not be clear, its summary names each parent that isn't known to be. Where the parent's own report rules out clear, it says "The dam, Bea, is a carrier." or "The dam, Bea, is a carrier or affected." That parent's own reasoning then follows the dog's, the sire's first, without repeats.
+`could_be` has the states that the records leave open, and the `verdict` is `undetermined` unless there's only one. Each step of the `reasoning` cites its records by id. A program should go by `verdict`, and not by the summary, since a dog's name can read like a sentence.
 
-Records that contradict each other are set aside, and no verdict rests on them. A trait's `warnings` has each such test, coat or observation that says something of the trait, and is about the dog, or a parent or a puppy of its. If one is about the dog itself, it also has those about its further descendants, as in "In dispute: Tom's descendant Tot is affected, since a test by Genelab says so." They're in order of id and have the form of the reasoning, as in "In dispute: Pip's sire Rex is clear, since a test by Genelab says so."
+## Finding a contradiction, and putting it right
+Say that Genelab mixes up a sample, and reports that Pip is affected. That can't be true of a clear dog's puppy. The record is still accepted, since it may be one of the others that's wrong. Ann finds the contradiction in her list:
 
-The summary adds "Some records are in dispute, and weren't used." if the trait has a warning, or if `set_aside` has a parent record or one about the trait. It then repeats the warnings, except for those about puppies and further descendants.
+    post "$LAB" /dogs/3/tests '{"trait_id": 1, "result": "affected"}'
+
+    curl -s 127.0.0.1:8080/contradictions -H "Authorization: Bearer $ANN"
+
+The list has this item, along with its three `records` in full:
+
+    {"trait_id": 1, "dog_id": 3,
+     "summary": "These records can't all be true. They disagree about PRA in Pip.",
+     "reasoning": [
+       {"dog_id": 1, "text": "Rex is clear, since a test by Genelab says so.", "record_ids": [3]},
+       {"dog_id": 3, "text": "Pip isn't affected, since his sire Rex is clear, and can only pass on a normal copy.", "record_ids": [1]},
+       {"dog_id": 3, "text": "Pip is affected, since a test by Genelab says so.", "record_ids": [4]}]}
+
+The service can't tell which is wrong, so it sets all three aside, and no verdict rests on them. Rex is now `undetermined`, and his report and Pip's warn of both tests. In a large family, one wrong record, from any breeder or laboratory, can take away many relatives' verdicts, for every trait, until it's withdrawn.
+
+Genelab withdraws its mistake, which is record 4:
+
+    curl -s -X DELETE 127.0.0.1:8080/records/4 -H "Authorization: Bearer $LAB"
+
+    curl -s 127.0.0.1:8080/contradictions -H "Authorization: Bearer $ANN"
+
+The list is empty again, Rex is `clear`, and Pip's report is as it was.
 
 ## Planning a mating
 Anyone can ask about a sire and a dam, related or not, and nothing is stored. Say that Ann thinks of mating Pip with a carrier:
@@ -64,7 +92,7 @@ The reply has the `sire`, the `dam`, the records in either's `set_aside`, and `t
      "reasoning": [
        {"dog_id": 1, "text": "Rex is clear, since a test by Genelab says so.", "record_ids": [3]},
        {"dog_id": 3, "text": "Pip isn't affected, since his sire Rex is clear, and can only pass on a normal copy.", "record_ids": [1]},
-       {"dog_id": 4, "text": "Zoe is a carrier, since a test by Genelab says so.", "record_ids": [4]}],
+       {"dog_id": 4, "text": "Zoe is a carrier, since a test by Genelab says so.", "record_ids": [5]}],
      "warnings": [],
      "summary": "Each puppy of Pip and Zoe has a 0% to 25% chance of being affected. Test Pip next."}
 
@@ -91,6 +119,13 @@ A parent record or a coat that another trait has put in dispute is still set asi
 
 A `trait_id` that's empty, given twice or not a 64-bit whole number gets 400, with `field` "trait_id". One that no trait has gets 422 with `code` "unknown_trait", if there's no other reason to refuse.
 
+## Summaries and warnings in a report
+If a dog may or may not be clear, its summary names each parent that isn't known to be. Where the parent's own report rules out clear, it says "The dam, Bea, is a carrier." or "The dam, Bea, is a carrier or affected." That parent's own reasoning then follows the dog's, the sire's first, without repeats.
+
+A trait's `warnings` has each test, coat or observation that's set aside, says something of the trait, and is about the dog, or a parent or a puppy of its. If one is about the dog itself, it also has those about its further descendants, as in "In dispute: Tom's descendant Tot is affected, since a test by Genelab says so." They're in order of id and have the form of the reasoning, as in "In dispute: Pip's sire Rex is clear, since a test by Genelab says so."
+
+The summary adds "Some records are in dispute, and weren't used." if the trait has a warning, or if `set_aside` has a parent record or one about the trait. It then repeats the warnings, except for those about puppies and further descendants.
+
 ## Routes
 | Route | Who | Body, or what it gives |
 |-|-|-|
@@ -100,7 +135,8 @@ A `trait_id` that's empty, given twice or not a 64-bit whole number gets 400, wi
 | `GET /contradictions` | any account | Those that involve the caller's dogs or records |
 | `GET /dogs`, `/dogs/:id` | anyone | The list takes `?name=` and `?breeder_id=` |
 | `GET /dogs/:id/records`, `/records/:id` | anyone | Records, including withdrawn ones |
-| `GET /traits`, `/colors`, `/healthz` | anyone | |
+| `GET /traits`, `/colors` | anyone | The traits and colors that staff have added |
+| `GET /healthz` | anyone | Whether the server is running. It doesn't ask the database |
 | `POST /dogs` | a breeder | `name`, and `sex` (`male` or `female`) |
 | `POST /dogs/:id/parents` | its breeder | `role` (`sire` or `dam`) and `parent_id` |
 | `POST /dogs/:id/coat` | its breeder | `color_id` |
@@ -116,18 +152,30 @@ Staff can get a token for any account but the admin's, and so act in its name.
 
 A color leaves out any trait that it hides. For Labradors, black lacks brown and yellow, chocolate shows brown and lacks yellow, and yellow shows yellow and says nothing of brown.
 
-A list has `items`, and a `next` to pass as `?after=` if there are more. It takes a `?limit=` of up to 100. A write that's sent again with the same `Idempotency-Key` header is done only once.
+A list has `items`, and a `next` to pass as `?after=` if there are more. It takes a `?limit=` of up to 100. A write that's sent again with the same `Idempotency-Key` header is done only once. A request for a token is the exception: repeating it gives a new token and ends the first, even with the same key.
+
+## Limits
+A report, a mating or a list of contradictions reads whole families, and a family can be a whole breed. With 50 traits and one test for each dog, a report takes under a second for 50,000 dogs, and about four seconds for 300,000. An import needs no extra step to keep those times.
+
+- **Turns.** A server works on four of these requests at once. One that waits 20 seconds for its turn gets 503.
+- **Memory.** Each has 512 MB, and gets 507 if it needs more. A family of about 2 million records gets 507 even for one trait, if most traits have carriers. So does an account's list that includes that family. A whole report can get it with half a million records, as with 200 traits and 25 untested generations below clear founders.
+- **One trait.** Asking about one trait makes the reply smaller. It saves reading only those other traits that no color shows and that no relative is recorded to have a copy of.
+- **Time.** Each has five seconds of CPU time when the server is busy, and then gets 500, as one of a crowd's reports can with 300,000 dogs. It gets 504 after 30 seconds, including its wait for a turn. Each page of an account's list reads all of its families, which takes about 3 seconds for 2 million records, 16 for 10 million, and 24 for a million dogs.
+- **Size.** Nothing limits the length of the reasoning or the warnings. With 50 traits, 25 untested generations below clear founders make a report of about 200 MB.
+- **Rate.** There are no quotas, and no limits on how often anyone may call.
 
 ## What's proved, and what's tested
+In short, the verdicts and a mating's odds are proved to follow exactly from the records. Reading those records, the sentences in a reply, and who may do what are only tested. `stet prove` checks the proofs, and `stet test --scripts` runs the tests.
+
 The proofs hold for every pedigree, however large or inbred. They take it that each puppy has exactly one copy from each parent, and that an unknown parent could have any. Below, a record is *in use* if it's neither withdrawn nor set aside. A state *fits* some records if every dog can be given genes that agree with them, with this dog in that state.
 
 The proofs all have these gaps:
-- They start from the rows that are read for a family, and end at the report or plan. The SQL and the JSON are only tested.
+- They start from the rows that are read for a family (src/family.stet), and end at the report or plan. The SQL (src/family_rows.stet) and the JSON are only tested.
 - They cover no sentences. The summary, the reasoning and the words of a warning are only tested.
 - Once a family has a contradiction, they show that enough records are set aside. That no others are is only tested.
-- They don't show that a request gets an answer. A very large one fails, as the end of this page says.
+- They don't show that a request gets an answer. A very large one fails, as "Limits" says.
 
-Proved of a dog's report (src/reports.stet, src/across_reports.stet and src/family.stet, with what each record means in src/facts.stet):
+Proved of a dog's report (src/reports.stet and its parts, src/left_out.stet and src/family.stet, with what each record means in src/facts.stet):
 - A state is listed as possible exactly when it fits the records in use. So nothing that follows from them is missed, and no verdict rests on a record that's set aside.
 - A dog is called clear, carrier or affected exactly when that's the only state that's possible.
 - The records in use always agree, so a contradiction never leaves a dog with no state.
@@ -171,11 +219,3 @@ The rest is only tested:
 - Who may write and withdraw what, that a replaced token saves nothing more, and that public replies don't depend on anyone's token.
 - That each route refuses a new name with a control character, a line break or a direction control. The database doesn't check names, so an import has to.
 - That the database refuses a loop and a second sire even when writers race.
-
-Each report reads all of the dog's relatives. With 50 traits and one test for each dog, that took under a second for a family of 50,000 dogs (test/whole_breed.py), and about five seconds for 300,000. A server works on four at once, and one that waits 20 seconds for its turn gets 503. A mating reads the relatives of both dogs, and takes its turn among the reports, under the same limits. It took one to two seconds for 50,000 dogs. These times don't depend on Postgres's statistics, so an import needs no extra step (test/fresh_imports.py).
-
-Asking about one trait saves working out the others, and reading those that no color shows and no relative is recorded to have a copy of. With 200 traits, a report of 9 MB in 60 ms became 45 KB in 15 ms. With 600,000 tests and carriers of a tenth of the traits, 460 ms became 130. The rest have to be read, since they may put a parent in doubt. So with carriers of all 200, one trait took as long as the whole reply, or up to 15% longer.
-
-A report has 512 MB, and five seconds of CPU time when the server is busy. So a family of a million records worked, but with 2.5 million, as when 50,000 dogs are each tested for 50 traits, every whole report got 507. One about a single trait took a second, with carriers of five of the others. With 300,000 dogs, one of a crowd's reports got 500. Nothing limits the reasoning's length: 25 untested generations below clear founders, with 50 traits, made a reply of 211 MB. Nor does anything limit the warnings: a stud with 5,000 puppies, each with a disputed coat that shows 50 traits, made one of 32 MB.
-
-An account's `GET /contradictions` takes one turn, and reads its families a few at a time, as they were at one moment. Each page goes through all of them. For 2,000 small families with 2 million records, that took three seconds (test/busy_laboratory.py). Two limits remain. A single family that's too large for a report's memory still makes the list get 507. And the list gets 504 after 30 seconds, including its wait for a turn: 10 million records took 16 seconds, and a million dogs took 24.
